@@ -1,0 +1,103 @@
+// Divides the pension while some claims are still pending.
+import json { Json }
+import ./priority { Place, is_due, is_first, live_branches, parts_for, share_due }
+import ./share { Share }
+
+part proofs/allotment
+
+// Someone can be eligible in one class while their claim to an earlier one is pending, so each
+// person has two places.
+pub data Standing {
+  claimed: Place?,  // their place if every missing document arrives, and supports them
+  proven: Place?,   // their place on the documents that are already on file
+} where is_as_good(claimed, proven)
+
+pub fn is_as_good(better: Place?, worse: Place?) -> Bool {
+  place = worse else return true
+  better is some(other) and (other == place or other.is_ahead_of(place))
+}
+
+pub data Award {
+  paid: Share,
+  held: Share,  // kept back from everyone until the pending claims are settled
+}
+
+pub Award is Json
+
+pub fn Award.is_nothing(self) -> Bool { @paid.is_nothing() and @held.is_nothing() }
+
+// Says whether `outcome` is one of the ways in which the pending claims could be settled.
+pub spec fn could_settle_as(standings: [Standing], outcome: [Place?]) -> Bool {
+  outcome.size == standings.size and every person, standing in standings {
+    is_as_good(standing.claimed, outcome[person]) and is_as_good(outcome[person], standing.proven)
+  }
+}
+
+pub spec fn claimed_places(standings: [Standing]) -> [Place?] {
+  standings.map(standing => standing.claimed)
+}
+
+// The outcome in which this person's pending claim fails, and everyone else's succeeds.
+pub spec fn worst_outcome(standings: [Standing], person: Int) -> [Place?] {
+  require 0 <= person < standings.size
+
+  claimed_places(standings).with_item_at(person, standings[person].proven)
+}
+
+// Each person is paid what they'd get in their worst outcome. Whatever more they'd get if every
+// claim succeeded is held.
+fn award_for(standings: [Standing], person: Size) -> Award {
+  require person < standings.size
+  claim is_due(result.paid, worst_outcome(standings, person), person)
+
+  var places = standings.map(standing => standing.claimed)
+  reserved = share_due(places, person)
+  places[person] = standings[person].proven
+  paid = share_due(places, person)
+  proof worst_outcome_is_worst(standings, claimed_places(standings), person)
+  Award { paid, held: reserved.minus(paid) }
+}
+
+// Returns an award for each standing, in the same order.
+pub fn allot(standings: [Standing]) -> List<Award> {
+  claim result.size == standings.size
+  claim keeps_the_order(standings, result)
+  claim never_overpays(standings, result)
+
+  var awards = List<Award>()
+  for person in 0..standings.size {
+    invariant awards.size == person
+    invariant every done, award in awards {
+      is_due(award.paid, worst_outcome(standings, done), done)
+    }
+
+    awards.push(award_for(standings, person))
+  }
+
+  proof payments_keep_the_order(standings, awards)
+  proof payments_are_safe(standings, awards)
+  awards
+}
+
+// Someone is paid exactly when they're eligible, and no other claim stands ahead of theirs, whether
+// it's proven or pending.
+pub spec fn keeps_the_order(standings: [Standing], awards: [Award]) -> Bool {
+  awards.size == standings.size and every person, award in awards {
+    (award.paid.numerator > 0)
+      == (standings[person].proven is some(place) and every other, standing in standings {
+        other == person or not (standing.claimed is some(rival) and rival.is_ahead_of(place))
+      })
+  }
+}
+
+// However the pending claims are settled, whoever is being paid is then due at least as much.
+pub spec fn never_overpays(standings: [Standing], awards: [Award]) -> Bool {
+  every outcome: List<Place?> {
+    every person, award in awards {
+      if could_settle_as(standings, outcome) and award.paid.numerator > 0 {
+        is_first(outcome, person)
+          and award.paid.numerator * parts_for(outcome, person) <= award.paid.denominator
+      }
+    }
+  }
+}

@@ -1,0 +1,61 @@
+part of allotment
+
+// Someone who is first in their worst outcome is first in every outcome, and shares with no more
+// branches, and no more people in their own.
+proof fn worst_outcome_is_worst(standings: [Standing], outcome: [Place?], person: Int) {
+  require 0 <= person < standings.size, could_settle_as(standings, outcome)
+  claim if is_first(worst_outcome(standings, person), person) {
+    is_first(outcome, person)
+      and parts_for(outcome, person) <= parts_for(worst_outcome(standings, person), person)
+  }
+
+  worst = worst_outcome(standings, person)
+  if is_first(worst, person) and worst[person] is some(proven) and outcome[person] is some(place) {
+    prove is_first(outcome, person)
+    branches = live_branches(outcome, place.group)
+    if place.group == proven.group {
+      pigeonhole(branches, branch => branch, live_branches(worst, proven.group))
+    } else {
+      pigeonhole(branches, branch => branch, [place.branch])
+    }
+
+    prove branches.size <= live_branches(worst, proven.group).size
+    fewer_level(outcome, place, worst, proven)
+  }
+}
+
+proof fn fewer_level(a: [Place?], in_a: Place, b: [Place?], in_b: Place) {
+  require a.size == b.size,
+    every i in 0..a.size {
+      if a[i] == in_a { b[i] == in_b }
+    }
+
+  claim a.count(other => other == in_a) <= b.count(other => other == in_b)
+}
+
+spec fn pays_the_worst_outcome(standings: [Standing], awards: [Award]) -> Bool {
+  awards.size == standings.size and every person, award in awards {
+    is_due(award.paid, worst_outcome(standings, person), person)
+  }
+}
+
+proof fn payments_keep_the_order(standings: [Standing], awards: [Award]) {
+  require pays_the_worst_outcome(standings, awards)
+  claim keeps_the_order(standings, awards)
+}
+
+proof fn payments_are_safe(standings: [Standing], awards: [Award]) {
+  require pays_the_worst_outcome(standings, awards)
+  claim never_overpays(standings, awards)
+
+  prove every outcome: List<Place?> {
+    every person, award in awards {
+      if could_settle_as(standings, outcome) and award.paid.numerator > 0 {
+        is_first(outcome, person)
+          and award.paid.numerator * parts_for(outcome, person) <= award.paid.denominator
+      }
+    }
+  } by {
+    worst_outcome_is_worst(standings, outcome, person)
+  }
+}
