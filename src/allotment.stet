@@ -3,7 +3,7 @@ import json { Json }
 import ./priority { Place, is_due, is_first, live_branches, parts_for, share_due }
 import ./share { Share }
 
-part proofs/allotment
+part proofs/allotment, proofs/total
 
 // Someone can be eligible in one class while their claim to an earlier one is pending, so each
 // person has two places.
@@ -49,6 +49,7 @@ pub spec fn worst_outcome(standings: [Standing], person: Int) -> [Place?] {
 fn award_for(standings: [Standing], person: Size) -> Award {
   require person < standings.size
   claim is_due(result.paid, worst_outcome(standings, person), person)
+  claim adds_up_to_due(result, claimed_places(standings), person)
 
   var places = standings.map(standing => standing.claimed)
   reserved = share_due(places, person)
@@ -63,6 +64,7 @@ pub fn allot(standings: [Standing]) -> List<Award> {
   claim result.size == standings.size
   claim keeps_the_order(standings, result)
   claim never_overpays(standings, result)
+  claim totals_the_pension(standings, result)
 
   var awards = List<Award>()
   for person in 0..standings.size {
@@ -71,11 +73,14 @@ pub fn allot(standings: [Standing]) -> List<Award> {
       is_due(award.paid, worst_outcome(standings, done), done)
     }
 
+    invariant every done, award in awards { adds_up_to_due(award, claimed_places(standings), done) }
+
     awards.push(award_for(standings, person))
   }
 
   proof payments_keep_the_order(standings, awards)
   proof payments_are_safe(standings, awards)
+  proof awards_total_the_pension(standings, awards)
   awards
 }
 
@@ -100,4 +105,25 @@ pub spec fn never_overpays(standings: [Standing], awards: [Award]) -> Bool {
       }
     }
   }
+}
+
+pub spec data Units { count: Int }  // Unlike an Int in code, this count has no upper limit.
+
+// The awards add up to exactly the whole pension, or to nothing if nobody has a claim. Fractions
+// are added by cutting the pension into any number of units that all their denominators divide.
+pub spec fn totals_the_pension(standings: [Standing], awards: [Award]) -> Bool {
+  every whole: Units {
+    if awards.all(award => award.is_exact_in(whole.count)) {
+      awards.sum(award => award.units_of(whole.count))
+        == if standings.any(standing => standing.claimed is not none) { whole.count } else { 0 }
+    }
+  }
+}
+
+pub spec fn Award.is_exact_in(self, whole: Int) -> Bool {
+  whole > 0 and whole % @paid.denominator == 0 and whole % @held.denominator == 0
+}
+
+pub spec fn Award.units_of(self, whole: Int) -> Int {
+  @paid.units_of(whole) + @held.units_of(whole)
 }

@@ -35,6 +35,9 @@ pub spec fn Share.is_sum_of(self, a: Share, b: Share) -> Bool {
     == (a.numerator * b.denominator + b.numerator * a.denominator) * @denominator
 }
 
+// How many units this share comes to, if the pension is `whole` units.
+pub spec fn Share.units_of(self, whole: Int) -> Int { @numerator * (whole / @denominator) }
+
 pub fn Share.minus(self, part: Share) -> Share {
   proved require part.is_at_most(self)
   claim @is_sum_of(part, result)
