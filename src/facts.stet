@@ -1,0 +1,76 @@
+// What a clerk enters about a pensioner and each relative.
+import json { Json }
+import time { Date }
+import unicode
+
+// Names are printed in reports, where a line break or an escape could forge a line.
+pub type Name = Text
+  where not unicode.trim(it).is_empty() and not it.chars.any(c => c.is_unsafe_to_print()),
+    "must be one line of text, and not blank"
+
+pub type Rupees = Decimal(2) where it >= 0
+pub type Percent = Int where 0 <= it <= 100
+
+pub type MaritalStatus = unmarried | married | divorced | widowed
+
+// A partner is the other parent of a child who was born outside a valid marriage.
+pub type Role = spouse | partner | child | other
+
+// `usual_status` applies until the first change that's entered.
+pub table Relation | role: Role | usual_status: MaritalStatus {
+  wife             | :spouse    | :widowed
+  husband          | :spouse    | :widowed
+  partner          | :partner   | :unmarried
+  son              | :child     | :unmarried
+  daughter         | :child     | :unmarried
+  mother           | :other     | :married
+  father           | :other     | :married
+  brother          | :other     | :unmarried
+  sister           | :other     | :unmarried
+}
+
+pub fn Relation.heads_a_branch(self) -> Bool { @role is :spouse | :partner }
+
+// Something that's reported to have happened. It's certified once the office has accepted proof.
+pub data Event { on: Date, certified: Bool = false }
+
+pub table MaritalEvent | status: MaritalStatus | certificate: Str {
+  married              | :married              | "marriage certificate"
+  divorced             | :divorced             | "divorce decree"
+  widowed              | :widowed              | "spouse's death certificate"
+}
+
+pub data MaritalChange { became: MaritalEvent, on: Date, certified: Bool = false }
+
+// The days that a document covers, including both ends. An end that's left out is open.
+pub data Period { from: Date?, until: Date? }
+  where not (from is some(first) and until is some(last) and last < first), "ends before it begins"
+
+pub const always = Period { from: none, until: none }
+
+pub data IncomeCertificate { monthly: Rupees, valid: Period }
+pub data DisabilityCertificate { percent: Percent, valid: Period = always }
+
+// A claim to be disabled, which may have no certificate yet.
+pub data Disability { since: Date? = none, certificates: List<DisabilityCertificate> = [] }
+
+// Any other document that a scheme asks for by name.
+pub data Paper { name: Name, valid: Period = always }
+
+pub data Pensioner { name: Name, death: Event }
+
+pub data Relative {
+  name: Name,
+  relation: Relation,
+  other_parent: Name? = none,  // for a child, the spouse or partner whose branch they're in
+  birth: Event? = none,
+  death: Event? = none,
+  rejection: Event? = none,  // an order that rejects the claim, whatever the other facts are
+  marital_changes: List<MaritalChange> = [],
+  income_certificates: List<IncomeCertificate> = [],
+  disability: Disability? = none,
+  papers: List<Paper> = [],
+}
+
+pub Pensioner is Json
+pub Relative is Json

@@ -1,0 +1,117 @@
+// A family whose entries agree with each other, and the branch that each relative is in.
+import json { Json }
+import unicode
+import ./facts { Name, Pensioner, Period, Relative }
+
+pub type Family {
+  pub readonly pensioner: Pensioner,
+  pub readonly relatives: List<Relative>,
+  by_name: Map<Text, Size>,
+}
+
+pub table Mistake             | advice: Str {
+  repeated_name               | "someone else has this name, so add something that tells them apart"
+  no_other_parent             | "give other_parent, which is the pensioner's own name if there's no other"
+  unknown_other_parent        | "other_parent must name a wife, husband or partner who is listed"
+  not_a_child                 | "only a son or a daughter has an other_parent"
+  death_before_birth          | "the death is before the birth"
+  changes_on_one_day          | "two marital changes have the same date"
+  not_a_spouses_change        | "a spouse's first marital change must be a divorce from the pensioner, or a marriage after the pensioner's death"
+  certificates_start_together | "two certificates of one kind start on the same day"
+}
+
+pub data InvalidFamily { name: Name, mistake: Mistake }
+
+pub InvalidFamily is Shown {
+  fn text(self) -> Text { "{@name}: {@mistake.advice}" }
+}
+
+pub fn Family.new(take pensioner: Pensioner, take relatives: List<Relative>) -> Family {
+  var by_name = Map<Text, Size>()
+  pensioner_key = unicode.name_key(pensioner.name)
+  for index, relative in relatives {
+    key = unicode.name_key(relative.name)
+    if key == pensioner_key or by_name.has(key) {
+      fail InvalidFamily { name: relative.name, mistake: :repeated_name }
+    }
+
+    by_name[key] = index
+  }
+
+  family = Family { pensioner, relatives, by_name }
+  for relative in family.relatives {
+    if (family.parentage_mistake(relative) else date_mistake(relative, family.pensioner))
+        is some(mistake) {
+      fail InvalidFamily { name: relative.name, mistake }
+    }
+  }
+
+  family
+}
+
+data Entries { pensioner: Pensioner, relatives: List<Relative> }
+Entries is Json
+
+// An unknown field is refused, since a misspelled "death" would otherwise leave someone alive.
+pub fn Family.from_json(source: [u8]) -> Family {
+  Entries { pensioner, relatives } = json.decode_strict<Entries>(source)
+  Family(pensioner, relatives)
+}
+
+// Returns the position of the spouse or partner whose branch this relative is in. It's none for
+// someone who is related through the pensioner alone.
+pub fn Family.branch_head(self, relative: Relative) -> Size? {
+  head = if relative.relation.heads_a_branch() { relative.name } else { try relative.other_parent }
+  @by_name.get(unicode.name_key(head))
+}
+
+// A parent that's left out or misspelled would start a new branch, and take a share from the
+// others.
+fn Family.parentage_mistake(self, relative: Relative) -> Mistake? {
+  if relative.relation.role != :child {
+    return if relative.other_parent is none { none } else { :not_a_child }
+  }
+
+  parent = relative.other_parent else {
+    has_branches = @relatives.any(other => other.relation.heads_a_branch())
+    return if has_branches { :no_other_parent } else { none }
+  }
+
+  is_known = if @branch_head(relative) is some(head) {
+    @relatives[head].relation.heads_a_branch()
+  } else {
+    unicode.name_key(parent) == unicode.name_key(@pensioner.name)
+  }
+
+  if is_known { none } else { :unknown_other_parent }
+}
+
+fn date_mistake(relative: Relative, pensioner: Pensioner) -> Mistake? {
+  if relative.birth is some(birth) and relative.death is some(death) and death.on < birth.on {
+    return :death_before_birth
+  }
+
+  changes = relative.marital_changes
+  if Set.of(changes.map(change => change.on)).size < changes.size { return :changes_on_one_day }
+
+  // Entering the marriage to the pensioner here would read as a remarriage.
+  if relative.relation.role == :spouse and changes.min_by(change => change.on) is some(first) {
+    if first.became != (if first.on <= pensioner.death.on { :divorced } else { :married }) {
+      return :not_a_spouses_change
+    }
+  }
+
+  if start_together(relative.income_certificates.map(certificate => certificate.valid))
+      or (relative.disability is some(disability)
+        and start_together(disability.certificates.map(certificate => certificate.valid))) {
+    return :certificates_start_together
+  }
+
+  none
+}
+
+// A later certificate replaces an earlier one, so a tie would leave the choice to the order of
+// entry.
+fn start_together(periods: [Period]) -> Bool {
+  Set.of(periods.map(period => period.from)).size < periods.size
+}

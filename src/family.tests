@@ -1,0 +1,69 @@
+import ./samples { family_of }
+
+const sita = `{"name": "Sita", "relation": "wife"}, `
+
+test "a child is in the other parent's branch, however that name is typed" {
+  family = family_of(
+    sita + `
+      {"name": "Arun", "relation": "son", "other_parent": " SITA "},
+      {"name": "Gita", "relation": "partner"},
+      {"name": "Uma", "relation": "daughter", "other_parent": "Gita"},
+      {"name": "Dev", "relation": "son", "other_parent": "Ram"},
+      {"name": "Kamla", "relation": "mother"}
+      `
+  )
+  expect family.relatives.map(relative => family.branch_head(relative)) == [0, 0, 2, 2, none, none]
+}
+
+test "other_parent can be left out only if there's no branch to choose" {
+  arun = `{"name": "Arun", "relation": "son"}`
+  expect family_of(arun).relatives.size == 1
+  expect family_of(sita + arun) fails InvalidFamily { name: "Arun", mistake: :no_other_parent }
+}
+
+table Refused        | fields: Str                                    | mistake: Mistake {
+  misspelled_parent  | `"relation": "son", "other_parent": "Seeta"`   | :unknown_other_parent
+  own_parent         | `"relation": "son", "other_parent": "X"`       | :unknown_other_parent
+  sister_with_parent | `"relation": "sister", "other_parent": "Sita"` | :not_a_child
+  died_first         | `"relation": "father", "birth": {"on": "1950-01-02"}, "death": {"on": "1950-01-01"}` | :death_before_birth
+  one_day            | `"relation": "sister", "marital_changes": [{"became": "married", "on": "2020-01-01"}, {"became": "divorced", "on": "2020-01-01"}]` | :changes_on_one_day
+  own_wedding        | `"relation": "wife", "marital_changes": [{"became": "married", "on": "1990-01-01"}]` | :not_a_spouses_change
+  late_divorce       | `"relation": "wife", "marital_changes": [{"became": "divorced", "on": "2026-03-16"}]` | :not_a_spouses_change
+  two_incomes        | `"relation": "father", "income_certificates": [{"monthly": 1, "valid": {}}, {"monthly": 2, "valid": {}}]` | :certificates_start_together
+  two_percents       | `"relation": "father", "disability": {"certificates": [{"percent": 1}, {"percent": 80}]}` | :certificates_start_together
+}
+
+test "entries that contradict each other are refused" {
+  case = each(Refused.all)
+  _ = family_of(sita + `{"name": "X", ` + case.fields + "}") catch InvalidFamily(invalid) {
+    expect invalid == InvalidFamily { name: "X", mistake: case.mistake }
+    return
+  }
+
+  expect false
+}
+
+test "nobody is entered twice" {
+  name = each("sita", "Ram")
+  expect family_of(sita + `{"relation": "wife", "name": "` + name + `"}`) fails InvalidFamily {
+    mistake: :repeated_name,
+    ..,
+  }
+}
+
+test "a value that makes no sense is refused" {
+  field = each(
+    `"deth": {"on": "2026-04-01"}`,
+    `"birth": {"on": "2001-02-29"}`,
+    `"disability": {"certificates": [{"percent": 101}]}`,
+    `"income_certificates": [{"monthly": -1, "valid": {}}]`,
+    `"papers": [{"name": " "}]`,
+    `"papers": [{"name": "a\nb"}]`,
+    `"papers": [{"name": "a", "valid": {"from": "2026-01-02", "until": "2026-01-01"}}]`,
+  )
+  expect family_of(`{"name": "X", "relation": "son", ` + field + "}") fails json.Error { .. }
+}
+
+test "a name in an Indian script may have joiners in it" {
+  expect family_of(`{"name": "लक्\u200dष्\u200cमी", "relation": "wife"}`).relatives.size == 1
+}
