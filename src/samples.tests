@@ -1,6 +1,8 @@
 // Helpers that the other tests share.
 import ./family { Family }
 
+pub const sample_scheme_json: [u8] = embed "../examples/scheme.json"
+
 // The family of Ram, who died on 2026-03-15. `relatives` is the inside of a JSON list.
 pub fn family_of(relatives: Str) -> Family {
   pensioner = `{"name": "Ram", "death": {"on": "2026-03-15", "certified": true}}`

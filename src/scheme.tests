@@ -1,0 +1,38 @@
+import ./samples { sample_scheme_json }
+
+test "the sample scheme is read in order" {
+  scheme = Scheme.from_json(sample_scheme_json)
+  expect scheme.groups.map(group => (group.branches, group.classes.size))
+    == [(:separate, 4), (:pooled, 2)]
+  expect scheme.groups[0].classes[1] == Class {
+    name: "child under 25",
+    relations: [:son, :daughter],
+    order: :eldest_first,
+    under_age: 25,
+    marital_statuses: [:unmarried],
+    income_below: 9000,
+  }
+}
+
+table Slip             | right: Str        | wrong: Str       | path: Str {
+  misspelled_condition | `"under_age"`     | `"underage"`     | "groups[0].classes[1].underage"
+  age_of_zero          | `"under_age": 25` | `"under_age": 0` | "groups[0].classes[1].under_age"
+  no_relations         | `["mother"]`      | `[]`             | "groups[1].classes[0].relations"
+  no_statuses          | `["widowed"]`     | `[]`             | "groups[0].classes[0].marital_statuses"
+  parents_in_a_branch  | `"pooled"`        | `"separate"`     | "groups[1]"
+}
+
+test "a slip in a scheme is refused, with where it is" {
+  slip = each(Slip.all)
+  _ = Scheme.from_json(sample_scheme_json.replace(slip.right, slip.wrong)) catch e {
+    expect e.path == slip.path
+    return
+  }
+
+  expect false
+}
+
+test "a scheme needs a group, and a group needs a class" {
+  groups = each("[]", `[{"branches": "pooled", "classes": []}]`)
+  expect Scheme.from_json(`{"name": "Empty", "groups": ` + groups + "}") fails json.Error { .. }
+}
