@@ -48,6 +48,14 @@ pub data Period { from: Date?, until: Date? }
 
 pub const always = Period { from: none, until: none }
 
+pub const earliest_date = Date { year: 0, month: 1, day: 1 }
+
+pub fn Period.first_day(self) -> Date { @from else earliest_date }
+
+pub fn Period.covers(self, day: Date) -> Bool {
+  @first_day() <= day and not (@until is some(last) and last < day)
+}
+
 pub data IncomeCertificate { monthly: Rupees, valid: Period }
 pub data DisabilityCertificate { percent: Percent, valid: Period = always }
 

@@ -113,5 +113,5 @@ fn date_mistake(relative: Relative, pensioner: Pensioner) -> Mistake? {
 // A later certificate replaces an earlier one, so a tie would leave the choice to the order of
 // entry.
 fn start_together(periods: [Period]) -> Bool {
-  Set.of(periods.map(period => period.from)).size < periods.size
+  Set.of(periods.map(period => period.first_day())).size < periods.size
 }

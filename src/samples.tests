@@ -1,4 +1,5 @@
 // Helpers that the other tests share.
+import time { Date }
 import ./family { Family }
 
 pub const sample_scheme_json: [u8] = embed "../examples/scheme.json"
@@ -8,3 +9,5 @@ pub fn family_of(relatives: Str) -> Family {
   pensioner = `{"name": "Ram", "death": {"on": "2026-03-15", "certified": true}}`
   Family.from_json(`{"pensioner": ` + pensioner + `, "relatives": [` + relatives + "]}")
 }
+
+pub fn date(text: Str) -> Date { Date.parse(text) else panic("{text} isn't a date") }

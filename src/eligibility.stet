@@ -1,0 +1,125 @@
+// Judges one relative against one class of a scheme, on one day.
+//
+// A fact that isn't certified decides nothing, either for a claim or against it.
+import json { Json }
+import time { Date }
+import unicode
+import ./facts {
+  Event, MaritalChange, MaritalStatus, Name, Pensioner, Percent, Period, Relative, Rupees,
+}
+import ./scheme { Class }
+
+pub type Verdict =
+  | eligible
+  | pending(missing: List<Text>)  // the names of the documents that would decide it
+  | ineligible(reasons: List<Reason>)
+
+pub type Reason =
+  | not_yet_born
+  | died(Date)
+  | rejected(Date)
+  | too_old
+  | marital_status(MaritalStatus)
+  | income_too_high(Rupees)
+  | no_disability_claimed
+  | disability_too_low(Percent)
+
+pub Verdict is Json
+
+type Outcome = met | unmet(Reason) | needs(Text)
+
+// One condition that's known to be unmet settles a claim, whatever documents are missing.
+pub fn judge(relative: Relative, class: Class, pensioner: Pensioner, on: Date) -> Verdict {
+  var outcomes: List<Outcome> = [
+    if pensioner.death.certified { :met } else { :needs("pensioner's death certificate") },
+    test_birth(relative.birth, class, on),
+    test_alive(relative.death, on),
+    test_not_rejected(relative.rejection, on),
+    test_marital_status(relative, class, on),
+    test_income(relative, class, on),
+    test_disability(relative, class, on),
+  ]
+  outcomes.append(class.papers.map(name => test_paper(relative, name, on)))
+
+  reasons = outcomes.filter_map(outcome => if outcome is :unmet(reason) { reason } else { none })
+  if not reasons.is_empty() { return :ineligible(reasons) }
+  missing = outcomes.filter_map(outcome => if outcome is :needs(name) { copy name } else { none })
+  if missing.is_empty() { :eligible } else { :pending(missing) }
+}
+
+fn test_birth(birth: Event?, class: Class, on: Date) -> Outcome {
+  if birth is some(event) and on < event.on { return :unmet(:not_yet_born) }
+  if class.under_age is none and class.order == :together { return :met }
+  some(Event { on: born, certified: true }) = birth else return :needs("birth certificate")
+  if class.under_age is some(limit) and age(born, on) >= limit { :unmet(:too_old) } else { :met }
+}
+
+// Someone born on 29 February gains a year on 1 March, if the year has no such day.
+fn age(born: Date, on: Date) -> Int {
+  on.year - born.year - Int((on.month, on.day) < (born.month, born.day))
+}
+
+// The pension is still due for the day of the death itself.
+fn test_alive(death: Event?, on: Date) -> Outcome {
+  event = death else return :met
+  if on <= event.on { return :met }
+  if event.certified { :unmet(:died(event.on)) } else { :needs("death certificate") }
+}
+
+fn test_not_rejected(rejection: Event?, on: Date) -> Outcome {
+  event = rejection else return :met
+  if on < event.on { return :met }
+  if event.certified { :unmet(:rejected(event.on)) } else { :needs("rejection order") }
+}
+
+fn test_marital_status(relative: Relative, class: Class, on: Date) -> Outcome {
+  allowed = class.marital_statuses else return :met
+  var status = relative.relation.usual_status
+  if deciding_change(relative, on) is some(change) {
+    if not change.certified { return :needs(change.became.certificate) }
+    status = change.became.status
+  }
+
+  if allowed.has(status) { :met } else { :unmet(:marital_status(status)) }
+}
+
+// A spouse's first change is final, so that losing a later husband doesn't make someone the
+// pensioner's widow again.
+fn deciding_change(relative: Relative, on: Date) -> MaritalChange? {
+  past = relative.marital_changes.filter(change => change.on <= on)
+  if relative.relation.role == :spouse {
+    past.min_by(change => change.on)
+  } else {
+    past.max_by(change => change.on)
+  }
+}
+
+fn test_income(relative: Relative, class: Class, on: Date) -> Outcome {
+  limit = class.income_below else return :met
+  certificate = in_force(relative.income_certificates, each => each.valid, on)
+    else return :needs("income certificate")
+  if certificate.monthly < limit { :met } else { :unmet(:income_too_high(certificate.monthly)) }
+}
+
+fn test_disability(relative: Relative, class: Class, on: Date) -> Outcome {
+  least = class.min_disability else return :met
+  disability = relative.disability else return :unmet(:no_disability_claimed)
+  if disability.since is some(since) and on < since { return :unmet(:no_disability_claimed) }
+  certificate = in_force(disability.certificates, each => each.valid, on)
+    else return :needs("disability certificate")
+  if certificate.percent >= least { :met } else { :unmet(:disability_too_low(certificate.percent)) }
+}
+
+// A later certificate replaces an earlier one for good, even once the later one has expired.
+fn in_force<T: Copy>(certificates: [T], valid: pure fn(T) -> Period, on: Date) -> T? {
+  started = certificates.filter(each => valid(each).first_day() <= on)
+  latest = try started.max_by(each => valid(each).first_day())
+  if valid(latest).covers(on) { latest } else { none }
+}
+
+fn test_paper(relative: Relative, name: Name, on: Date) -> Outcome {
+  key = unicode.name_key(name)
+  is_on_file =
+    relative.papers.any(paper => paper.valid.covers(on) and unicode.name_key(paper.name) == key)
+  if is_on_file { :met } else { :needs(name) }
+}
