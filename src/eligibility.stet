@@ -30,6 +30,12 @@ type Outcome = met | unmet(Reason) | needs(Text)
 
 // One condition that's known to be unmet settles a claim, whatever documents are missing.
 pub fn judge(relative: Relative, class: Class, pensioner: Pensioner, on: Date) -> Verdict {
+  claim if result is :eligible { is_documented(relative, class, pensioner, on) }
+  claim if result is :pending(missing) { missing.size > 0 }
+  claim if result is :ineligible(reasons) {
+    reasons.size > 0 and reasons.all(reason => is_established(reason, relative, class, on))
+  }
+
   var outcomes: List<Outcome> = [
     if pensioner.death.certified { :met } else { :needs("pensioner's death certificate") },
     test_birth(relative.birth, class, on),
@@ -122,4 +128,91 @@ fn test_paper(relative: Relative, name: Name, on: Date) -> Outcome {
   is_on_file =
     relative.papers.any(paper => paper.valid.covers(on) and unicode.name_key(paper.name) == key)
   if is_on_file { :met } else { :needs(name) }
+}
+
+// Nothing is reported that would end the claim, and each condition has a document that supports it.
+pub spec fn is_documented(
+  relative: Relative,
+  class: Class,
+  pensioner: Pensioner,
+  on: Date,
+) -> Bool {
+  pensioner.death.certified
+    and (if relative.death is some(death) { on <= death.on })
+    and (if relative.rejection is some(order) { on < order.on })
+    and (if class.order == :eldest_first { relative.birth is some(birth) and birth.certified })
+    and (if class.under_age is some(limit) {
+      relative.birth is some(birth)
+        and birth.certified
+        and birth.on <= on
+        and not has_turned(limit, birth.on, on)
+    })
+    and (if class.marital_statuses is some(allowed) {
+      allowed.any(status => has_status(relative, status, on))
+    })
+    and (if class.income_below is some(limit) {
+      relative.income_certificates.any(each => is_within(on, each.valid) and each.monthly < limit)
+    })
+    and (if class.min_disability is some(least) {
+      relative.disability is some(disability)
+        and disability.certificates.any(each => is_within(on, each.valid) and each.percent >= least)
+    })
+    and class.papers.all(name => has_paper(relative, name, on))
+}
+
+// A reason rests on a certificate that's on file, or on what was or wasn't claimed. It never rests
+// on a certificate's absence.
+pub spec fn is_established(reason: Reason, relative: Relative, class: Class, on: Date) -> Bool {
+  match reason {
+    :not_yet_born => relative.birth is some(birth) and on < birth.on
+    :died(day) => relative.death == Event { on: day, certified: true } and day < on
+    :rejected(day) => relative.rejection == Event { on: day, certified: true } and day <= on
+    :too_old => class.under_age is some(limit)
+      and relative.birth is some(birth)
+      and birth.certified
+      and has_turned(limit, birth.on, on)
+    :marital_status(status) => class.marital_statuses is some(allowed)
+      and not allowed.has(status)
+      and has_status(relative, status, on)
+    :income_too_high(monthly) => class.income_below is some(limit)
+      and monthly >= limit
+      and relative.income_certificates.any(
+        each => is_within(on, each.valid) and each.monthly == monthly
+      )
+    :no_disability_claimed => class.min_disability is not none
+      and (if relative.disability is some(disability) {
+        disability.since is some(since) and on < since
+      })
+    :disability_too_low(percent) => class.min_disability is some(least)
+      and percent < least
+      and relative.disability is some(disability)
+      and disability.certificates.any(each => is_within(on, each.valid) and each.percent == percent)
+  }
+}
+
+pub spec fn has_turned(years: Int, born: Date, on: Date) -> Bool {
+  (on.year - years) * 10_000 + on.month * 100 + on.day
+    >= born.year * 10_000 + born.month * 100 + born.day
+}
+
+pub spec fn is_within(day: Date, period: Period) -> Bool {
+  (if period.from is some(first) { first <= day })
+    and (if period.until is some(last) { day <= last })
+}
+
+// Either no change is reported by this day, or a certified one gives this status.
+pub spec fn has_status(relative: Relative, status: MaritalStatus, on: Date) -> Bool {
+  if relative.marital_changes.all(change => on < change.on) {
+    status == relative.relation.usual_status
+  } else {
+    relative.marital_changes.any(
+      change => change.certified and change.on <= on and change.became.status == status
+    )
+  }
+}
+
+pub spec fn has_paper(relative: Relative, name: Name, on: Date) -> Bool {
+  relative.papers.any(
+    paper => is_within(on, paper.valid) and unicode.name_key(paper.name) == unicode.name_key(name)
+  )
 }
