@@ -1,8 +1,11 @@
 // Helpers that the other tests share.
 import time { Date }
+import ./facts { Event, Relative }
 import ./family { Family }
+import ./scheme { Scheme }
 
 pub const sample_scheme_json: [u8] = embed "../examples/scheme.json"
+pub const sample_family_json: [u8] = embed "../examples/family.json"
 
 // The family of Ram, who died on 2026-03-15. `relatives` is the inside of a JSON list.
 pub fn family_of(relatives: Str) -> Family {
@@ -11,3 +14,16 @@ pub fn family_of(relatives: Str) -> Family {
 }
 
 pub fn date(text: Str) -> Date { Date.parse(text) else panic("{text} isn't a date") }
+
+pub fn sample_scheme() -> Scheme { Scheme.from_json(sample_scheme_json) }
+pub fn sample_family() -> Family { Family.from_json(sample_family_json) }
+
+// The sample family, with these changes made to its relatives.
+pub fn sample_family_with(change: fn(edit Relative)) -> Family {
+  family = sample_family()
+  var relatives = family.relatives
+  for edit relative in relatives { change(edit relative) }
+  Family(family.pensioner, relatives)
+}
+
+pub fn certified(day: Str) -> Event { Event { on: date(day), certified: true } }

@@ -1,0 +1,72 @@
+import ./facts { Disability, DisabilityCertificate, Event, Paper }
+import ./samples { certified, date, family_of, sample_family, sample_family_with, sample_scheme }
+
+// Writes each award that isn't nothing as paid+held.
+fn awards(family: Family, on: Str, scheme: Scheme = sample_scheme()) -> Text {
+  decide(scheme, family, date(on)).findings
+    .filter(finding => not finding.award.is_nothing())
+    .map(finding => "{finding.name} {finding.award.paid}+{finding.award.held}")
+    .join(", ")
+}
+
+test "the children of a wife who has died take her share" {
+  expect awards(sample_family(), "2026-03-16") == "Uma 1/2+0, Sita 1/2+0"
+}
+
+test "a disabled son's missing certificate doesn't pass his share to his sister" {
+  expect awards(sample_family(), "2026-08-14") == "Mohan 0+1/2, Sita 1/2+0"
+}
+
+test "the certificate settles it, one way or the other" {
+  (percent, expected) = each((40, "Mohan 1/2+0, Sita 1/2+0"), (39, "Uma 1/2+0, Sita 1/2+0"))
+  family = sample_family_with(relative => if relative.name == "Mohan" {
+    relative.disability = Disability { certificates: [DisabilityCertificate { percent }] }
+  })
+
+  expect awards(family, "2026-08-14") == expected
+}
+
+test "twins divide their mother's share, which goes to the other branch when they turn 25" {
+  family = sample_family_with(relative => if relative.name == "Sita" {
+    relative.death = certified("2027-01-01")
+  })
+
+  expect awards(family, "2034-06-09") == "Mohan 0+1/2, Lav 1/4+0, Kush 1/4+0"
+  expect awards(family, "2034-06-10") == "Mohan 0+1"
+}
+
+test "a widow who is only said to have died keeps her children waiting" {
+  family = sample_family_with(relative => if relative.name == "Sita" {
+    relative.death = Event { on: date("2026-04-01") }
+  })
+
+  expect awards(family, "2026-05-01") == "Uma 1/2+0, Sita 0+1/2"
+}
+
+test "a parent is paid only when every branch is empty" {
+  family = sample_family_with(relative => match relative.name {
+    "Kamla" => relative.papers = [Paper { name: "dependency certificate" }]
+    "Lav" => {}
+    else => relative.rejection = certified("2026-03-16")
+  })
+
+  expect awards(family, "2034-06-09") == "Lav 1+0"
+  expect awards(family, "2034-06-10") == "Kamla 1+0"
+}
+
+test "a scheme that pools the branches pays a widow before her stepchildren" {
+  var scheme = sample_scheme()
+  scheme.groups[0].branches = :pooled
+  expect awards(sample_family(), "2026-03-16", scheme) == "Sita 1+0"
+}
+
+test "a child with no date of birth might be the eldest" {
+  family = sample_family_with(relative => if relative.name == "Mohan" { relative.birth = none })
+  expect awards(family, "2026-03-16") == "Mohan 0+1/2, Sita 1/2+0"
+}
+
+test "with no relatives, nothing is awarded" { expect awards(family_of(""), "2026-03-16") == "" }
+
+test "there's no survivor's pension until the day after the death" {
+  expect awards(sample_family(), each("2026-03-15", "1999-01-01")) fails TooEarly { .. }
+}
