@@ -1,0 +1,67 @@
+import ./decision { decide }
+import ./facts { Disability }
+import ./family { Family }
+import ./samples { certified, date, sample_family, sample_family_with, sample_scheme }
+
+fn position(decision: Decision, name: Str) -> Size {
+  decision.findings.find_where(finding => finding.name == name)
+    else panic("nobody is called {name}")
+}
+
+fn decided(family: Family, on: Str) -> Decision { decide(sample_scheme(), family, date(on)) }
+
+fn gainers(decision: Decision, name: Str) -> Text {
+  next_in_line(decision, position(decision, name))
+    .map(payee => "{payee.name} {payee.award.paid}+{payee.award.held}")
+    .join(", ")
+}
+
+fn holdups(decision: Decision) -> Text {
+  List
+    .filled_by(decision.findings.size, person => person)
+    .filter(person => is_holding_up(decision, person))
+    .map(
+      person => "{decision.findings[person].name}: {missing_documents(decision.findings[person]).join(", ")}"
+    )
+    .join("; ")
+}
+
+test "a child waits behind their own branch, and a parent behind every branch" {
+  decision = decided(sample_family(), "2027-01-08")
+  ahead =
+    decision.findings.map(finding => ahead_of(decision, position(decision, finding.name)).join(" "))
+  expect ahead == ["", "", "", "Mohan", "", "Sita", "Sita", "Mohan Uma Sita Lav Kush"]
+}
+
+test "those who are next in line are found for a recipient and for a pending claim" {
+  decision = decided(sample_family(), "2027-01-08")
+  expect gainers(decision, "Sita") == "Lav 1/4+0, Kush 1/4+0"
+  expect gainers(decision, "Mohan") == "Uma 1/2+0"
+  expect gainers(decision, "Uma") == ""
+}
+
+test "the other branches are next in line to the last of a branch" {
+  expect gainers(decided(sample_family(), "2040-01-01"), "Sita") == "Mohan 0+1"
+}
+
+test "a document holds up the decision only if it could change who is paid" {
+  expect holdups(decided(sample_family(), "2026-04-01")) == ""
+  expect holdups(decided(sample_family(), "2027-01-08")) == "Mohan: disability certificate"
+}
+
+test "a pending claim that waits only behind another pending claim is asked for too" {
+  family =
+    sample_family_with(relative => if relative.name == "Uma" { relative.income_certificates = [] })
+  expect holdups(decided(family, "2027-01-08"))
+    == "Mohan: disability certificate; Uma: income certificate"
+}
+
+test "a claim to a better class holds nothing up if the share is hers either way" {
+  family = sample_family_with(relative => match relative.name {
+    "Mohan" => relative.rejection = certified("2026-04-01")
+    "Uma" => relative.disability = Disability {}
+    else => {}
+  })
+
+  expect holdups(decided(family, "2027-01-08")) == ""
+}
