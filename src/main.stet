@@ -1,23 +1,31 @@
 // The command that drives the library. It only reads the two files and prints the answer.
 import cli
 import io
-import json
+import json { Json }
 import system
 import time { Date }
 import ./family { Family }
 import ./report { report_on }
 import ./scheme { Scheme }
-import ./wording { report_text }
+import ./timeline { timeline_of }
+import ./wording { report_text, timeline_text }
 
 // Decides who inherits a survivor's pension.
 data Options {
-  scheme: cli.File,
-  family: cli.File,
-  on: Date,    // the day to decide for, as YYYY-MM-DD
   json: Bool,  // print JSON
+  command: Command,
 }
 
-Options is cli.Cli { scheme as "SCHEME", family as "FAMILY", on as "--on DATE" }
+type Command =
+  | decide(scheme: cli.File, family: cli.File, Day)  // decide the pension for one day
+  | timeline(scheme: cli.File, family: cli.File)     // list each day on which the shares change
+
+data Day {
+  on: Date,  // the day to decide for, as YYYY-MM-DD
+}
+
+Options is cli.Cli { command as "COMMAND" }
+Day is cli.Cli { on as "--on DATE" }
 
 type Refusal { exit_code: u8, message: Text }
 
@@ -29,14 +37,35 @@ fn invalid(file: cli.File, why: Str) -> Refusal {
   Refusal { exit_code: 1, message: "{file.text()}: {why}" }
 }
 
-fn run(options: Options) {
-  scheme_json = read_input(options.scheme)
-  family_json = read_input(options.family)
-  scheme = Scheme.from_json(scheme_json) catch e { fail invalid(options.scheme, "{e}") }
-  family = Family.from_json(family_json) catch e { fail invalid(options.family, "{e}") }
-  report = report_on(scheme, family, options.on) catch e { fail invalid(options.family, "{e}") }
+fn read_scheme(file: cli.File) -> Scheme {
+  source = read_input(file)
+  Scheme.from_json(source) catch e { fail invalid(file, "{e}") }
+}
 
-  output = if options.json { json.pretty(json.encode(report)) + "\n" } else { report_text(report) }
+fn read_family(file: cli.File) -> Family {
+  source = read_input(file)
+  Family.from_json(source) catch e { fail invalid(file, "{e}") }
+}
+
+fn json_text<T: Json>(value: T) -> Text { json.pretty(json.encode(value)) + "\n" }
+
+fn answer(options: Options) -> Text {
+  match options.command {
+    :decide(scheme_file, family_file, day) => {
+      scheme = read_scheme(scheme_file)
+      family = read_family(family_file)
+      report = report_on(scheme, family, day.on) catch e { fail invalid(family_file, "{e}") }
+      if options.json { json_text(report) } else { report_text(report) }
+    }
+    :timeline(scheme_file, family_file) => {
+      stages = timeline_of(read_scheme(scheme_file), read_family(family_file))
+      if options.json { json_text(stages) } else { timeline_text(stages) }
+    }
+  }
+}
+
+fn run(options: Options) {
+  output = answer(options)
   io.with_stdout(add => add(output)) catch e {
     fail Refusal { exit_code: 3, message: "the output is incomplete: {e}" }
   }

@@ -2,9 +2,10 @@
 import server/scenarios { CommandResult, read_file, run_command, start_command, write_file }
 import ./report { Report }
 import ./samples { date, sample_family, sample_family_json, sample_scheme, sample_scheme_json }
+import ./timeline { Stage }
 
 const sample_decision: Str = embed "../examples/decision.txt"
-const decide_sample = "scheme family --on 2027-01-08"
+const decide_sample = "decide scheme family --on 2027-01-08"
 
 fn with_samples(scene: fn()) {
   scenarios.run(main, autostart: false, () => {
@@ -35,6 +36,15 @@ test "the JSON holds the library's report" with scenarios {
   })
 }
 
+test "the timeline is printed as text or JSON" with scenarios {
+  with_samples(() => {
+    stages = timeline_of(sample_scheme(), sample_family())
+    expect run_command("timeline scheme family") == CommandResult { stdout: timeline_text(stages) }
+    expect json.decode_strict<List<Stage>>(run_command("timeline scheme family --json").stdout)
+      == stages
+  })
+}
+
 test "a relative whom the scheme doesn't cover is told why" with scenarios {
   with_samples(() => {
     write_file(
@@ -57,11 +67,11 @@ test "a relative whom the scheme doesn't cover is told why" with scenarios {
 
 test "a mistake is reported with its file, and nothing is decided" with scenarios {
   with_samples(() => {
-    expect run_command("scheme family --on 2026-03-15")
+    expect run_command("decide scheme family --on 2026-03-15")
       == refused(1, "family: the survivor's pension starts only after the death on 2026-03-15")
-    expect run_command("scheme lost --on 2027-01-08")
+    expect run_command("decide scheme lost --on 2027-01-08")
       == refused(2, `"lost": no such file or folder`)
-    expect run_command("scheme family --on 2027-02-29").exit_code == 2
+    expect run_command("decide scheme family --on 2027-02-29").exit_code == 2
 
     edit_file("family", `"name": "Kush"`, `"name": "Lav"`)
     expect run_command(decide_sample) == refused(

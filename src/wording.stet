@@ -1,7 +1,8 @@
-// Puts a report into words.
+// Puts a report or a timeline into words.
 import ./eligibility { Reason, Verdict }
 import ./report { Entry, Portion, Report }
 import ./succession { Payee }
+import ./timeline { Stage }
 
 pub fn report_text(report: Report) -> Text {
   var text = "Survivor's pension of {report.pensioner} on {report.on}\nUnder: {report.scheme}\n"
@@ -17,6 +18,10 @@ pub fn report_text(report: Report) -> Text {
     report.next_in_line.map(each => "after {each.after}: {payees_text(each.successors)}"),
   )
   text + section("Each relative", report.relatives.flat_map(entry_lines))
+}
+
+pub fn timeline_text(stages: [Stage]) -> Text {
+  stages.map(stage => "from {stage.from}: {payees_text(stage.payees)}\n").join("")
 }
 
 fn section(title: Str, lines: List<Text>) -> Text {

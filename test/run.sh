@@ -3,11 +3,11 @@
 set -eu
 examples="$(dirname "$0")/../examples"
 
-"$PROGRAM" "$examples/scheme.json" "$examples/family.json" --on 2027-01-08 > out
+"$PROGRAM" decide "$examples/scheme.json" "$examples/family.json" --on 2027-01-08 > out
 diff "$examples/decision.txt" out
 
 code=0
-"$PROGRAM" "$examples/family.json" "$examples/scheme.json" --on 2027-01-08 > out 2> err || code=$?
+"$PROGRAM" decide "$examples/family.json" "$examples/scheme.json" --on 2027-01-08 > out 2> err || code=$?
 test "$code" = 1
 test ! -s out
 grep -q family.json err
