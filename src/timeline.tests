@@ -1,4 +1,8 @@
-import ./facts { Paper }
+import time { days_between }
+import ./facts {
+  Disability, DisabilityCertificate, Event, IncomeCertificate, MaritalChange, Paper, Relation,
+  always,
+}
 import ./samples { certified, date, family_of, sample_family, sample_family_with, sample_scheme }
 import ./wording { timeline_text }
 
@@ -44,4 +48,81 @@ test "dates beyond the calendar never arrive" {
   })
 
   expect lines(family, scheme) == ["from 2026-03-16: Mohan 1/2, Sita 1/2"]
+}
+
+type Offset = Int where 0 <= it <= 12
+
+// Each of these puts one dated fact on a relative, within a fortnight of the pensioner's death.
+type Fact =
+  | born(Offset)
+  | turns_25(Offset)
+  | dies(Offset)
+  | rejected(Offset)
+  | marries(Offset)
+  | income_for(Offset, Offset)
+  | paper_for(Offset, Offset)
+  | disabled_since(Offset)
+  | disability_certified_for(Offset, Offset)
+
+type Who = wife | son | mother
+
+fn day_at(offset: Int) -> Date {
+  date("2026-03-16").plus_days(offset) else panic("that's in 2026")
+}
+
+fn event_at(offset: Int) -> Event { Event { on: day_at(offset), certified: true } }
+
+fn between(a: Int, b: Int) -> Period {
+  Period { from: day_at(min(a, b)), until: day_at(max(a, b)) }
+}
+
+fn record(edit relative: Relative, fact: Fact) {
+  match fact {
+    :born(at) => {
+      relative.birth = event_at(at)
+      relative.death = none
+    }
+    :turns_25(at) => relative.birth = Event {
+      on: Date { ..day_at(at), year: 2001 },
+      certified: true,
+    }
+    :dies(at) => relative.death = event_at(
+      max(at, if relative.birth is some(birth) { days_between(day_at(0), birth.on) } else { 0 })
+    )
+    :rejected(at) => relative.rejection = event_at(at)
+    :marries(at) => relative.marital_changes = [
+      MaritalChange { became: :married, on: day_at(at), certified: true },
+    ]
+    :income_for(a, b) =>
+      relative.income_certificates = [IncomeCertificate { monthly: 0, valid: between(a, b) }]
+    :paper_for(a, b) => for edit paper in relative.papers { paper.valid = between(a, b) }
+    :disabled_since(at) => relative.disability = Disability { since: day_at(at) }
+    :disability_certified_for(a, b) => relative.disability = Disability {
+      certificates: [DisabilityCertificate { percent: 80, valid: between(a, b) }],
+    }
+  }
+}
+
+test "on every day, the stage in force is that day's decision" (facts: List<(Who, Fact)>) {
+  var relatives = Who.all.map(who => Relative {
+    name: who.name,
+    relation: Relation.from_name(who.name) else panic("each is a relation"),
+    other_parent: if who == :son { "Ram" } else { none },
+    birth: certified("1980-01-01"),
+    income_certificates: [IncomeCertificate { monthly: 0, valid: always }],
+    papers: [Paper { name: "proof of marriage" }, Paper { name: "dependency certificate" }],
+  })
+
+  for (who, fact) in facts { record(edit relatives[Int(who)], fact) }
+
+  scheme = sample_scheme()
+  family = Family(family_of("").pensioner, relatives)
+  stages = timeline_of(scheme, family)
+  for offset in 0..15 {
+    day = day_at(offset)
+    stage =
+      stages.last_where(each => each.from <= day) else panic("the first stage is on the first day")
+    awarded = decide(scheme, family, day).findings.filter(each => not each.award.is_nothing())
+    expect stage.payees == awarded.map(each => Payee { name: each.name, award: each.award })
+  }
 }
