@@ -54,7 +54,10 @@ pub fn judge(relative: Relative, class: Class, pensioner: Pensioner, on: Date) -
 }
 
 fn test_birth(birth: Event?, class: Class, on: Date) -> Outcome {
-  if birth is some(event) and on < event.on { return :unmet(:not_yet_born) }
+  if birth is some(event) and on < event.on {
+    return if event.certified { :unmet(:not_yet_born) } else { :needs("birth certificate") }
+  }
+
   if class.under_age is none and class.order == :together { return :met }
   some(Event { on: born, certified: true }) = birth else return :needs("birth certificate")
   if class.under_age is some(limit) and age(born, on) >= limit { :unmet(:too_old) } else { :met }
@@ -164,7 +167,7 @@ pub spec fn is_documented(
 // on a certificate's absence.
 pub spec fn is_established(reason: Reason, relative: Relative, class: Class, on: Date) -> Bool {
   match reason {
-    :not_yet_born => relative.birth is some(birth) and on < birth.on
+    :not_yet_born => relative.birth is some(birth) and birth.certified and on < birth.on
     :died(day) => relative.death == Event { on: day, certified: true } and day < on
     :rejected(day) => relative.rejection == Event { on: day, certified: true } and day <= on
     :too_old => class.under_age is some(limit)

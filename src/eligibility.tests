@@ -31,6 +31,8 @@ test "a birth certificate is needed only where age or order of birth matters" {
 test "a child born after the pensioner's death qualifies from birth" {
   born = `"birth": {"on": "2026-09-01", "certified": true}`
   expect verdict(anyone, born, "2026-08-31") == :ineligible([:not_yet_born])
+  expect verdict(anyone, born.replace("true", "false"), "2026-08-31")
+    == :pending(["birth certificate"])
   expect verdict(anyone, born, "2026-09-01") == :eligible
 }
 
