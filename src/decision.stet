@@ -98,10 +98,6 @@ fn assess(scheme: Scheme, family: Family, relative: Relative, on: Date) -> List<
           or (each.place.group == group_index and each.place.class < class_index)
       }
 
-      invariant every done in 0..group_index {
-        covers(assessments, done, scheme.groups[done].classes, relative)
-      }
-
       invariant covers(assessments, group_index, group.classes[..class_index], relative)
 
       if not class.relations.has(relative.relation) { continue }

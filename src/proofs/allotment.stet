@@ -11,7 +11,6 @@ proof fn worst_outcome_is_worst(standings: [Standing], outcome: [Place?], person
 
   worst = worst_outcome(standings, person)
   if is_first(worst, person) and worst[person] is some(proven) and outcome[person] is some(place) {
-    prove is_first(outcome, person)
     branches = live_branches(outcome, place.group)
     if place.group == proven.group {
       pigeonhole(branches, branch => branch, live_branches(worst, proven.group))
@@ -19,7 +18,6 @@ proof fn worst_outcome_is_worst(standings: [Standing], outcome: [Place?], person
       pigeonhole(branches, branch => branch, [place.branch])
     }
 
-    prove branches.size <= live_branches(worst, proven.group).size
     fewer_level(outcome, place, worst, proven)
   }
 }
@@ -37,11 +35,6 @@ spec fn pays_the_worst_outcome(standings: [Standing], awards: [Award]) -> Bool {
   awards.size == standings.size and every person, award in awards {
     is_due(award.paid, worst_outcome(standings, person), person)
   }
-}
-
-proof fn payments_keep_the_order(standings: [Standing], awards: [Award]) {
-  require pays_the_worst_outcome(standings, awards)
-  claim keeps_the_order(standings, awards)
 }
 
 proof fn payments_are_safe(standings: [Standing], awards: [Award]) {

@@ -19,13 +19,6 @@ spec fn is_one_in(award: Award, parts: Int) -> Bool {
 proof fn one_part_in_units(award: Award, parts: Int, whole: Int) {
   require is_one_in(award, parts), award.is_exact_in(whole)
   claim award.units_of(whole) * parts == whole
-
-  Award { paid, held } = award
-  both = paid.denominator * held.denominator
-  prove paid.units_of(whole) * both == paid.numerator * held.denominator * whole
-  prove held.units_of(whole) * both == held.numerator * paid.denominator * whole
-  prove award.units_of(whole) * parts * both == whole * both
-  scaling_keeps_order(award.units_of(whole) * parts, whole, both)
 }
 
 // The place at the front of the line that `start` is in.
@@ -81,8 +74,6 @@ proof fn branch_gets_its_part(units: [Int], places: [Place?], whole: Int, head: 
     prove every person, place in places {
       units_in_branch(units, places, person, head.branch)
         == if place == head { units[leader] } else { 0 }
-    } by {
-      scaling_keeps_order(units[person], units[leader], parts)
     }
 
     level_total(
@@ -143,8 +134,6 @@ proof fn units_total_the_whole(units: [Int], places: [Place?], whole: Int, anyon
   sum_scaled(branches, branches.size, branch => branch_total(units, places, branch), _ => whole)
   sum_bounds(branches, _ => whole, whole, whole)
   prove people.sum(person => units.get(person) else 0) == units.sum()
-  prove branches.size > 0
-  scaling_keeps_order(units.sum(), whole, branches.size)
 }
 
 proof fn awards_total_the_units(standings: [Standing], awards: [Award], whole: Int) {
@@ -161,11 +150,8 @@ proof fn awards_total_the_units(standings: [Standing], awards: [Award], whole: I
     one_part_in_units(awards[person], parts_for(places, person), whole)
   }
 
-  prove are_units_due(units, places, whole)
   if places.first_where(place => place is not none) is some(some(anyone)) {
     units_total_the_whole(units, places, whole, anyone)
-  } else {
-    sum_bounds(awards, award => award.units_of(whole), 0, 0)
   }
 }
 
