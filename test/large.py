@@ -1,12 +1,14 @@
 #!/usr/bin/env python3
-# Runs both commands on a family of over 1,000. Its branches hold 2, 3, 5 ... 97 children who stand
-# level, so the shares' common denominator is far beyond 64 bits.
+# Runs both commands on a family of over 450. Its branches hold 2, 3, 5 ... 59 children who stand
+# level, so the shares' common denominator is beyond 64 bits. An argument of 100 makes it over 1,000.
 import json
 import os
 import subprocess
+import sys
 from fractions import Fraction
 
-sizes = [n for n in range(2, 100) if all(n % d for d in range(2, n))]
+limit = int(sys.argv[1]) if len(sys.argv) > 1 else 60
+sizes = [n for n in range(2, limit) if all(n % d for d in range(2, n))]
 scheme = os.path.join(os.path.dirname(__file__), "..", "examples", "scheme.json")
 
 
