@@ -21,3 +21,22 @@ SPEC.md names no scheme and no file format. These are the choices that its owner
    pension is either paid or held.
 6. Whenever a share is held, the decision names a document that's holding it up.
 7. The order in which a clerk enters the relatives makes no difference to anyone's share.
+
+## Other rules
+- The pension starts on the day after the pensioner's death, and every claim is pending until that
+  death is certified.
+- A relative's death ends their claim from the next day. Any other event counts from its own day.
+- Someone born on 29 February reaches an age limit on 1 March, in a year with no such day.
+- A birth certificate is needed only for an age limit, for order of birth, or to rule someone out as
+  not yet born.
+- Until a change is entered, a spouse is widowed, a parent is married and anyone else is unmarried.
+- A spouse's divorce from the pensioner, or remarriage, is final. For anyone else, the latest change
+  counts. While the change that counts is uncertified, a class that asks for a marital status is pending.
+- An income or disability certificate replaces any that started earlier, even after it has expired.
+  So a later entry is needed for each renewal, and the timeline shows a share as held until then.
+- Someone who is eligible in one class and pending in an earlier one is paid what's theirs either way.
+- A missing document is a holdup unless someone ahead is already eligible, or its owner already has
+  all that it could give them. The others are listed only under that relative.
+- Next in line means those who would gain if that person stopped qualifying on the day decided.
+- Names of people and papers match in any case, and ignoring spaces at either end.
+- A file with an unknown field or contradictory entries is refused, and nothing is decided.
