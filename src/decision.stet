@@ -137,7 +137,8 @@ fn standing_from(assessments: [Assessment]) -> Standing {
 }
 
 // In every class that's open to them, someone who isn't ruled out keeps that place or a better one.
-// They have a proven place only in a class whose documents they have.
+// They have a proven place only in a class whose documents they have, and no place at all in one
+// that rules them out.
 spec fn follows_the_verdicts(
   standing: Standing,
   scheme: Scheme,
@@ -150,6 +151,11 @@ spec fn follows_the_verdicts(
       and class.relations.has(relative.relation)
       and is_documented(relative, class, family.pensioner, on)
   })
+    and (if standing.claimed is some(place) {
+      class_at(scheme, place) is some(class)
+        and class.relations.has(relative.relation)
+        and judge(relative, class, family.pensioner, on) is not :ineligible(_)
+    })
     and every group_index, group in scheme.groups {
       every class_index, class in group.classes {
         if class.relations.has(relative.relation) {
