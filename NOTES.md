@@ -33,7 +33,7 @@ SPEC.md names no scheme and no file format. These are the choices that its owner
 - A spouse's divorce from the pensioner, or remarriage, is final. For anyone else, the latest change
   counts. While the change that counts is uncertified, a class that asks for a marital status is pending.
 - An income or disability certificate replaces any that started earlier, even after it has expired.
-  So a later entry is needed for each renewal, and the timeline shows a share as held until then.
+- The timeline assumes no renewals, so it shows a share as held from the day after a document expires.
 - Someone who is eligible in one class and pending in an earlier one is paid what's theirs either way.
 - A missing document is a holdup unless someone ahead is already eligible, or its owner already has
   all that it could give them. The others are listed only under that relative.
