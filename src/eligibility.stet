@@ -5,7 +5,8 @@ import json { Json }
 import time { Date }
 import unicode
 import ./facts {
-  Event, MaritalChange, MaritalStatus, Name, Pensioner, Percent, Period, Relative, Rupees,
+  Disability, DisabilityCertificate, Event, IncomeCertificate, MaritalChange, MaritalStatus, Name,
+  Pensioner, Percent, Period, Relative, Rupees, earliest_date,
 }
 import ./scheme { Class }
 
@@ -141,24 +142,27 @@ pub spec fn is_documented(
   on: Date,
 ) -> Bool {
   pensioner.death.certified
+    and (if relative.birth is some(birth) { birth.on <= on })
     and (if relative.death is some(death) { on <= death.on })
     and (if relative.rejection is some(order) { on < order.on })
     and (if class.order == :eldest_first { relative.birth is some(birth) and birth.certified })
     and (if class.under_age is some(limit) {
-      relative.birth is some(birth)
-        and birth.certified
-        and birth.on <= on
-        and not has_turned(limit, birth.on, on)
+      relative.birth is some(birth) and birth.certified and not has_turned(limit, birth.on, on)
     })
     and (if class.marital_statuses is some(allowed) {
       allowed.any(status => has_status(relative, status, on))
     })
     and (if class.income_below is some(limit) {
-      relative.income_certificates.any(each => is_within(on, each.valid) and each.monthly < limit)
+      relative.income_certificates.any(
+        each => is_current_income(each, relative, on) and each.monthly < limit
+      )
     })
     and (if class.min_disability is some(least) {
       relative.disability is some(disability)
-        and disability.certificates.any(each => is_within(on, each.valid) and each.percent >= least)
+        and (if disability.since is some(since) { since <= on })
+        and disability.certificates.any(
+          each => is_current_disability(each, disability, on) and each.percent >= least
+        )
     })
     and class.papers.all(name => has_paper(relative, name, on))
 }
@@ -180,7 +184,7 @@ pub spec fn is_established(reason: Reason, relative: Relative, class: Class, on:
     :income_too_high(monthly) => class.income_below is some(limit)
       and monthly >= limit
       and relative.income_certificates.any(
-        each => is_within(on, each.valid) and each.monthly == monthly
+        each => is_current_income(each, relative, on) and each.monthly == monthly
       )
     :no_disability_claimed => class.min_disability is not none
       and (if relative.disability is some(disability) {
@@ -189,7 +193,9 @@ pub spec fn is_established(reason: Reason, relative: Relative, class: Class, on:
     :disability_too_low(percent) => class.min_disability is some(least)
       and percent < least
       and relative.disability is some(disability)
-      and disability.certificates.any(each => is_within(on, each.valid) and each.percent == percent)
+      and disability.certificates.any(
+        each => is_current_disability(each, disability, on) and each.percent == percent
+      )
   }
 }
 
@@ -203,14 +209,58 @@ pub spec fn is_within(day: Date, period: Period) -> Bool {
     and (if period.until is some(last) { day <= last })
 }
 
-// Either no change is reported by this day, or a certified one gives this status.
+// A certificate is current if it covers the day, and no other of its kind has replaced it.
+pub spec fn is_current_income(
+  certificate: IncomeCertificate,
+  relative: Relative,
+  on: Date,
+) -> Bool {
+  is_within(on, certificate.valid)
+    and not relative.income_certificates.any(other => replaces(other.valid, certificate.valid, on))
+}
+
+pub spec fn is_current_disability(
+  certificate: DisabilityCertificate,
+  disability: Disability,
+  on: Date,
+) -> Bool {
+  is_within(on, certificate.valid)
+    and not disability.certificates.any(other => replaces(other.valid, certificate.valid, on))
+}
+
+// It doesn't matter whether the later one has expired.
+pub spec fn replaces(later: Period, earlier: Period, on: Date) -> Bool {
+  later.from is some(start) and (earlier.from else earliest_date) < start <= on
+}
+
+// Either no change is reported by this day, or the one that counts is certified and gives this
+// status. The statuses are spelled out here, so that a slip in the tables of facts.stet is caught.
 pub spec fn has_status(relative: Relative, status: MaritalStatus, on: Date) -> Bool {
   if relative.marital_changes.all(change => on < change.on) {
-    status == relative.relation.usual_status
+    status == match relative.relation {
+      :wife | :husband => MaritalStatus.widowed
+      :mother | :father => :married
+      :partner | :son | :daughter | :brother | :sister => :unmarried
+    }
   } else {
     relative.marital_changes.any(
-      change => change.certified and change.on <= on and change.became.status == status
+      change => counts(change, relative, on)
+        and change.certified
+        and (change.became, status) is (:married, :married)
+          | (:divorced, :divorced)
+          | (:widowed, :widowed)
     )
+  }
+}
+
+// Of the changes up to this day, a spouse's first counts, and anyone else's latest.
+pub spec fn counts(change: MaritalChange, relative: Relative, on: Date) -> Bool {
+  change.on <= on and every other in relative.marital_changes {
+    if relative.relation is :wife | :husband {
+      change.on <= other.on
+    } else {
+      not (change.on < other.on <= on)
+    }
   }
 }
 

@@ -53,7 +53,7 @@ test "a certified rejection settles a claim that lacks documents" {
     == :pending(["rejection order", "affidavit"])
 }
 
-test "a daughter's latest marital change counts, and a spouse's first" {
+test "a spouse's first marital change counts, and anyone else's latest" {
   class = Class { ..anyone, marital_statuses: [:unmarried, :widowed] }
   changes = `
     "marital_changes": [
@@ -62,13 +62,24 @@ test "a daughter's latest marital change counts, and a spouse's first" {
     ]
     `
   married = Verdict.ineligible([:marital_status(:married)])
-  relation = each("daughter", "wife")
+  relation = each("daughter", "partner", "wife", "husband")
   expect verdict(class, changes, "2027-12-31", relation) == :eligible
   expect verdict(class, changes, "2028-01-01", relation) == married
   expect verdict(class, changes, "2030-01-01", relation)
-    == if relation == "wife" { married } else { :eligible }
+    == if relation is "wife" | "husband" { married } else { :eligible }
   expect verdict(class, changes.replace("true", "false"), "2028-01-01", relation)
     == :pending(["marriage certificate"])
+}
+
+test "until a change is entered, a spouse is widowed, a parent married and anyone else unmarried" {
+  (relation, status) = each(
+    (each("wife", "husband"), MaritalStatus.widowed),
+    (each("mother", "father"), :married),
+    (each("partner", "son", "daughter", "brother", "sister"), :unmarried),
+  )
+  asked = each(MaritalStatus.all)
+  expect verdict(Class { ..anyone, marital_statuses: [asked] }, "", "2027-01-01", relation)
+    == if asked == status { :eligible } else { :ineligible([:marital_status(status)]) }
 }
 
 test "income is judged by the latest certificate, while that's valid" {
