@@ -37,7 +37,56 @@ pub fn judge(relative: Relative, class: Class, pensioner: Pensioner, on: Date) -
     reasons.size > 0 and reasons.all(reason => is_established(reason, relative, class, on))
   }
 
-  var outcomes: List<Outcome> = [
+  // Nobody is kept waiting once the papers on file decide their claim, or for a document that isn't
+  // missing. No reason or missing document is left out. In a Family, nobody has ties.
+  claim if relative.has_no_ties() and is_documented(relative, class, pensioner, on) {
+    result is :eligible
+  }
+
+  claim every reason: Reason {
+    if relative.has_no_ties() and is_established(reason, relative, class, on) {
+      result is :ineligible(reasons) and reasons.has(reason)
+    }
+  }
+
+  claim every document: Text {
+    if relative.has_no_ties() and result is :pending(missing) {
+      missing.has(document) == is_missing(document, relative, class, pensioner, on)
+    }
+  }
+
+  outcomes = test_conditions(relative, class, pensioner, on)
+  reasons = outcomes.filter_map(outcome => if outcome is :unmet(reason) { reason } else { none })
+  if not reasons.is_empty() { return :ineligible(reasons) }
+  missing = outcomes.filter_map(outcome => if outcome is :needs(name) { copy name } else { none })
+  if missing.is_empty() { :eligible } else { :pending(missing) }
+}
+
+fn test_conditions(
+  relative: Relative,
+  class: Class,
+  pensioner: Pensioner,
+  on: Date,
+) -> List<Outcome> {
+  claim if result.all(outcome => outcome is :met) { is_documented(relative, class, pensioner, on) }
+  claim every outcome in result { is_grounded(outcome, relative, class, pensioner, on) }
+  claim if relative.has_no_ties() and is_documented(relative, class, pensioner, on) {
+    result.all(outcome => outcome is :met)
+  }
+
+  claim every reason: Reason {
+    if relative.has_no_ties() and is_established(reason, relative, class, on) {
+      result.has(:unmet(reason))
+    }
+  }
+
+  claim every document: Text {
+    if relative.has_no_ties() and is_missing(document, relative, class, pensioner, on) {
+      result.has(:needs(document))
+    }
+  }
+
+  outcomes: List<Outcome> = [
     if pensioner.death.certified { :met } else { :needs("pensioner's death certificate") },
     test_birth(relative.birth, class, on),
     test_alive(relative.death, on),
@@ -46,12 +95,19 @@ pub fn judge(relative: Relative, class: Class, pensioner: Pensioner, on: Date) -
     test_income(relative, class, on),
     test_disability(relative, class, on),
   ]
-  outcomes.append(class.papers.map(name => test_paper(relative, name, on)))
+  prove every outcome in outcomes { is_grounded(outcome, relative, class, pensioner, on) }
 
-  reasons = outcomes.filter_map(outcome => if outcome is :unmet(reason) { reason } else { none })
-  if not reasons.is_empty() { return :ineligible(reasons) }
-  missing = outcomes.filter_map(outcome => if outcome is :needs(name) { copy name } else { none })
-  if missing.is_empty() { :eligible } else { :pending(missing) }
+  papers = class.papers.map(name => test_paper(relative, name, on))
+  prove every outcome in papers { is_grounded(outcome, relative, class, pensioner, on) }
+  prove every reason: Reason {
+    if relative.has_no_ties() and is_established(reason, relative, class, on) {
+      outcomes.has(:unmet(reason))
+    }
+  } by {
+    cases reason
+  }
+
+  outcomes + papers
 }
 
 fn test_birth(birth: Event?, class: Class, on: Date) -> Outcome {
@@ -83,6 +139,21 @@ fn test_not_rejected(rejection: Event?, on: Date) -> Outcome {
 }
 
 fn test_marital_status(relative: Relative, class: Class, on: Date) -> Outcome {
+  claim match result {
+    :met => meets_marital_status(relative, class, on)
+    :unmet(reason) => is_established(reason, relative, class, on)
+    :needs(document) =>
+      class.marital_statuses is not none and lacks_marital_proof(document, relative, on)
+  }
+
+  claim every reason: Reason {
+    if reason is :marital_status(_)
+        and relative.has_no_ties()
+        and is_established(reason, relative, class, on) {
+      result == :unmet(reason)
+    }
+  }
+
   allowed = class.marital_statuses else return :met
   var status = relative.relation.usual_status
   if deciding_change(relative, on) is some(change) {
@@ -96,6 +167,11 @@ fn test_marital_status(relative: Relative, class: Class, on: Date) -> Outcome {
 // A spouse's first change is final, so that losing a later husband doesn't make someone the
 // pensioner's widow again.
 fn deciding_change(relative: Relative, on: Date) -> MaritalChange? {
+  claim (result is none) == relative.marital_changes.all(change => on < change.on)
+  claim if result is some(change) {
+    relative.marital_changes.has(change) and counts(change, relative, on)
+  }
+
   past = relative.marital_changes.filter(change => change.on <= on)
   if relative.relation.role == :spouse {
     past.min_by(change => change.on)
@@ -105,6 +181,21 @@ fn deciding_change(relative: Relative, on: Date) -> MaritalChange? {
 }
 
 fn test_income(relative: Relative, class: Class, on: Date) -> Outcome {
+  claim match result {
+    :met => meets_income(relative, class, on)
+    :unmet(reason) => is_established(reason, relative, class, on)
+    :needs(document) => document == "income certificate"
+      and (if relative.has_no_ties() { lacks_income_certificate(relative, class, on) })
+  }
+
+  claim every reason: Reason {
+    if reason is :income_too_high(_)
+        and relative.has_no_ties()
+        and is_established(reason, relative, class, on) {
+      result == :unmet(reason)
+    }
+  }
+
   limit = class.income_below else return :met
   certificate = in_force(relative.income_certificates, each => each.valid, on)
     else return :needs("income certificate")
@@ -112,6 +203,21 @@ fn test_income(relative: Relative, class: Class, on: Date) -> Outcome {
 }
 
 fn test_disability(relative: Relative, class: Class, on: Date) -> Outcome {
+  claim match result {
+    :met => meets_disability(relative, class, on)
+    :unmet(reason) => is_established(reason, relative, class, on)
+    :needs(document) => document == "disability certificate"
+      and (if relative.has_no_ties() { lacks_disability_certificate(relative, class, on) })
+  }
+
+  claim every reason: Reason {
+    if reason is :no_disability_claimed | :disability_too_low(_)
+        and relative.has_no_ties()
+        and is_established(reason, relative, class, on) {
+      result == :unmet(reason)
+    }
+  }
+
   least = class.min_disability else return :met
   disability = relative.disability else return :unmet(:no_disability_claimed)
   if disability.since is some(since) and on < since { return :unmet(:no_disability_claimed) }
@@ -149,22 +255,34 @@ pub spec fn is_documented(
     and (if class.under_age is some(limit) {
       relative.birth is some(birth) and birth.certified and not has_turned(limit, birth.on, on)
     })
-    and (if class.marital_statuses is some(allowed) {
-      allowed.any(status => has_status(relative, status, on))
-    })
-    and (if class.income_below is some(limit) {
-      relative.income_certificates.any(
-        each => is_current_income(each, relative, on) and each.monthly < limit
-      )
-    })
-    and (if class.min_disability is some(least) {
-      relative.disability is some(disability)
-        and (if disability.since is some(since) { since <= on })
-        and disability.certificates.any(
-          each => is_current_disability(each, disability, on) and each.percent >= least
-        )
-    })
+    and meets_marital_status(relative, class, on)
+    and meets_income(relative, class, on)
+    and meets_disability(relative, class, on)
     and class.papers.all(name => has_paper(relative, name, on))
+}
+
+pub spec fn meets_marital_status(relative: Relative, class: Class, on: Date) -> Bool {
+  if class.marital_statuses is some(allowed) {
+    allowed.any(status => has_status(relative, status, on))
+  }
+}
+
+pub spec fn meets_income(relative: Relative, class: Class, on: Date) -> Bool {
+  if class.income_below is some(limit) {
+    relative.income_certificates.any(
+      each => is_current_income(each, relative, on) and each.monthly < limit
+    )
+  }
+}
+
+pub spec fn meets_disability(relative: Relative, class: Class, on: Date) -> Bool {
+  if class.min_disability is some(least) {
+    relative.disability is some(disability)
+      and (if disability.since is some(since) { since <= on })
+      and disability.certificates.any(
+        each => is_current_disability(each, disability, on) and each.percent >= least
+      )
+  }
 }
 
 // A reason rests on a certificate that's on file, or on what was or wasn't claimed. It never rests
@@ -193,9 +311,81 @@ pub spec fn is_established(reason: Reason, relative: Relative, class: Class, on:
     :disability_too_low(percent) => class.min_disability is some(least)
       and percent < least
       and relative.disability is some(disability)
+      and (if disability.since is some(since) { since <= on })
       and disability.certificates.any(
         each => is_current_disability(each, disability, on) and each.percent == percent
       )
+  }
+}
+
+// This class needs the document, or something that's reported does, and no valid one is on file.
+pub spec fn is_missing(
+  document: Str,
+  relative: Relative,
+  class: Class,
+  pensioner: Pensioner,
+  on: Date,
+) -> Bool {
+  (document == "pensioner's death certificate" and not pensioner.death.certified)
+    or (document == "birth certificate" and lacks_birth_certificate(relative.birth, class, on))
+    or (document == "death certificate"
+      and relative.death is some(death)
+      and not death.certified
+      and death.on < on)
+    or (document == "rejection order"
+      and relative.rejection is some(order)
+      and not order.certified
+      and order.on <= on)
+    or (class.marital_statuses is not none and lacks_marital_proof(document, relative, on))
+    or (document == "income certificate" and lacks_income_certificate(relative, class, on))
+    or (document == "disability certificate" and lacks_disability_certificate(relative, class, on))
+    or class.papers.any(name => name == document and not has_paper(relative, name, on))
+}
+
+pub spec fn lacks_birth_certificate(birth: Event?, class: Class, on: Date) -> Bool {
+  is_asked_for = class.under_age is not none or class.order == :eldest_first
+  if birth is some(event) {
+    not event.certified and (is_asked_for or on < event.on)
+  } else {
+    is_asked_for
+  }
+}
+
+pub spec fn lacks_marital_proof(document: Str, relative: Relative, on: Date) -> Bool {
+  relative.marital_changes.any(
+    change => counts(change, relative, on) and not change.certified and match change.became {
+      :married => document == "marriage certificate"
+      :divorced => document == "divorce decree"
+      :widowed => document == "spouse's death certificate"
+    }
+  )
+}
+
+pub spec fn lacks_income_certificate(relative: Relative, class: Class, on: Date) -> Bool {
+  class.income_below is not none
+    and not relative.income_certificates.any(each => is_current_income(each, relative, on))
+}
+
+pub spec fn lacks_disability_certificate(relative: Relative, class: Class, on: Date) -> Bool {
+  class.min_disability is not none
+    and relative.disability is some(disability)
+    and (if disability.since is some(since) { since <= on })
+    and not disability.certificates.any(each => is_current_disability(each, disability, on))
+}
+
+spec fn is_grounded(
+  outcome: Outcome,
+  relative: Relative,
+  class: Class,
+  pensioner: Pensioner,
+  on: Date,
+) -> Bool {
+  match outcome {
+    :met => true
+    :unmet(reason) => is_established(reason, relative, class, on)
+    :needs(document) => if relative.has_no_ties() {
+      is_missing(document, relative, class, pensioner, on)
+    }
   }
 }
 

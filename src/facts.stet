@@ -80,5 +80,14 @@ pub data Relative {
   papers: List<Paper> = [],
 }
 
+// No two marital changes have one date, and no two certificates of a kind start on one day.
+pub spec fn Relative.has_no_ties(self) -> Bool {
+  @marital_changes.all_distinct(change => change.on)
+    and @income_certificates.all_distinct(each => each.valid.first_day())
+    and (if @disability is some(disability) {
+      disability.certificates.all_distinct(each => each.valid.first_day())
+    })
+}
+
 pub Pensioner is Json
 pub Relative is Json

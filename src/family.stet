@@ -8,6 +8,7 @@ pub type Family {
   pub readonly relatives: List<Relative>,
   by_name: Map<Text, Size>,
 }
+  claim every relative in @relatives { relative.has_no_ties() }
 
 pub table Mistake             | advice: Str {
   repeated_name               | "someone else has this name, so add something that tells them apart"
@@ -38,15 +39,15 @@ pub fn Family.new(take pensioner: Pensioner, take relatives: List<Relative>) -> 
     by_name[key] = index
   }
 
-  family = Family { pensioner, relatives, by_name }
-  for relative in family.relatives {
-    if (family.parentage_mistake(relative) else date_mistake(relative, family.pensioner))
+  for relative in relatives {
+    if (parentage_mistake(relative, pensioner, relatives, by_name)
+          else date_mistake(relative, pensioner))
         is some(mistake) {
       fail InvalidFamily { name: relative.name, mistake }
     }
   }
 
-  family
+  Family { pensioner, relatives, by_name }
 }
 
 data Entries { pensioner: Pensioner, relatives: List<Relative> }
@@ -67,26 +68,34 @@ pub fn Family.branch_head(self, relative: Relative) -> Size? {
 
 // A parent that's left out or misspelled would start a new branch, and take a share from the
 // others.
-fn Family.parentage_mistake(self, relative: Relative) -> Mistake? {
+fn parentage_mistake(
+  relative: Relative,
+  pensioner: Pensioner,
+  relatives: [Relative],
+  by_name: Map<Text, Size>,
+) -> Mistake? {
   if relative.relation.role != :child {
     return if relative.other_parent is none { none } else { :not_a_child }
   }
 
   parent = relative.other_parent else {
-    has_branches = @relatives.any(other => other.relation.heads_a_branch())
+    has_branches = relatives.any(other => other.relation.heads_a_branch())
     return if has_branches { :no_other_parent } else { none }
   }
 
-  is_known = if @branch_head(relative) is some(head) {
-    @relatives[head].relation.heads_a_branch()
+  key = unicode.name_key(parent)
+  is_known = if by_name.get(key) is some(head) {
+    relatives[head].relation.heads_a_branch()
   } else {
-    unicode.name_key(parent) == unicode.name_key(@pensioner.name)
+    key == unicode.name_key(pensioner.name)
   }
 
   if is_known { none } else { :unknown_other_parent }
 }
 
 fn date_mistake(relative: Relative, pensioner: Pensioner) -> Mistake? {
+  claim if result is none { relative.has_no_ties() }
+
   if relative.birth is some(birth) and relative.death is some(death) and death.on < birth.on {
     return :death_before_birth
   }
