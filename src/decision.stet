@@ -1,11 +1,13 @@
 // The library's entry point: decides a family's pension for one day.
 import time { Date }
 import ./allotment { Award, Standing, allot, keeps_the_order, never_overpays, totals_the_pension }
-import ./eligibility { Verdict, is_documented, judge }
-import ./facts { Name, Relative, earliest_date }
-import ./family { Family }
+import ./eligibility { Verdict, is_documented, is_right_verdict, is_ruled_out, judge }
+import ./facts { Name, Relative }
+import ./family { Family, is_same_name }
 import ./priority { Place }
 import ./scheme { Class, Scheme }
+
+part proofs/decision
 
 // How a relative fares in one class that's open to their relation.
 pub data Assessment { class: Name, place: Place, verdict: Verdict }
@@ -40,23 +42,12 @@ pub TooEarly is Shown {
 pub fn decide(scheme: Scheme, family: Family, on: Date) -> Decision {
   claim fails == (on <= family.pensioner.death.on)
   claim if succeeds {
-    result.findings.size == family.relatives.size and every person, relative in family.relatives {
-      follows_the_verdicts(result.findings[person].standing, scheme, family, relative, on)
-    }
+    result.on == on and are_findings_for(result.findings, scheme, family, on)
   }
 
-  // Nobody is paid without all the documents for a class that's open to them.
+  claim if succeeds { places_follow_the_family(result.findings, scheme, family) }
   claim if succeeds {
-    every person, relative in family.relatives {
-      if result.findings[person].award.paid.numerator > 0 {
-        any group in scheme.groups {
-          any class in group.classes {
-            class.relations.has(relative.relation)
-              and is_documented(relative, class, family.pensioner, on)
-          }
-        }
-      }
-    }
+    pays_only_the_documented(result.findings, scheme, family, on)
   }
 
   died = family.pensioner.death.on
@@ -73,14 +64,20 @@ pub fn decide(scheme: Scheme, family: Family, on: Date) -> Decision {
   })
 
   prove standings_in(findings) == standings and awards_in(findings) == awards
+  prove every person, finding in findings {
+    is_finding_for(finding, scheme, family, family.relatives[person], on)
+  } by {
+    finding_is_right(finding, scheme, family, family.relatives[person], on)
+  }
+
+  proof places_are_right(findings, scheme, family, on)
+  proof only_the_documented_are_paid(findings, scheme, family, on)
   Decision { on, findings }
 }
 
 fn assess(scheme: Scheme, family: Family, relative: Relative, on: Date) -> List<Assessment> {
-  claim are_sound(result, scheme, family, relative, on)
-  claim every group_index, group in scheme.groups {
-    covers(result, group_index, group.classes, relative)
-  }
+  proved require family.relatives.has(relative)
+  claim are_assessments_of(result, scheme, family, relative, on)
 
   branch = branch_of(family, relative)
   var assessments = List<Assessment>()
@@ -118,6 +115,9 @@ fn assess(scheme: Scheme, family: Family, relative: Relative, on: Date) -> List<
 
 // Branch 0 is for those who are related through the pensioner alone.
 fn branch_of(family: Family, relative: Relative) -> Size {
+  proved require family.relatives.has(relative)
+  claim result == branch_number(family, relative)
+
   if family.branch_head(relative) is some(head) { head + 1 } else { 0 }
 }
 
@@ -125,14 +125,86 @@ fn branch_of(family: Family, relative: Relative) -> Size {
 fn seniority(relative: Relative, class: Class) -> Int {
   match class.order {
     :together => 0
-    :eldest_first => (relative.birth?.on else earliest_date).day_number()
+    :eldest_first => if relative.birth is some(birth) {
+      birth.on.day_number()
+    } else {
+      Int.min_value()
+    }
   }
 }
 
 fn standing_from(assessments: [Assessment]) -> Standing {
+  claim sums_up(result, assessments)
+
   Standing {
     claimed: assessments.first_where(each => each.verdict is not :ineligible(_))?.place,
     proven: assessments.first_where(each => each.verdict is :eligible)?.place,
+  }
+}
+
+pub spec fn are_findings_for(
+  findings: [Finding],
+  scheme: Scheme,
+  family: Family,
+  on: Date,
+) -> Bool {
+  findings.size == family.relatives.size and every person, finding in findings {
+    is_finding_for(finding, scheme, family, family.relatives[person], on)
+  }
+}
+
+pub spec fn is_finding_for(
+  finding: Finding,
+  scheme: Scheme,
+  family: Family,
+  relative: Relative,
+  on: Date,
+) -> Bool {
+  opaque
+  finding.name == relative.name
+    and are_assessments_of(finding.assessments, scheme, family, relative, on)
+    and sums_up(finding.standing, finding.assessments)
+    and follows_the_verdicts(finding.standing, scheme, family, relative, on)
+}
+
+// There's the right verdict for each class that's open to this relative, in the scheme's order.
+pub spec fn are_assessments_of(
+  assessments: [Assessment],
+  scheme: Scheme,
+  family: Family,
+  relative: Relative,
+  on: Date,
+) -> Bool {
+  opaque
+  are_sound(assessments, scheme, family, relative, on)
+    and every group_index, group in scheme.groups {
+      covers(assessments, group_index, group.classes, relative)
+    }
+}
+
+pub spec fn sums_up(standing: Standing, assessments: [Assessment]) -> Bool {
+  opaque
+  standing.claimed == assessments.first_where(each => each.verdict is not :ineligible(_))?.place
+    and standing.proven == assessments.first_where(each => each.verdict is :eligible)?.place
+}
+
+// Nobody is paid without all the documents for a class that's open to them.
+pub spec fn pays_only_the_documented(
+  findings: [Finding],
+  scheme: Scheme,
+  family: Family,
+  on: Date,
+) -> Bool {
+  opaque
+  findings.size == family.relatives.size and every person, relative in family.relatives {
+    if findings[person].award.paid.numerator > 0 {
+      any group in scheme.groups {
+        any class in group.classes {
+          class.relations.has(relative.relation)
+            and is_documented(relative, class, family.pensioner, on)
+        }
+      }
+    }
   }
 }
 
@@ -146,6 +218,7 @@ spec fn follows_the_verdicts(
   relative: Relative,
   on: Date,
 ) -> Bool {
+  opaque
   (if standing.proven is some(place) {
     class_at(scheme, place) is some(class)
       and class.relations.has(relative.relation)
@@ -154,19 +227,62 @@ spec fn follows_the_verdicts(
     and (if standing.claimed is some(place) {
       class_at(scheme, place) is some(class)
         and class.relations.has(relative.relation)
-        and judge(relative, class, family.pensioner, on) is not :ineligible(_)
+        and not is_ruled_out(relative, class, on)
     })
     and every group_index, group in scheme.groups {
       every class_index, class in group.classes {
         if class.relations.has(relative.relation) {
-          match judge(relative, class, family.pensioner, on) {
-            :eligible => is_no_later(standing.proven, group_index, class_index)
-            :pending(_) => is_no_later(standing.claimed, group_index, class_index)
-            :ineligible(_) => true
-          }
+          (if is_documented(relative, class, family.pensioner, on) {
+            is_no_later(standing.proven, group_index, class_index)
+          })
+            and (is_ruled_out(relative, class, on)
+              or is_no_later(standing.claimed, group_index, class_index))
         }
       }
     }
+}
+
+// Any two places compare as the family's own entries say that they should.
+pub spec fn places_follow_the_family(findings: [Finding], scheme: Scheme, family: Family) -> Bool {
+  opaque
+  findings.size == family.relatives.size and every person, finding in findings {
+    every other, rival in findings {
+      every a in finding.assessments {
+        every b in rival.assessments {
+          compare_rightly(
+            family.relatives[person],
+            a.place,
+            family.relatives[other],
+            b.place,
+            scheme,
+            family,
+          )
+        }
+      }
+    }
+  }
+}
+
+pub spec fn compare_rightly(
+  a: Relative,
+  at_a: Place,
+  b: Relative,
+  at_b: Place,
+  scheme: Scheme,
+  family: Family,
+) -> Bool {
+  opaque
+  if at_a.group == at_b.group and scheme.groups.get(at_a.group) is some(group) {
+    (at_a.branch == at_b.branch) == (group.branches == :pooled or family.are_in_one_branch(a, b))
+      and (if at_a.class == at_b.class and group.classes.get(at_a.class) is some(class) {
+        (at_a.seniority < at_b.seniority) == (class.order == :eldest_first and is_elder(a, b))
+      })
+  }
+}
+
+// Someone with no date of birth is taken to be older than anyone who has one.
+pub spec fn is_elder(a: Relative, b: Relative) -> Bool {
+  b.birth is some(later) and (if a.birth is some(earlier) { earlier.on < later.on })
 }
 
 spec fn class_at(scheme: Scheme, place: Place) -> Class? {
@@ -188,8 +304,9 @@ spec fn are_sound(
   (every each in assessments {
     class_at(scheme, each.place) is some(class)
       and class.relations.has(relative.relation)
-      and each.verdict == judge(relative, class, family.pensioner, on)
-      and (if each.verdict is :eligible { is_documented(relative, class, family.pensioner, on) })
+      and is_placed(each.place, scheme, family, relative)
+      and each.class == class.name
+      and is_right_verdict(each.verdict, relative, class, family.pensioner, on)
   })
     and every later in 0..assessments.size {
       every earlier in 0..later {

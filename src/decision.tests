@@ -65,6 +65,26 @@ test "a child with no date of birth might be the eldest" {
   expect awards(family, "2026-03-16") == "Mohan 0+1/2, Sita 1/2+0"
 }
 
+test "nobody stands level with a child who has no date of birth" {
+  var scheme = sample_scheme()
+  scheme.groups[0].classes[1].under_age = none
+  family = sample_family_with(relative => match relative.name {
+    "Mohan" => relative.birth = none
+    "Uma" => relative.birth = certified("0000-01-01")
+    else => {}
+  })
+
+  expect awards(family, "2026-03-16", scheme) == "Mohan 0+1/2, Sita 1/2+0"
+}
+
+test "the pensioner's own children are a branch apart from the first relative's" {
+  family = family_of(`
+    {"name": "Dev", "relation": "husband", "papers": [{"name": "proof of marriage"}]},
+    {"name": "Uma", "relation": "daughter", "other_parent": "Ram"}
+    `)
+  expect awards(family, "2026-03-16") == "Dev 1/2+0, Uma 0+1/2"
+}
+
 test "with no relatives, nothing is awarded" { expect awards(family_of(""), "2026-03-16") == "" }
 
 test "there's no survivor's pension until the day after the death" {

@@ -37,23 +37,8 @@ pub fn judge(relative: Relative, class: Class, pensioner: Pensioner, on: Date) -
     reasons.size > 0 and reasons.all(reason => is_established(reason, relative, class, on))
   }
 
-  // Nobody is kept waiting once the papers on file decide their claim, or for a document that isn't
-  // missing. No reason or missing document is left out. In a Family, nobody has ties.
-  claim if relative.has_no_ties() and is_documented(relative, class, pensioner, on) {
-    result is :eligible
-  }
-
-  claim every reason: Reason {
-    if relative.has_no_ties() and is_established(reason, relative, class, on) {
-      result is :ineligible(reasons) and reasons.has(reason)
-    }
-  }
-
-  claim every document: Text {
-    if relative.has_no_ties() and result is :pending(missing) {
-      missing.has(document) == is_missing(document, relative, class, pensioner, on)
-    }
-  }
+  // In a Family, nobody has ties.
+  claim if relative.has_no_ties() { is_right_verdict(result, relative, class, pensioner, on) }
 
   outcomes = test_conditions(relative, class, pensioner, on)
   reasons = outcomes.filter_map(outcome => if outcome is :unmet(reason) { reason } else { none })
@@ -240,6 +225,34 @@ fn test_paper(relative: Relative, name: Name, on: Date) -> Outcome {
   if is_on_file { :met } else { :needs(name) }
 }
 
+// Nobody is kept waiting once the papers on file decide their claim. The reasons and the missing
+// documents that are given are all true, and none is left out.
+pub spec fn is_right_verdict(
+  verdict: Verdict,
+  relative: Relative,
+  class: Class,
+  pensioner: Pensioner,
+  on: Date,
+) -> Bool {
+  opaque
+  (verdict is :eligible) == is_documented(relative, class, pensioner, on)
+    and (verdict is :ineligible(_)) == is_ruled_out(relative, class, on)
+    and match verdict {
+      :eligible => true
+      :pending(missing) => missing.size > 0 and every document: Text {
+        missing.has(document) == is_missing(document, relative, class, pensioner, on)
+      }
+      :ineligible(reasons) => every reason: Reason {
+        reasons.has(reason) == is_established(reason, relative, class, on)
+      }
+    }
+}
+
+pub spec fn is_ruled_out(relative: Relative, class: Class, on: Date) -> Bool {
+  opaque
+  any reason: Reason { is_established(reason, relative, class, on) }
+}
+
 // Nothing is reported that would end the claim, and each condition has a document that supports it.
 pub spec fn is_documented(
   relative: Relative,
@@ -247,6 +260,7 @@ pub spec fn is_documented(
   pensioner: Pensioner,
   on: Date,
 ) -> Bool {
+  opaque
   pensioner.death.certified
     and (if relative.birth is some(birth) { birth.on <= on })
     and (if relative.death is some(death) { on <= death.on })

@@ -9,6 +9,31 @@ pub type Family {
   by_name: Map<Text, Size>,
 }
   claim every relative in @relatives { relative.has_no_ties() }
+  claim every relative in @relatives { has_known_parent(relative, @pensioner, @relatives) }
+  claim indexes_the_names(@by_name, @relatives)
+  claim not @by_name.has(unicode.name_key(@pensioner.name))
+
+// A child's other parent is the pensioner, or a spouse or partner who is listed. Nobody else has
+// one.
+spec fn has_known_parent(relative: Relative, pensioner: Pensioner, relatives: [Relative]) -> Bool {
+  if relative.other_parent is some(parent) {
+    relative.relation is :son | :daughter
+      and (is_same_name(parent, pensioner.name)
+        or relatives.any(
+          other => other.relation is :wife | :husband | :partner
+            and is_same_name(parent, other.name)
+        ))
+  }
+}
+
+spec fn indexes_the_names(by_name: Map<Text, Size>, relatives: [Relative]) -> Bool {
+  (every index, relative in relatives { by_name.get(unicode.name_key(relative.name)) == index })
+    and every key, index in by_name {
+      index < relatives.size and unicode.name_key(relatives[index].name) == key
+    }
+}
+
+pub spec fn is_same_name(a: Str, b: Str) -> Bool { unicode.name_key(a) == unicode.name_key(b) }
 
 pub table Mistake             | advice: Str {
   repeated_name               | "someone else has this name, so add something that tells them apart"
@@ -31,6 +56,8 @@ pub fn Family.new(take pensioner: Pensioner, take relatives: List<Relative>) -> 
   var by_name = Map<Text, Size>()
   pensioner_key = unicode.name_key(pensioner.name)
   for index, relative in relatives {
+    invariant indexes_the_names(by_name, relatives[..index]) and not by_name.has(pensioner_key)
+
     key = unicode.name_key(relative.name)
     if key == pensioner_key or by_name.has(key) {
       fail InvalidFamily { name: relative.name, mistake: :repeated_name }
@@ -39,7 +66,11 @@ pub fn Family.new(take pensioner: Pensioner, take relatives: List<Relative>) -> 
     by_name[key] = index
   }
 
-  for relative in relatives {
+  for at, relative in relatives {
+    invariant every done in relatives[..at] {
+      done.has_no_ties() and has_known_parent(done, pensioner, relatives)
+    }
+
     if (parentage_mistake(relative, pensioner, relatives, by_name)
           else date_mistake(relative, pensioner))
         is some(mistake) {
@@ -62,8 +93,31 @@ pub fn Family.from_json(source: [u8]) -> Family {
 // Returns the position of the spouse or partner whose branch this relative is in. It's none for
 // someone who is related through the pensioner alone.
 pub fn Family.branch_head(self, relative: Relative) -> Size? {
+  claim if @relatives.has(relative) {
+    if result is some(head) {
+      head < @relatives.size
+        and is_same_name(@relatives[head].name, @head_name(relative))
+        and @relatives[head].relation is :wife | :husband | :partner
+    } else {
+      is_same_name(@pensioner.name, @head_name(relative))
+    }
+  }
+
   head = if relative.relation.heads_a_branch() { relative.name } else { try relative.other_parent }
   @by_name.get(unicode.name_key(head))
+}
+
+// A branch is a spouse or partner with their children. Everyone else is in the pensioner's own.
+pub spec fn Family.head_name(self, relative: Relative) -> Name {
+  match relative.relation {
+    :wife | :husband | :partner => relative.name
+    :son | :daughter => relative.other_parent else @pensioner.name
+    :mother | :father | :brother | :sister => @pensioner.name
+  }
+}
+
+pub spec fn Family.are_in_one_branch(self, a: Relative, b: Relative) -> Bool {
+  is_same_name(@head_name(a), @head_name(b))
 }
 
 // A parent that's left out or misspelled would start a new branch, and take a share from the
@@ -74,6 +128,9 @@ fn parentage_mistake(
   relatives: [Relative],
   by_name: Map<Text, Size>,
 ) -> Mistake? {
+  proved require indexes_the_names(by_name, relatives)
+  claim if result is none { has_known_parent(relative, pensioner, relatives) }
+
   if relative.relation.role != :child {
     return if relative.other_parent is none { none } else { :not_a_child }
   }
