@@ -1,13 +1,16 @@
 // The library's entry point: decides a family's pension for one day.
 import time { Date }
-import ./allotment { Award, Standing, allot, keeps_the_order, never_overpays, totals_the_pension }
+import ./allotment {
+  Award, Standing, allot, is_as_good, keeps_the_order, never_overpays, totals_the_pension,
+}
 import ./eligibility { Verdict, is_documented, is_right_verdict, is_ruled_out, judge }
 import ./facts { Name, Relative }
 import ./family { Family, is_same_name }
+import ./precedence { Bid, goes_before, is_elder, is_first_in_line, is_live, is_proven, must_wait }
 import ./priority { Place }
 import ./scheme { Class, Scheme }
 
-part proofs/decision
+part proofs/decision, proofs/line
 
 // How a relative fares in one class that's open to their relation.
 pub data Assessment { class: Name, place: Place, verdict: Verdict }
@@ -50,6 +53,12 @@ pub fn decide(scheme: Scheme, family: Family, on: Date) -> Decision {
     pays_only_the_documented(result.findings, scheme, family, on)
   }
 
+  claim if succeeds {
+    every person, finding in result.findings {
+      (finding.award.paid.numerator > 0) == is_first_in_line(person, scheme, family, on)
+    }
+  }
+
   died = family.pensioner.death.on
   if on <= died { fail TooEarly { died } }
 
@@ -72,6 +81,7 @@ pub fn decide(scheme: Scheme, family: Family, on: Date) -> Decision {
 
   proof places_are_right(findings, scheme, family, on)
   proof only_the_documented_are_paid(findings, scheme, family, on)
+  proof the_first_in_line_are_paid(findings, scheme, family, on)
   Decision { on, findings }
 }
 
@@ -278,11 +288,6 @@ pub spec fn compare_rightly(
         (at_a.seniority < at_b.seniority) == (class.order == :eldest_first and is_elder(a, b))
       })
   }
-}
-
-// Someone with no date of birth is taken to be older than anyone who has one.
-pub spec fn is_elder(a: Relative, b: Relative) -> Bool {
-  b.birth is some(later) and (if a.birth is some(earlier) { earlier.on < later.on })
 }
 
 spec fn class_at(scheme: Scheme, place: Place) -> Class? {
