@@ -49,7 +49,7 @@ pub spec fn worst_outcome(standings: [Standing], person: Int) -> [Place?] {
 fn award_for(standings: [Standing], person: Size) -> Award {
   require person < standings.size
   claim is_due(result.paid, worst_outcome(standings, person), person)
-  claim adds_up_to_due(result, claimed_places(standings), person)
+  claim holds_the_rest_for(result, standings, person)
 
   var places = standings.map(standing => standing.claimed)
   reserved = share_due(places, person)
@@ -65,6 +65,7 @@ pub fn allot(standings: [Standing]) -> List<Award> {
   claim keeps_the_order(standings, result)
   claim never_overpays(standings, result)
   claim totals_the_pension(standings, result)
+  claim pays_the_worst_outcome(standings, result) and holds_the_rest(standings, result)
 
   var awards = List<Award>()
   for person in 0..standings.size {
@@ -102,6 +103,43 @@ pub spec fn never_overpays(standings: [Standing], awards: [Award]) -> Bool {
       }
     }
   }
+}
+
+// Each person is paid just what they'd be due at worst, so nothing is kept back needlessly.
+pub spec fn pays_the_worst_outcome(standings: [Standing], awards: [Award]) -> Bool {
+  awards.size == standings.size and every person, award in awards {
+    is_due(award.paid, worst_outcome(standings, person), person)
+  }
+}
+
+// Each award is the person's share if every claim succeeds. Part of it is held exactly when that's
+// more than they're paid, which takes a pending claim of their own.
+pub spec fn holds_the_rest(standings: [Standing], awards: [Award]) -> Bool {
+  opaque
+  awards.size == standings.size
+    and every person, award in awards { holds_the_rest_for(award, standings, person) }
+}
+
+pub spec fn holds_the_rest_for(award: Award, standings: [Standing], person: Int) -> Bool {
+  standings.get(person) is some(standing)
+    and adds_up_to_due(award, claimed_places(standings), person)
+    and (award.held.numerator == 0) == is_due(award.paid, claimed_places(standings), person)
+    and (if standing.claimed == standing.proven { award.held.numerator == 0 })
+}
+
+// What's paid and what's held add up to the share that's due with these places.
+pub spec fn adds_up_to_due(award: Award, places: [Place?], person: Int) -> Bool {
+  if is_first(places, person) {
+    is_one_in(award, parts_for(places, person))
+  } else {
+    award.paid.numerator == 0 and award.held.numerator == 0
+  }
+}
+
+pub spec fn is_one_in(award: Award, parts: Int) -> Bool {
+  Award { paid, held } = award
+  paid.denominator * held.denominator
+    == (paid.numerator * held.denominator + held.numerator * paid.denominator) * parts
 }
 
 pub spec data Units { count: Int }  // Unlike an Int in code, this count has no upper limit.

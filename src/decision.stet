@@ -1,7 +1,8 @@
 // The library's entry point: decides a family's pension for one day.
 import time { Date }
 import ./allotment {
-  Award, Standing, allot, is_as_good, keeps_the_order, never_overpays, totals_the_pension,
+  Award, Standing, allot, holds_the_rest, pays_the_worst_outcome, is_as_good, keeps_the_order,
+  never_overpays, totals_the_pension,
 }
 import ./eligibility { Verdict, is_documented, is_right_verdict, is_ruled_out, judge }
 import ./facts { Name, Relative }
@@ -27,12 +28,14 @@ pub type Decision { pub readonly on: Date, pub readonly findings: List<Finding> 
   claim keeps_the_order(standings_in(@findings), awards_in(@findings))
   claim never_overpays(standings_in(@findings), awards_in(@findings))
   claim totals_the_pension(standings_in(@findings), awards_in(@findings))
+  claim pays_the_worst_outcome(standings_in(@findings), awards_in(@findings))
+  claim holds_the_rest(standings_in(@findings), awards_in(@findings))
 
-spec fn standings_in(findings: [Finding]) -> [Standing] {
+pub spec fn standings_in(findings: [Finding]) -> [Standing] {
   findings.map(finding => finding.standing)
 }
 
-spec fn awards_in(findings: [Finding]) -> [Award] { findings.map(finding => finding.award) }
+pub spec fn awards_in(findings: [Finding]) -> [Award] { findings.map(finding => finding.award) }
 
 pub data TooEarly { died: Date }
 

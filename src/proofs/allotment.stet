@@ -31,12 +31,6 @@ proof fn fewer_level(a: [Place?], in_a: Place, b: [Place?], in_b: Place) {
   claim a.count(other => other == in_a) <= b.count(other => other == in_b)
 }
 
-spec fn pays_the_worst_outcome(standings: [Standing], awards: [Award]) -> Bool {
-  awards.size == standings.size and every person, award in awards {
-    is_due(award.paid, worst_outcome(standings, person), person)
-  }
-}
-
 proof fn payments_are_safe(standings: [Standing], awards: [Award]) {
   require pays_the_worst_outcome(standings, awards)
   claim never_overpays(standings, awards)

@@ -1,21 +1,6 @@
 // Proves that the awards total the pension, by adding them up one branch at a time.
 part of allotment
 
-// What's paid and what's held add up to the share that's due with these places.
-spec fn adds_up_to_due(award: Award, places: [Place?], person: Int) -> Bool {
-  if is_first(places, person) {
-    is_one_in(award, parts_for(places, person))
-  } else {
-    award.paid.numerator == 0 and award.held.numerator == 0
-  }
-}
-
-spec fn is_one_in(award: Award, parts: Int) -> Bool {
-  Award { paid, held } = award
-  paid.denominator * held.denominator
-    == (paid.numerator * held.denominator + held.numerator * paid.denominator) * parts
-}
-
 proof fn one_part_in_units(award: Award, parts: Int, whole: Int) {
   require is_one_in(award, parts), award.is_exact_in(whole)
   claim award.units_of(whole) * parts == whole
