@@ -1,13 +1,15 @@
-// Compares decisions under the sample scheme with a slow model, on generated families. The model
-// tries every way of settling the pending claims, and calls none of the library's rules.
+// Compares decisions with a slow model, on generated families, under both the sample scheme and a
+// generated one. The model tries every way of settling the pending claims, and calls none of the
+// library's rules.
 import random
 import ./decision { Decision, decide }
 import ./facts {
-  Disability, DisabilityCertificate, Event, IncomeCertificate, MaritalChange, Paper, Pensioner,
-  Relation, Relative, always,
+  Disability, DisabilityCertificate, Event, IncomeCertificate, MaritalChange, MaritalStatus, Paper,
+  Pensioner, Relation, Relative, always,
 }
 import ./family { Family }
 import ./samples { certified, date, sample_scheme }
+import ./scheme { Branches, Class, Group, Order, Scheme }
 import ./share { Share }
 import ./succession { is_holding_up, missing_documents, next_in_line }
 
@@ -16,42 +18,103 @@ type Roll = Int where 0 <= it <= 7
 const uncertified = 3
 const against = 4
 
-type Branch = Int where 0 <= it <= 2
+// The first three people each head a branch, and the last branch is the pensioner's own.
+type Branch = Int where 0 <= it <= 3
+const own_branch = 3
+
 type Decades = Int where 1 <= it <= 4  // With so few ages, there are often twins.
-type Kin = son | daughter | mother | father
+type Mate = wife | husband | partner
+type Kin = son | daughter | mother | father | brother | sister
 
 data Papers { birth: Roll, alive: Roll, single: Roll, income: Roll, paper: Roll, disability: Roll? }
 data Dependant { kin: Kin, branch: Branch, decades: Decades, papers: Papers }
 
-data Draft { wives: [Papers; 3], widows: Branch, dependants: List<Dependant> }
-  where dependants.size <= 6
+data Head { mate: Mate, decades: Decades, papers: Papers }
+
+data DraftClass {
+  new_group: Branches?,
+  closed_to: List<Relation>,
+  order: Order,
+  has_age_limit: Bool,
+  barred_statuses: List<MaritalStatus>,
+  has_income_limit: Bool,
+  needs_disability: Bool,
+  needs_paper: Bool,
+}
+
+data Draft {
+  heads: [Head; 3],
+  survivors: Branch,
+  dependants: List<Dependant>,
+  classes: [DraftClass; 4],
+} where dependants.size <= 6
 
 data Person { relation: Relation, branch: Int, age: Int, papers: Papers }
 
 fn people_in(draft: Draft) -> List<Person> {
-  wives = List.filled_by(3, branch => Person {
-    relation: :wife,
-    branch,
-    age: 60,
-    papers: Papers {
-      ..draft.wives[branch],
-      alive: if branch < draft.widows { draft.wives[branch].alive } else { against },
-    },
+  heads = List.filled_by(3, branch => {
+    Head { mate, decades, papers } = draft.heads[branch]
+    Person {
+      relation: Relation.from_name(mate.name) else panic("every mate is a relation"),
+      branch,
+      age: 20 + decades * 10,
+      papers: Papers {
+        ..papers,
+        alive: if branch < draft.survivors { papers.alive } else { against },
+      },
+    }
   })
 
-  wives + draft.dependants.map(each => Person {
+  heads + draft.dependants.map(each => Person {
     relation: Relation.from_name(each.kin.name) else panic("every kin is a relation"),
-    branch: each.branch,
+    branch: if each.kin is :son | :daughter { each.branch } else { own_branch },
     age: each.decades * 10,
     papers: each.papers,
   })
+}
+
+// Every limit is the same as in the sample scheme.
+fn scheme_in(draft: Draft) -> Scheme {
+  var groups = List<(Branches, List<Class>)>()
+  for index, each in draft.classes {
+    if index == 0 or each.new_group is not none { groups.push((each.new_group else :separate, [])) }
+    edit group = groups[groups.size - 1]
+    var relations = Relation.all.filter(relation => not each.closed_to.has(relation))
+    if group.0 == :separate {
+      relations.retain(relation => relation is not :mother | :father | :brother | :sister)
+    }
+
+    statuses = MaritalStatus.all.filter(status => not each.barred_statuses.has(status))
+    group.1.push(Class {
+      name: "class {index}",
+      relations: if relations.is_empty() { [:son] } else { relations },
+      order: each.order,
+      under_age: if each.has_age_limit { 25 } else { none },
+      marital_statuses: if statuses.size is 0 | 4 { none } else { statuses },
+      income_below: if each.has_income_limit { 9000 } else { none },
+      min_disability: if each.needs_disability { 40 } else { none },
+      papers: if each.needs_paper { ["proof of marriage"] } else { [] },
+    })
+  }
+
+  Scheme {
+    name: "Generated",
+    groups: groups.map(((branches, classes)) => Group { branches, classes }),
+  }
+}
+
+fn either_scheme(draft: Draft) -> Scheme {
+  if each(true, false) { sample_scheme() } else { scheme_in(draft) }
 }
 
 fn entry_for(index: Int, person: Person) -> Relative {
   papers = person.papers
   recently = date("2026-06-01")
   var relative = Relative { name: "P{index}", relation: person.relation }
-  if person.relation is :son | :daughter { relative.other_parent = "P{person.branch}" }
+  if person.relation is :son | :daughter {
+    relative.other_parent = if person.branch == own_branch { "Ram" } else { "P{person.branch}" }
+  }
+
   relative.birth = Event {
     on: date("{2026 - person.age}-06-01"),
     certified: papers.birth != uncertified,
@@ -94,57 +157,101 @@ fn entries_for(people: [Person]) -> List<Relative> {
   List.filled_by(people.size, index => entry_for(index, people[index]))
 }
 
-fn decided(relatives: List<Relative>) -> Decision {
-  family = Family(Pensioner { name: "Ram", death: certified("2026-03-15") }, relatives)
-  decide(sample_scheme(), family, date("2027-01-08"))
+fn family_with(relatives: List<Relative>) -> Family {
+  Family(Pensioner { name: "Ram", death: certified("2026-03-15") }, relatives)
 }
+
+fn decided(scheme: Scheme, relatives: List<Relative>) -> Decision {
+  decide(scheme, family_with(relatives), date("2027-01-08"))
+}
+
+// The model numbers a scheme's classes from 0, straight through its groups.
+data Tier { group: Int, is_pooled: Bool, class: Class }
 
 const no_class = 9
 
-// The classes that this person could end up in, numbered from 0 for a widow to 5 for a father.
-fn possible_classes(person: Person) -> List<Int> {
-  Papers { birth, alive, single, income, paper, disability } = person.papers
-  is_child = person.relation is :son | :daughter
-  has_paper: Roll = if paper == uncertified { uncertified } else { 0 }
-  has_birth: Roll = if birth == uncertified { uncertified } else { 0 }
-  is_young: Roll = if birth != uncertified and person.age >= 25 { against } else { has_birth }
-  classes: List<(Bool, List<Roll>)> = [
-    (person.relation == :wife, [alive, single, has_paper]),
-    (is_child, [alive, is_young, single, income]),
-    (is_child, [alive, has_birth, disability else against, income]),
-    (person.relation == :daughter, [alive, has_birth, single, income]),
-    (person.relation == :mother, [alive, income, has_paper]),
-    (person.relation == :father, [alive, income, has_paper]),
-  ]
+fn tiers_of(scheme: Scheme) -> List<Tier> {
+  var tiers = List<Tier>()
+  for index, group in scheme.groups {
+    for class in group.classes {
+      tiers.push(Tier { group: index, is_pooled: group.branches == :pooled, class })
+    }
+  }
 
+  tiers
+}
+
+fn status_of(person: Person) -> MaritalStatus {
+  if person.papers.single == against or person.relation is :mother | :father { return :married }
+  if person.relation is :wife | :husband { :widowed } else { :unmarried }
+}
+
+fn roll_for(roll: Roll, is_barred: Bool) -> Roll {
+  if roll == uncertified { uncertified } else if is_barred { against } else { 0 }
+}
+
+// How this person fares on each of the class's conditions, with the document that settles it.
+fn rolls_in(class: Class, person: Person) -> List<(Roll, Text)> {
+  Papers { birth, alive, single, income, paper, disability } = person.papers
+  var rolls: List<(Roll, Text)> = []
+  if class.under_age is not none or class.order == :eldest_first {
+    rolls.push(
+      (roll_for(birth, class.under_age is not none and person.age >= 25), "birth certificate")
+    )
+  }
+
+  rolls.push((alive, "death certificate"))
+  if class.marital_statuses is some(allowed) {
+    rolls.push((roll_for(single, not allowed.has(status_of(person))), "marriage certificate"))
+  }
+
+  if class.income_below is not none { rolls.push((income, "income certificate")) }
+  if class.min_disability is not none {
+    rolls.push((disability else against, "disability certificate"))
+  }
+
+  for name in class.papers { rolls.push((roll_for(paper, false), name)) }
+  rolls
+}
+
+// The classes that this person could end up in, from the best.
+fn possible_classes(tiers: [Tier], person: Person) -> List<Int> {
   var possible = List<Int>()
-  for class, (is_open, rolls) in classes {
-    if not is_open or rolls.has(against) { continue }
-    possible.push(class)
+  for index, tier in tiers {
+    rolls = rolls_in(tier.class, person).map(((roll, _)) => roll)
+    if not tier.class.relations.has(person.relation) or rolls.has(against) { continue }
+    possible.push(index)
     if not rolls.has(uncertified) { return possible }
   }
 
   possible + [no_class]
 }
 
-const whole = 360  // Up to three branches, and up to six people in one, divide this exactly.
+fn choices_of(tiers: [Tier], people: [Person]) -> List<List<Int>> {
+  people.map(person => possible_classes(tiers, person))
+}
+
+const whole = 30_240  // Up to four branches, and up to nine people in one, divide this exactly.
 
 fn units(share: Share) -> Int {
   expect whole % share.denominator == 0
   share.numerator * whole / share.denominator
 }
 
-fn settled_shares(people: [Person], classes: [Int]) -> List<Int> {
-  everyone = List.filled_by(people.size, index => index)
-  var lines =
-    [0, 1, 2].map(branch => everyone.filter(i => classes[i] <= 3 and people[i].branch == branch))
-  lines.retain(line => not line.is_empty())
-  if lines.is_empty() { lines = [everyone.filter(i => classes[i] != no_class)] }
+// The lowest rank in a line comes first.
+fn rank(tiers: [Tier], person: Person, class: Int) -> Int {
+  class * 100 - if tiers[class].class.order == :eldest_first { person.age } else { 0 }
+}
 
-  ranks = everyone.map(i => classes[i] * 100 - if 1 <= classes[i] <= 3 { people[i].age } else { 0 })
+fn settled_shares(tiers: [Tier], people: [Person], classes: [Int]) -> List<Int> {
   var shares = List.filled(people.size, 0)
-  for line in lines {
-    first = line.filter(i => line.all(other => ranks[i] <= ranks[other]))
+  qualified = List.filled_by(people.size, index => index).filter(i => classes[i] != no_class)
+  group = qualified.map(i => tiers[classes[i]].group).min() else return shares
+  in_group = qualified.filter(i => tiers[classes[i]].group == group)
+  lines = in_group.group_by(i => if tiers[classes[i]].is_pooled { 0 } else { people[i].branch })
+  for _, line in lines {
+    best = line.map(i => rank(tiers, people[i], classes[i])).min()
+    first = line.filter(i => rank(tiers, people[i], classes[i]) == best)
     for i in first { shares[i] = whole / lines.size / first.size }
   }
 
@@ -162,8 +269,8 @@ fn settlements(choices: [List<Int>]) -> List<List<Int>> {
 
 // For each person, the least that they could be due, and what more they get if every claim
 // succeeds.
-fn model_awards(people: [Person], choices: [List<Int>]) -> List<(Int, Int)> {
-  outcomes = settlements(choices).map(way => settled_shares(people, way))
+fn model_awards(tiers: [Tier], people: [Person], choices: [List<Int>]) -> List<(Int, Int)> {
+  outcomes = settlements(choices).map(way => settled_shares(tiers, people, way))
   List.filled_by(people.size, i => {
     least = outcomes.map(shares => shares[i]).min() else panic("there's always an outcome")
     (least, outcomes[0][i] - least)
@@ -171,22 +278,26 @@ fn model_awards(people: [Person], choices: [List<Int>]) -> List<(Int, Int)> {
 }
 
 test "each person is paid the least that they could be due, and the rest is held" (draft: Draft) {
+  scheme = either_scheme(draft)
+  tiers = tiers_of(scheme)
   people = people_in(draft)
-  awards = decided(entries_for(people)).findings
+  awards = decided(scheme, entries_for(people)).findings
     .map(each => (units(each.award.paid), units(each.award.held)))
-  expect awards == model_awards(people, people.map(possible_classes))
+  expect awards == model_awards(tiers, people, choices_of(tiers, people))
 }
 
 test "those next in line are those who gain when someone drops out" (draft: Draft) {
+  scheme = either_scheme(draft)
+  tiers = tiers_of(scheme)
   people = people_in(draft)
-  decision = decided(entries_for(people))
-  before = model_awards(people, people.map(possible_classes))
+  decision = decided(scheme, entries_for(people))
+  before = model_awards(tiers, people, choices_of(tiers, people))
   for leaver, finding in decision.findings {
     if finding.award.is_nothing() { continue }
-    var choices = people.map(possible_classes)
+    var choices = choices_of(tiers, people)
     choices[leaver] = [no_class]
     var gainers = List<(Text, Int, Int)>()
-    for i, (paid, held) in model_awards(people, choices) {
+    for i, (paid, held) in model_awards(tiers, people, choices) {
       if paid > before[i].0 or held > before[i].1 { gainers.push(("P{i}", paid, held)) }
     }
 
@@ -197,25 +308,28 @@ test "those next in line are those who gain when someone drops out" (draft: Draf
 }
 
 test "once the holdups are settled, no other document changes a share" (draft: Draft) {
+  scheme = either_scheme(draft)
+  tiers = tiers_of(scheme)
   people = people_in(draft)
-  decision = decided(entries_for(people))
+  decision = decided(scheme, entries_for(people))
   is_asked = List.filled_by(people.size, i => is_holding_up(decision, i))
   expect is_asked.has(true) == decision.findings.any(finding => not finding.award.held.is_nothing())
   for i, finding in decision.findings {
     if is_asked[i] { expect not missing_documents(finding).is_empty() }
   }
 
-  choices = people.map(possible_classes)
+  choices = choices_of(tiers, people)
   for way in settlements(choices) {
     others_succeed =
       List.filled_by(people.size, i => if is_asked[i] { way[i] } else { choices[i][0] })
-    expect settled_shares(people, way) == settled_shares(people, others_succeed)
+    expect settled_shares(tiers, people, way) == settled_shares(tiers, people, others_succeed)
   }
 }
 
 test "losing someone's certificates never raises anyone's payment" (draft: Draft) {
+  scheme = either_scheme(draft)
   relatives = entries_for(people_in(draft))
-  before = decided(relatives)
+  before = decided(scheme, relatives)
   for loser in 0..relatives.size {
     var thinner = copy relatives
     edit relative = thinner[loser]
@@ -225,16 +339,18 @@ test "losing someone's certificates never raises anyone's payment" (draft: Draft
     for edit change in relative.marital_changes { change.certified = false }
     relative.income_certificates = []
     relative.papers = []
-    for i, finding in decided(thinner).findings {
+    for i, finding in decided(scheme, thinner).findings {
       expect units(finding.award.paid) <= units(before.findings[i].award.paid)
     }
   }
 }
 
 test "the order of entry makes no difference" (draft: Draft, seed: u64) {
+  scheme = either_scheme(draft)
   var relatives = entries_for(people_in(draft))
-  before = Map.of(decided(relatives).findings, finding => (finding.name, finding.award))
+  before = Map.of(decided(scheme, relatives).findings, finding => (finding.name, finding.award))
   var rng = random.new(seed)
   rng.shuffle(edit relatives)
-  expect Map.of(decided(relatives).findings, finding => (finding.name, finding.award)) == before
+  expect Map.of(decided(scheme, relatives).findings, finding => (finding.name, finding.award))
+    == before
 }
