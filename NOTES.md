@@ -35,8 +35,9 @@ SPEC.md names no scheme and no file format. These are the choices that its owner
 - An income or disability certificate replaces any that started earlier, even after it has expired.
 - The timeline assumes no renewals, so it shows a share as held from the day after a document expires.
 - Someone who is eligible in one class and pending in an earlier one is paid what's theirs either way.
-- A missing document is a holdup unless someone ahead is already eligible, or its owner already has
-  all that it could give them. The others are listed only under that relative.
+- A missing document is a holdup unless, in each class that needs it, someone ahead is already
+  eligible or its owner already has all that the class could give them. The others are listed only
+  under that relative.
 - Next in line means those who would gain if that person stopped qualifying on the day decided.
 - Names of people and papers match in any case, and ignoring spaces at either end.
 - A file with an unknown field or contradictory entries is refused, and nothing is decided.

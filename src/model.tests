@@ -8,10 +8,11 @@ import ./facts {
   Pensioner, Relation, Relative, always,
 }
 import ./family { Family }
+import ./report { report_on }
 import ./samples { certified, date, sample_scheme }
 import ./scheme { Branches, Class, Group, Order, Scheme }
 import ./share { Share }
-import ./succession { is_holding_up, missing_documents, next_in_line }
+import ./succession { holdups_of, next_in_line }
 
 // Of a fact's eight rolls, one leaves it uncertified, and one certifies it against the claim.
 type Roll = Int where 0 <= it <= 7
@@ -214,6 +215,12 @@ fn rolls_in(class: Class, person: Person) -> List<(Roll, Text)> {
   rolls
 }
 
+fn lacked_in(class: Class, person: Person) -> List<Text> {
+  rolls_in(class, person)
+    .filter(((roll, _)) => roll == uncertified)
+    .map(((_, document)) => document)
+}
+
 // The classes that this person could end up in, from the best.
 fn possible_classes(tiers: [Tier], person: Person) -> List<Int> {
   var possible = List<Int>()
@@ -312,18 +319,54 @@ test "once the holdups are settled, no other document changes a share" (draft: D
   tiers = tiers_of(scheme)
   people = people_in(draft)
   decision = decided(scheme, entries_for(people))
-  is_asked = List.filled_by(people.size, i => is_holding_up(decision, i))
-  expect is_asked.has(true) == decision.findings.any(finding => not finding.award.held.is_nothing())
-  for i, finding in decision.findings {
-    if is_asked[i] { expect not missing_documents(finding).is_empty() }
-  }
+  asked = List.filled_by(people.size, i => holdups_of(decision, i))
+  expect asked.any(documents => not documents.is_empty())
+    == decision.findings.any(finding => not finding.award.held.is_nothing())
 
   choices = choices_of(tiers, people)
   for way in settlements(choices) {
-    others_succeed =
-      List.filled_by(people.size, i => if is_asked[i] { way[i] } else { choices[i][0] })
+    others_succeed = List.filled_by(
+      people.size,
+      i => choices[i].first_where(
+        class => class == way[i]
+          or lacked_in(tiers[class].class, people[i]).any(document => not asked[i].has(document))
+      ) else panic("a settlement is made of the choices"),
+    )
     expect settled_shares(tiers, people, way) == settled_shares(tiers, people, others_succeed)
   }
+}
+
+// A class is worth asking about if the person could be paid in it, unless they have that much now.
+fn model_holdups(tiers: [Tier], people: [Person], person: Int, paid: Int) -> List<Text> {
+  choices = choices_of(tiers, people)
+  var documents = List<Text>()
+  for class in choices[person][..choices[person].size - 1] {
+    var upheld = copy choices
+    upheld[person] = [class]
+    shares = settlements(upheld).map(way => settled_shares(tiers, people, way)[person])
+    if shares.all(share => share == 0) or (paid > 0 and shares[0] == paid) { continue }
+    for document in lacked_in(tiers[class].class, people[person]) {
+      documents.push_unique(document)
+    }
+  }
+
+  documents
+}
+
+test "a report names as holdups just the documents that could gain their owner something" (
+  draft: Draft,
+) {
+  scheme = either_scheme(draft)
+  tiers = tiers_of(scheme)
+  people = people_in(draft)
+  var expected = List<(Text, List<Text>)>()
+  for i, (paid, _) in model_awards(tiers, people, choices_of(tiers, people)) {
+    documents = model_holdups(tiers, people, i, paid)
+    if not documents.is_empty() { expected.push(("P{i}", documents)) }
+  }
+
+  report = report_on(scheme, family_with(entries_for(people)), date("2027-01-08"))
+  expect report.holdups.map(each => ("{each.name}", each.documents)) == expected
 }
 
 test "losing someone's certificates never raises anyone's payment" (draft: Draft) {

@@ -8,7 +8,7 @@ import ./family { Family }
 import ./priority { Place }
 import ./scheme { Scheme }
 import ./share { Share }
-import ./succession { Payee, ahead_of, is_holding_up, missing_documents, next_in_line }
+import ./succession { Payee, ahead_of, holdups_of, next_in_line }
 
 pub data Report {
   pensioner: Name,
@@ -60,9 +60,8 @@ pub fn report_on(scheme: Scheme, family: Family, on: Date) -> Report {
       })
     }
 
-    if is_holding_up(decision, person) {
-      report.holdups.push(Holdup { name, documents: missing_documents(finding) })
-    }
+    documents = holdups_of(decision, person)
+    if not documents.is_empty() { report.holdups.push(Holdup { name, documents }) }
 
     if not award.is_nothing() {
       report.next_in_line.push(Succession {

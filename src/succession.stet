@@ -3,8 +3,9 @@
 // A person is given by their position in the decision's findings.
 import json { Json }
 import ./allotment { Award, Standing, allot }
-import ./decision { Decision, Finding }
+import ./decision { Decision }
 import ./facts { Name }
+import ./priority { Place, share_due }
 
 pub data Payee { name: Name, award: Award }
 pub Payee is Json
@@ -40,28 +41,31 @@ pub fn next_in_line(decision: Decision, person: Size) -> List<Payee> {
   gainers
 }
 
-// Returns the documents that this person lacks for any class better than the one that's proven.
-pub fn missing_documents(finding: Finding) -> List<Text> {
+// Returns this person's missing documents that could change what they're paid now.
+pub fn holdups_of(decision: Decision, person: Size) -> List<Text> {
   var documents = List<Text>()
-  for assessment in finding.assessments {
-    match assessment.verdict {
-      :eligible => break
-      :pending(missing) => for document in missing { documents.push_unique(document) }
-      :ineligible(_) => {}
+  for assessment in decision.findings[person].assessments {
+    if assessment.verdict is :pending(missing)
+        and could_gain_from(decision, person, assessment.place) {
+      for document in missing { documents.push_unique(document) }
     }
   }
 
   documents
 }
 
-// Says whether this person's missing documents could change who is paid now. They can't if someone
-// ahead is already proven, or if the person has all that a better class would give them.
-pub fn is_holding_up(decision: Decision, person: Size) -> Bool {
-  Finding { standing, award, .. } = decision.findings[person]
-  place = standing.claimed else return false
-  if standing.proven == place { return false }
-  if not award.paid.is_nothing() { return not award.held.is_nothing() }
-  not decision.findings.any(
+// A place is no use to someone if a proven one is ahead of it, even their own, or if they have all
+// that it would give them.
+fn could_gain_from(decision: Decision, person: Size, place: Place) -> Bool {
+  if decision.findings.any(
     other => other.standing.proven is some(rival) and rival.is_ahead_of(place)
-  )
+  ) {
+    return false
+  }
+
+  paid = decision.findings[person].award.paid
+  if paid.is_nothing() { return true }
+  var places = decision.findings.map(finding => finding.standing.claimed)
+  places[person] = place
+  share_due(places, person) != paid
 }

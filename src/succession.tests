@@ -1,5 +1,5 @@
 import ./decision { decide }
-import ./facts { Disability }
+import ./facts { Disability, MaritalChange }
 import ./family { Family }
 import ./samples { certified, date, sample_family, sample_family_with, sample_scheme }
 
@@ -19,10 +19,8 @@ fn gainers(decision: Decision, name: Str) -> Text {
 fn holdups(decision: Decision) -> Text {
   List
     .filled_by(decision.findings.size, person => person)
-    .filter(person => is_holding_up(decision, person))
-    .map(
-      person => "{decision.findings[person].name}: {missing_documents(decision.findings[person]).join(", ")}"
-    )
+    .filter(person => not holdups_of(decision, person).is_empty())
+    .map(person => "{decision.findings[person].name}: {holdups_of(decision, person).join(", ")}")
     .join("; ")
 }
 
@@ -64,4 +62,19 @@ test "a claim to a better class holds nothing up if the share is hers either way
   })
 
   expect holdups(decided(family, "2027-01-08")) == ""
+}
+
+test "a document for a later class holds nothing up if someone is eligible in an earlier one" {
+  family = sample_family_with(relative => match relative.name {
+    "Sita" => relative.death = certified("2026-04-01")
+    "Lav" => {
+      relative.marital_changes = [MaritalChange { became: :married, on: date("2026-12-01") }]
+      relative.disability = Disability {}
+    }
+    else => {}
+  })
+
+  // Kush is under 25, so Lav's disability certificate would gain him nothing.
+  expect holdups(decided(family, "2027-01-08"))
+    == "Mohan: disability certificate; Lav: marriage certificate"
 }
