@@ -293,7 +293,7 @@ pub spec fn compare_rightly(
   }
 }
 
-spec fn class_at(scheme: Scheme, place: Place) -> Class? {
+pub spec fn class_at(scheme: Scheme, place: Place) -> Class? {
   (try scheme.groups.get(place.group)).classes.get(place.class)
 }
 

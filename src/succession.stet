@@ -2,10 +2,10 @@
 //
 // A person is given by their position in the decision's findings.
 import json { Json }
-import ./allotment { Award, Standing, allot }
-import ./decision { Decision }
+import ./allotment { Award, Standing, allot, claimed_places }
+import ./decision { Assessment, Decision, Finding, standings_in }
 import ./facts { Name }
-import ./priority { Place, share_due }
+import ./priority { Place, is_due, share_due }
 
 pub data Payee { name: Name, award: Award }
 pub Payee is Json
@@ -43,8 +43,16 @@ pub fn next_in_line(decision: Decision, person: Size) -> List<Payee> {
 
 // Returns this person's missing documents that could change what they're paid now.
 pub fn holdups_of(decision: Decision, person: Size) -> List<Text> {
+  claim are_holdups(result, decision.findings, person)
+
   var documents = List<Text>()
-  for assessment in decision.findings[person].assessments {
+  for at, assessment in decision.findings[person].assessments {
+    invariant every document: Text {
+      documents.has(document) == decision.findings[person].assessments[..at].any(
+        each => is_held_up_by(document, each, decision.findings, person)
+      )
+    }
+
     if assessment.verdict is :pending(missing)
         and could_gain_from(decision, person, assessment.place) {
       for document in missing { documents.push_unique(document) }
@@ -57,6 +65,8 @@ pub fn holdups_of(decision: Decision, person: Size) -> List<Text> {
 // A place is no use to someone if a proven one is ahead of it, even their own, or if they have all
 // that it would give them.
 fn could_gain_from(decision: Decision, person: Size, place: Place) -> Bool {
+  claim result == is_worth_claiming(place, decision.findings, person)
+
   if decision.findings.any(
     other => other.standing.proven is some(rival) and rival.is_ahead_of(place)
   ) {
@@ -68,4 +78,32 @@ fn could_gain_from(decision: Decision, person: Size, place: Place) -> Bool {
   var places = decision.findings.map(finding => finding.standing.claimed)
   places[person] = place
   share_due(places, person) != paid
+}
+
+pub spec fn are_holdups(documents: [Text], findings: [Finding], person: Int) -> Bool {
+  opaque
+  findings.get(person) is some(finding) and every document: Text {
+    documents.has(document)
+      == finding.assessments.any(each => is_held_up_by(document, each, findings, person))
+  }
+}
+
+pub spec fn is_held_up_by(
+  document: Text,
+  assessment: Assessment,
+  findings: [Finding],
+  person: Int,
+) -> Bool {
+  assessment.verdict is :pending(missing)
+    and missing.has(document)
+    and is_worth_claiming(assessment.place, findings, person)
+}
+
+pub spec fn is_worth_claiming(place: Place, findings: [Finding], person: Int) -> Bool {
+  opaque
+  finding = findings.get(person) else return false
+  upheld = claimed_places(standings_in(findings)).with_item_at(person, place)
+  (every other in findings {
+    not (other.standing.proven is some(rival) and rival.is_ahead_of(place))
+  }) and not (finding.award.paid.numerator > 0 and is_due(finding.award.paid, upheld, person))
 }
