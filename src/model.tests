@@ -8,11 +8,11 @@ import ./facts {
   Pensioner, Relation, Relative, always,
 }
 import ./family { Family }
-import ./report { report_on }
+import ./report { Report, report_on }
 import ./samples { certified, date, sample_scheme }
 import ./scheme { Branches, Class, Group, Order, Scheme }
 import ./share { Share }
-import ./succession { holdups_of, next_in_line }
+import ./succession { holdups_of }
 
 // Of a fact's eight rolls, one leaves it uncertified, and one certifies it against the claim.
 type Roll = Int where 0 <= it <= 7
@@ -166,6 +166,10 @@ fn decided(scheme: Scheme, relatives: List<Relative>) -> Decision {
   decide(scheme, family_with(relatives), date("2027-01-08"))
 }
 
+fn reported(scheme: Scheme, people: [Person]) -> Report {
+  report_on(scheme, family_with(entries_for(people)), date("2027-01-08"))
+}
+
 // The model numbers a scheme's classes from 0, straight through its groups.
 data Tier { group: Int, is_pooled: Bool, class: Class }
 
@@ -297,10 +301,10 @@ test "those next in line are those who gain when someone drops out" (draft: Draf
   scheme = either_scheme(draft)
   tiers = tiers_of(scheme)
   people = people_in(draft)
-  decision = decided(scheme, entries_for(people))
   before = model_awards(tiers, people, choices_of(tiers, people))
-  for leaver, finding in decision.findings {
-    if finding.award.is_nothing() { continue }
+  var expected = List<(Text, List<(Text, Int, Int)>)>()
+  for leaver, award in before {
+    if award == (0, 0) { continue }
     var choices = choices_of(tiers, people)
     choices[leaver] = [no_class]
     var gainers = List<(Text, Int, Int)>()
@@ -308,9 +312,47 @@ test "those next in line are those who gain when someone drops out" (draft: Draf
       if paid > before[i].0 or held > before[i].1 { gainers.push(("P{i}", paid, held)) }
     }
 
-    expect next_in_line(decision, leaver)
-        .map(each => ("{each.name}", units(each.award.paid), units(each.award.held)))
-      == gainers
+    expected.push(("P{leaver}", gainers))
+  }
+
+  listed = reported(scheme, people).next_in_line.map(
+    line => (
+      "{line.after}",
+      line.successors.map(each => ("{each.name}", units(each.award.paid), units(each.award.held))),
+    )
+  )
+  expect listed == expected
+}
+
+test "a person is behind those who would shut them out if only the two qualified" (draft: Draft) {
+  scheme = either_scheme(draft)
+  tiers = tiers_of(scheme)
+  people = people_in(draft)
+  choices = choices_of(tiers, people)
+  for person, entry in reported(scheme, people).relatives {
+    proven = choices[person][choices[person].size - 1]
+    class = if proven == no_class { choices[person][0] } else { proven }
+    var ahead = List
+      .filled_by(people.size, rival => rival)
+      .filter(
+        rival => rival != person
+          and class != no_class
+          and settled_shares(tiers, [people[person], people[rival]], [class, choices[rival][0]])[0]
+            == 0
+      )
+
+    ahead.sort_by(rival => {
+      best = choices[rival][0]
+      branch = if tiers[best].is_pooled or people[rival].branch == own_branch {
+        -1
+      } else {
+        people[rival].branch
+      }
+
+      (tiers[best].group, branch, rank(tiers, people[rival], best))
+    })
+
+    expect entry.behind.map(name => "{name}") == ahead.map(rival => "P{rival}")
   }
 }
 
@@ -365,8 +407,7 @@ test "a report names as holdups just the documents that could gain their owner s
     if not documents.is_empty() { expected.push(("P{i}", documents)) }
   }
 
-  report = report_on(scheme, family_with(entries_for(people)), date("2027-01-08"))
-  expect report.holdups.map(each => ("{each.name}", each.documents)) == expected
+  expect reported(scheme, people).holdups.map(each => ("{each.name}", each.documents)) == expected
 }
 
 test "losing someone's certificates never raises anyone's payment" (draft: Draft) {
