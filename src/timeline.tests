@@ -1,7 +1,7 @@
 import time { days_between }
 import ./facts {
-  Disability, DisabilityCertificate, Event, IncomeCertificate, MaritalChange, Paper, Relation,
-  always,
+  Disability, DisabilityCertificate, Event, IncomeCertificate, MaritalChange, MaritalEvent, Paper,
+  Relation, always,
 }
 import ./samples { certified, date, family_of, sample_family, sample_family_with, sample_scheme }
 import ./wording { timeline_text }
@@ -40,6 +40,46 @@ test "with no relatives, there's one empty stage" {
   expect lines(family_of("")) == ["from 2026-03-16: nobody"]
 }
 
+test "each certificate, paper and marital change has its own turning points" {
+  family = family_of(`
+    {"name": "Uma", "relation": "daughter", "birth": {"on": "2010-01-01", "certified": true},
+     "income_certificates": [
+       {"monthly": 0, "valid": {"until": "2026-12-31"}},
+       {"monthly": 0, "valid": {"from": "2027-02-01"}}],
+     "marital_changes": [
+       {"became": "married", "on": "2030-01-01", "certified": true},
+       {"became": "widowed", "on": "2031-01-01", "certified": true},
+       {"became": "married", "on": "2032-01-01", "certified": true}],
+     "disability": {"since": "2033-01-01", "certificates": [
+       {"percent": 39, "valid": {"from": "2033-02-01"}},
+       {"percent": 40, "valid": {"from": "2034-01-01"}}]}},
+    {"name": "Dev", "relation": "father", "death": {"on": "2030-12-31", "certified": true},
+     "income_certificates": [{"monthly": 0, "valid": {}}],
+     "papers": [{"name": "photo"}, {"name": "dependency certificate", "valid": {"from": "2030-06-01"}}]}
+    `)
+  expect lines(family) == [
+    "from 2026-03-16: Uma 1",
+    "from 2027-01-01: Uma 1 held",
+    "from 2027-02-01: Uma 1",
+    "from 2030-01-01: Dev 1 held",
+    "from 2030-06-01: Dev 1",
+    "from 2031-01-01: Uma 1",
+    "from 2032-01-01: nobody",
+    "from 2033-01-01: Uma 1 held",
+    "from 2033-02-01: nobody",
+    "from 2034-01-01: Uma 1",
+  ]
+}
+
+test "each age limit in a scheme is a turning point" {
+  var scheme = sample_scheme()
+  scheme.groups[1].classes[0].under_age = 80
+  family = family_of(
+    `{"name": "Kamla", "relation": "mother", "birth": {"on": "1950-05-01", "certified": true}}`
+  )
+  expect lines(family, scheme) == ["from 2026-03-16: Kamla 1 held", "from 2030-05-01: nobody"]
+}
+
 test "dates beyond the calendar never arrive" {
   var scheme = sample_scheme()
   scheme.groups[0].classes[1].under_age = Int.max_value()
@@ -56,15 +96,20 @@ type Offset = Int where 0 <= it <= 12
 type Fact =
   | born(Offset)
   | turns_25(Offset)
+  | turns_60(Offset)
   | dies(Offset)
   | rejected(Offset)
   | marries(Offset)
   | income_for(Offset, Offset)
   | paper_for(Offset, Offset)
+  | also_changes(MaritalEvent, Offset, certified: Bool)
+  | also_earns(Offset, Offset, too_much: Bool)
+  | also_files_papers(Offset, Offset)
+  | also_assessed(Offset, Offset, too_low: Bool)
   | disabled_since(Offset)
   | disability_certified_for(Offset, Offset)
 
-type Who = wife | son | mother
+type Who = wife | son | mother | daughter
 
 fn day_at(offset: Int) -> Date {
   date("2026-03-16").plus_days(offset) else panic("that's in 2026")
@@ -86,6 +131,10 @@ fn record(edit relative: Relative, fact: Fact) {
       on: Date { ..day_at(at), year: 2001 },
       certified: true,
     }
+    :turns_60(at) => relative.birth = Event {
+      on: Date { ..day_at(at), year: 1966 },
+      certified: true,
+    }
     :dies(at) => relative.death = event_at(
       max(at, if relative.birth is some(birth) { days_between(day_at(0), birth.on) } else { 0 })
     )
@@ -96,6 +145,21 @@ fn record(edit relative: Relative, fact: Fact) {
     :income_for(a, b) =>
       relative.income_certificates = [IncomeCertificate { monthly: 0, valid: between(a, b) }]
     :paper_for(a, b) => for edit paper in relative.papers { paper.valid = between(a, b) }
+    :also_changes(became, at, certified) =>
+      relative.marital_changes.push(MaritalChange { became, on: day_at(at), certified })
+    :also_earns(a, b, too_much) => relative.income_certificates.push(IncomeCertificate {
+      monthly: if too_much { 9000 } else { 0 },
+      valid: between(a, b),
+    })
+    :also_files_papers(a, b) => for name in ["proof of marriage", "dependency certificate"] {
+      relative.papers.push(Paper { name, valid: between(a, b) })
+    }
+    :also_assessed(a, b, too_low) => if edit relative.disability is some(disability) {
+      disability.certificates.push(DisabilityCertificate {
+        percent: if too_low { 39 } else { 80 },
+        valid: between(a, b),
+      })
+    }
     :disabled_since(at) => relative.disability = Disability { since: day_at(at) }
     :disability_certified_for(a, b) => relative.disability = Disability {
       certificates: [DisabilityCertificate { percent: 80, valid: between(a, b) }],
@@ -107,17 +171,33 @@ test "on every day, the stage in force is that day's decision" (facts: List<(Who
   var relatives = Who.all.map(who => Relative {
     name: who.name,
     relation: Relation.from_name(who.name) else panic("each is a relation"),
-    other_parent: if who == :son { "Ram" } else { none },
+    other_parent: if who is :son | :daughter { "Ram" } else { none },
     birth: certified("1980-01-01"),
     income_certificates: [IncomeCertificate { monthly: 0, valid: always }],
     papers: [Paper { name: "proof of marriage" }, Paper { name: "dependency certificate" }],
   })
 
-  for (who, fact) in facts { record(edit relatives[Int(who)], fact) }
+  pensioner = family_of("").pensioner
+  var family = Family(pensioner, relatives)
+  for (who, fact) in facts {
+    relatives = family.relatives
+    record(edit relatives[Int(who)], fact)
 
-  scheme = sample_scheme()
-  family = Family(family_of("").pensioner, relatives)
+    // A fact that contradicts an earlier one can't be entered.
+    family = Family(pensioner, relatives) catch e {
+      expect e.mistake is :changes_on_one_day | :not_a_spouses_change | :certificates_start_together
+      continue
+    }
+  }
+
+  // The mother's class may get an age limit of its own.
+  var scheme = sample_scheme()
+  scheme.groups[1].classes[0].under_age = each(none, some(60))
   stages = timeline_of(scheme, family)
+  for at in 1..stages.size {
+    expect stages[at - 1].from < stages[at].from and stages[at - 1].payees != stages[at].payees
+  }
+
   for offset in 0..15 {
     day = day_at(offset)
     stage =
