@@ -18,7 +18,9 @@ test "a child is in the other parent's branch, however that name is typed" {
 test "other_parent can be left out only if there's no branch to choose" {
   arun = `{"name": "Arun", "relation": "son"}`
   expect family_of(arun).relatives.size == 1
-  expect family_of(sita + arun) fails InvalidFamily { name: "Arun", mistake: :no_other_parent }
+
+  head = sita.replace("wife", each("wife", "husband", "partner"))
+  expect family_of(head + arun) fails InvalidFamily { name: "Arun", mistake: :no_other_parent }
 }
 
 table Refused        | fields: Str                                    | mistake: Mistake {
@@ -29,6 +31,8 @@ table Refused        | fields: Str                                    | mistake:
   one_day            | `"relation": "sister", "marital_changes": [{"became": "married", "on": "2020-01-01"}, {"became": "divorced", "on": "2020-01-01"}]` | :changes_on_one_day
   own_wedding        | `"relation": "wife", "marital_changes": [{"became": "married", "on": "1990-01-01"}]` | :not_a_spouses_change
   late_divorce       | `"relation": "wife", "marital_changes": [{"became": "divorced", "on": "2026-03-16"}]` | :not_a_spouses_change
+  husbands_wedding   | `"relation": "husband", "marital_changes": [{"became": "married", "on": "2026-03-15"}]` | :not_a_spouses_change
+  widowed_first      | `"relation": "wife", "marital_changes": [{"became": "widowed", "on": "2026-03-16"}]` | :not_a_spouses_change
   two_incomes        | `"relation": "father", "income_certificates": [{"monthly": 1, "valid": {}}, {"monthly": 2, "valid": {}}]` | :certificates_start_together
   two_percents       | `"relation": "father", "disability": {"certificates": [{"percent": 1}, {"percent": 80}]}` | :certificates_start_together
 }
@@ -41,6 +45,18 @@ test "entries that contradict each other are refused" {
   }
 
   expect false
+}
+
+test "entries that only come close to contradicting each other are accepted" {
+  fields = each(
+    `"relation": "son", "birth": {"on": "2026-04-01"}, "death": {"on": "2026-04-01"}`,
+    `"relation": "wife", "marital_changes": [{"became": "divorced", "on": "2026-03-15"}]`,
+    `"relation": "husband", "marital_changes": [{"became": "married", "on": "2026-03-16"}]`,
+    `"relation": "partner", "marital_changes": [{"became": "married", "on": "1990-01-01"}]`,
+    `"relation": "father", "income_certificates": [{"monthly": 1, "valid": {}}, {"monthly": 2, "valid": {"from": "2026-01-01"}}]`,
+    `"relation": "sister", "papers": [{"name": "a", "valid": {"from": "2026-01-01", "until": "2026-01-01"}}]`,
+  )
+  expect family_of(`{"name": "X", ` + fields + "}").relatives.size == 1
 }
 
 test "nobody is entered twice" {

@@ -32,6 +32,12 @@ test "a slip in a scheme is refused, with where it is" {
   expect false
 }
 
+test "a parent, brother or sister can't be in a separate branch, even beside a child" {
+  relation = each("mother", "father", "brother", "sister")
+  source = sample_scheme_json.replace(`["daughter"]`, `["daughter", "` + relation + `"]`)
+  expect Scheme.from_json(source) fails json.Error { .. }
+}
+
 test "a scheme needs a group, and a group needs a class" {
   groups = each("[]", `[{"branches": "pooled", "classes": []}]`)
   expect Scheme.from_json(`{"name": "Empty", "groups": ` + groups + "}") fails json.Error { .. }

@@ -11,3 +11,11 @@ code=0
 test "$code" = 1
 test ! -s out
 grep -q family.json err
+
+# A decision that couldn't be written isn't reported as a success.
+if [ -w /dev/full ]; then
+  code=0
+  "$PROGRAM" timeline "$examples/scheme.json" "$examples/family.json" > /dev/full 2> err || code=$?
+  test "$code" = 3
+  grep -q "the output is incomplete" err
+fi
