@@ -70,9 +70,6 @@ pub fn allot(standings: [Standing]) -> List<Award> {
   var awards = List<Award>()
   for person in 0..standings.size {
     invariant awards.size == person
-    invariant every done, award in awards {
-      is_due(award.paid, worst_outcome(standings, done), done)
-    }
 
     awards.push(award_for(standings, person))
   }

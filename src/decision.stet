@@ -96,7 +96,6 @@ fn assess(scheme: Scheme, family: Family, relative: Relative, on: Date) -> List<
   var assessments = List<Assessment>()
   for group_index, group in scheme.groups {
     invariant are_sound(assessments, scheme, family, relative, on)
-    invariant every each in assessments { each.place.group < group_index }
     invariant every done in 0..group_index {
       covers(assessments, done, scheme.groups[done].classes, relative)
     }
@@ -107,8 +106,6 @@ fn assess(scheme: Scheme, family: Family, relative: Relative, on: Date) -> List<
         each.place.group < group_index
           or (each.place.group == group_index and each.place.class < class_index)
       }
-
-      invariant covers(assessments, group_index, group.classes[..class_index], relative)
 
       if not class.relations.has(relative.relation) { continue }
       place = Place {

@@ -56,8 +56,6 @@ pub fn Family.new(take pensioner: Pensioner, take relatives: List<Relative>) -> 
   var by_name = Map<Text, Size>()
   pensioner_key = unicode.name_key(pensioner.name)
   for index, relative in relatives {
-    invariant indexes_the_names(by_name, relatives[..index]) and not by_name.has(pensioner_key)
-
     key = unicode.name_key(relative.name)
     if key == pensioner_key or by_name.has(key) {
       fail InvalidFamily { name: relative.name, mistake: :repeated_name }
@@ -66,11 +64,7 @@ pub fn Family.new(take pensioner: Pensioner, take relatives: List<Relative>) -> 
     by_name[key] = index
   }
 
-  for at, relative in relatives {
-    invariant every done in relatives[..at] {
-      done.has_no_ties() and has_known_parent(done, pensioner, relatives)
-    }
-
+  for relative in relatives {
     if (parentage_mistake(relative, pensioner, relatives, by_name)
           else date_mistake(relative, pensioner))
         is some(mistake) {

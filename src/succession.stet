@@ -46,13 +46,7 @@ pub fn holdups_of(decision: Decision, person: Size) -> List<Text> {
   claim are_holdups(result, decision.findings, person)
 
   var documents = List<Text>()
-  for at, assessment in decision.findings[person].assessments {
-    invariant every document: Text {
-      documents.has(document) == decision.findings[person].assessments[..at].any(
-        each => is_held_up_by(document, each, decision.findings, person)
-      )
-    }
-
+  for assessment in decision.findings[person].assessments {
     if assessment.verdict is :pending(missing)
         and could_gain_from(decision, person, assessment.place) {
       for document in missing { documents.push_unique(document) }

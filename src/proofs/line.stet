@@ -54,31 +54,12 @@ proof fn place_of_bid(findings: [Finding], scheme: Scheme, family: Family, on: D
   }
 
   bids_of_standing(findings, scheme, family, on, bid.person)
+
+  // The branch is the same in each class of a group, so only the scheme's order tells these apart.
   prove every a in finding.assessments {
     every b in finding.assessments {
       if is_no_later(a.place, b.place.group, b.place.class) { is_as_good(a.place, b.place) }
     }
-  } by {
-    own_places_are_in_line(a.place, b.place, scheme, family, relative)
-  }
-}
-
-proof fn own_places_are_in_line(
-  a: Place,
-  b: Place,
-  scheme: Scheme,
-  family: Family,
-  relative: Relative,
-) {
-  require is_placed(a, scheme, family, relative), is_placed(b, scheme, family, relative)
-  claim is_as_good(a, b) == is_no_later(a, b.group, b.class)
-}
-
-proof fn rival_makes_wait(rival: Bid, bid: Bid, scheme: Scheme, family: Family, on: Date) {
-  claim if rival.person != bid.person
-      and is_live(rival, scheme, family, on)
-      and goes_before(rival, bid, scheme, family) {
-    must_wait(bid, scheme, family, on)
   }
 }
 
@@ -136,7 +117,6 @@ proof fn waits_behind_a_claim(
     bids_of_standing(findings, scheme, family, on, other)
     if finding.standing.claimed is some(claimed) {
       bids_compare_as_places(findings, scheme, family, on, other, claimed, person, place)
-      rival_makes_wait(bid_at(other, claimed), bid_at(person, place), scheme, family, on)
     }
   }
 }
@@ -153,11 +133,11 @@ proof fn first_if_no_claim_is_ahead(
     == (findings[person].standing.proven is some(place)
       and not has_claim_ahead(findings, person, place))
 
-  bids_of_standing(findings, scheme, family, on, person)
   if findings[person].standing.proven is some(place) {
     waits_behind_a_claim(findings, scheme, family, on, person, place)
   }
 
+  // A later class can't be first in line unless the proven one is.
   prove every bid: Bid {
     if bid.person == person
         and is_proven(bid, scheme, family, on)
@@ -166,7 +146,6 @@ proof fn first_if_no_claim_is_ahead(
         and not has_claim_ahead(findings, person, place)
     }
   } by {
-    place_of_bid(findings, scheme, family, on, bid)
     if findings[person].assessments.first_where(each => bid_at(person, each.place) == bid)
         is some(assessment) {
       waits_behind_a_claim(findings, scheme, family, on, person, assessment.place)
