@@ -1,7 +1,8 @@
 import ./decision { decide }
 import ./facts { Disability, MaritalChange }
 import ./family { Family }
-import ./samples { certified, date, sample_family, sample_family_with, sample_scheme }
+import ./scheme { Class, Group, Scheme }
+import ./samples { certified, date, family_of, sample_family, sample_family_with, sample_scheme }
 
 fn position(decision: Decision, name: Str) -> Size {
   decision.findings.find_where(finding => finding.name == name)
@@ -77,4 +78,26 @@ test "a document for a later class holds nothing up if someone is eligible in an
   // Kush is under 25, so Lav's disability certificate would gain him nothing.
   expect holdups(decided(family, "2027-01-08"))
     == "Mohan: disability certificate; Lav: marriage certificate"
+}
+
+test "someone with a held share isn't asked about a class that gives no more than they have" {
+  any_wife = Class { name: "any wife", relations: [:wife], order: :together }
+  scheme = Scheme {
+    name: "Disabled wives first",
+    groups: [
+      Group { branches: :pooled, classes: [Class { ..any_wife, min_disability: 40 }] },
+      Group {
+        branches: :separate,
+        classes: [Class { ..any_wife, papers: ["affidavit"] }, any_wife],
+      },
+    ],
+  }
+
+  family = family_of(
+    `{"name": "Sita", "relation": "wife", "disability": {}}, {"name": "Gita", "relation": "wife"}`
+  )
+
+  // Sita has her branch's half, with or without the affidavit. Gita waits behind her either way.
+  expect holdups(decide(scheme, family, date("2027-01-08")))
+    == "Sita: disability certificate; Gita: affidavit"
 }
