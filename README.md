@@ -84,26 +84,48 @@ out. A *period* is `{"from": …, "until": …}`, includes both days, and may le
 | `papers` | Each has a `name`, and maybe `valid` |
 
 ## What's proved
-These hold for every decision that the library returns. They take each person's branch and order of
-birth as given, since working those out is only tested.
+These hold for every scheme and family that's accepted, on every day after the pensioner's death.
 
-- Nobody is paid while an eligible or pending claim stands ahead of them. An eligible person with no
-  claim ahead of them is paid something.
-- What's paid and what's held add up to exactly the whole pension, or to nothing if nobody has a claim.
+Of each verdict:
+- A person is eligible in a class exactly when they have a valid document for each of its conditions,
+  and nothing is reported that would end their claim. Only the certificate in force and the marital
+  change that counts are used.
+- They're ruled out exactly when a certified fact bars them, or the disability or the change of marital
+  status that the class needs isn't claimed. A missing certificate never does it. Every reason that's
+  given is true, and none is left out.
+- Otherwise they're pending, and the documents named are exactly those that are needed and missing.
+
+Of each decision:
+- Two people are in one branch exactly when the scheme pools the group, or they're related through
+  the same spouse or partner, or through the pensioner alone. Order of birth follows the dates entered.
+- Someone is paid exactly when they're eligible in a class, and no eligible or pending claim goes before
+  theirs. [src/precedence.stet](src/precedence.stet) states this in terms of the two files' entries.
 - However the pending claims are upheld or rejected, nobody has been paid more than they're then due.
-- Nobody is paid without a valid document for each condition of a class that's open to them, or after
-  their own reported death or rejection. Choosing among several certificates or marital changes is
-  only tested.
-- Someone loses their place in a class only on a certified fact, or because the disability or the
-  change of marital status that it needs isn't claimed. A missing certificate never does it.
+  This doesn't cover a correction to an entry, such as a certificate that shows another date of birth.
+- Each person is paid exactly their share if their own pending claims fail and all the others succeed.
+  Whatever more they'd get if theirs succeeded too is held for them.
+- What's paid and what's held add up to exactly the whole pension, or to nothing if nobody has a claim.
+
+Of the data that `report_on` returns:
+- It lists just the decision's payments and held shares, each with its amount and the right class,
+  and every relative's status and verdicts.
+- Its holdups are just the missing documents that could gain their owner something, as NOTES.md defines
+  that. Everyone with a held share has at least one.
+
+The proofs cover calls that return, and rely on the standard library to compare names and dates.
 
 ## What's only tested
-Generated families are compared with a model that tries every way of settling the pending claims. That
-covers branches, order of birth, who is next in line and which documents are holdups. Other generated
-tests check that the order of entry makes no difference, and that the timeline agrees with each day's
-decision. Reading the files, the lists of who stands ahead and the printed reports have example tests.
+Generated families, with every relation, are compared with a model that tries every way of settling the
+pending claims, under the sample scheme and generated ones. That's the check on who is next in line, the
+lists of who is behind whom, and that no document but a holdup can change a share. Other generated tests
+check that the order of entry makes no difference, and that the timeline agrees with each day's decision.
 
-That a person's proven place is never ahead of their claimed one is checked at run time, as is overflow.
+Reading the files, which entries are refused or accepted, and printing text and JSON have example tests.
 
+## What's checked at run time
+That a person's proven place is never ahead of their claimed one, that indexes are in range, and that
+no number overflows.
+
+## Size
 There's no limit on a family's size. A thousand relatives take a second or two, but `decide` takes up to
 a minute if they all share at once, since it works out who is next in line to each.
