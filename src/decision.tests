@@ -65,6 +65,13 @@ test "a child with no date of birth might be the eldest" {
   expect awards(family, "2026-03-16") == "Mohan 0+1/2, Sita 1/2+0"
 }
 
+test "a date of birth with no certificate doesn't pass a child's share to a sibling" {
+  // Uma's certified birth is on 2001-08-14, so these would make Mohan her twin, or her junior.
+  reported = Event { on: date(each("2001-08-14", "2003-01-01")) }
+  family = sample_family_with(relative => if relative.name == "Mohan" { relative.birth = reported })
+  expect awards(family, "2026-03-16") == "Mohan 0+1/2, Sita 1/2+0"
+}
+
 test "nobody stands level with a child who has no date of birth" {
   var scheme = sample_scheme()
   scheme.groups[0].classes[1].under_age = none
