@@ -429,6 +429,22 @@ test "losing someone's certificates never raises anyone's payment" (draft: Draft
   }
 }
 
+test "whatever date of birth is given without a certificate, nobody is overpaid" (draft: Draft) {
+  scheme = either_scheme(draft)
+  relatives = entries_for(people_in(draft))
+  due = decided(scheme, relatives)
+  for person in 0..relatives.size {
+    // These are before, level with, between and after the others' dates.
+    for year in [1950, 2006, 2011, 2020] {
+      var guessed = copy relatives
+      guessed[person].birth = Event { on: date("{year}-06-01") }
+      for i, finding in decided(scheme, guessed).findings {
+        expect units(finding.award.paid) <= units(due.findings[i].award.paid)
+      }
+    }
+  }
+}
+
 test "the order of entry makes no difference" (draft: Draft, seed: u64) {
   scheme = either_scheme(draft)
   var relatives = entries_for(people_in(draft))

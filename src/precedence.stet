@@ -54,9 +54,12 @@ pub spec fn goes_before(a: Bid, b: Bid, scheme: Scheme, family: Family) -> Bool 
   class_of(a, scheme) is some(class) and class.order == :eldest_first and is_elder(first, second)
 }
 
-// Someone with no date of birth is taken to be older than anyone who has one.
+// It takes both birth certificates to show that `a` isn't the elder. Without theirs, `a` goes
+// before anyone who has one.
 pub spec fn is_elder(a: Relative, b: Relative) -> Bool {
-  b.birth is some(later) and (if a.birth is some(earlier) { earlier.on < later.on })
+  b.birth is some(later)
+    and later.certified
+    and (if a.birth is some(earlier) and earlier.certified { earlier.on < later.on })
 }
 
 pub spec fn class_of(bid: Bid, scheme: Scheme) -> Class? {
