@@ -7,9 +7,9 @@ SPEC.md names no scheme and no file format. These are the choices that its owner
   divide it equally.
 - **Can a fact with no certificate rule someone out?** Here it can't. A reported death, marriage or
   age leaves the claim pending until it's certified, since a rival may be the one who reported it.
-- **Where does a claimant stand whose date of birth isn't certified?** Here, where the date that
-  was entered puts them, so a baby's missing certificate doesn't stop the eldest's pension. With
-  no date at all, they might be the eldest, so they stand first in their class.
+- **Where does a claimant stand whose date of birth isn't certified?** Here, first in their class,
+  since they might be the eldest. So even a baby's missing certificate holds up the eldest's pension.
+  Trusting the date that was entered would avoid that, but would sometimes pay the wrong child.
 
 ## Rules that must always hold
 1. Nobody is paid while an eligible person stands ahead of them in the same branch.

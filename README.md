@@ -97,11 +97,12 @@ Of each verdict:
 
 Of each decision:
 - Two people are in one branch exactly when the scheme pools the group, or they're related through
-  the same spouse or partner, or through the pensioner alone. Order of birth follows the dates entered.
+  the same spouse or partner, or through the pensioner alone. Order of birth follows the certified dates,
+  and anyone without one goes first.
 - Someone is paid exactly when they're eligible in a class, and no eligible or pending claim goes before
   theirs. [src/precedence.stet](src/precedence.stet) states this in terms of the two files' entries.
 - However the pending claims are upheld or rejected, nobody has been paid more than they're then due.
-  This doesn't cover a correction to an entry, such as a certificate that shows another date of birth.
+  This doesn't cover a correction to an entry, such as a certificate that shows an earlier date of death.
 - Each person is paid exactly their share if their own pending claims fail and all the others succeed.
   Whatever more they'd get if theirs succeeded too is held for them.
 - What's paid and what's held add up to exactly the whole pension, or to nothing if nobody has a claim.
@@ -118,7 +119,8 @@ The proofs cover calls that return, and rely on the standard library to compare 
 Generated families, with every relation, are compared with a model that tries every way of settling the
 pending claims, under the sample scheme and generated ones. That's the check on who is next in line, the
 lists of who is behind whom, and that no document but a holdup can change a share. Other generated tests
-check that the order of entry makes no difference, and that the timeline agrees with each day's decision.
+check that a wrong, uncertified date of birth overpays nobody, that the order of entry makes no
+difference, and that the timeline agrees with each day's decision.
 
 Reading the files, which entries are refused or accepted, and printing text and JSON have example tests.
 

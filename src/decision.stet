@@ -131,11 +131,12 @@ fn branch_of(family: Family, relative: Relative) -> Size {
   if family.branch_head(relative) is some(head) { head + 1 } else { 0 }
 }
 
-// Someone with no date of birth might be the eldest, so nobody in their class may go before them.
+// Someone whose birth isn't certified might be the eldest, so nobody in their class may go before
+// them.
 fn seniority(relative: Relative, class: Class) -> Int {
   match class.order {
     :together => 0
-    :eldest_first => if relative.birth is some(birth) {
+    :eldest_first => if relative.birth is some(birth) and birth.certified {
       birth.on.day_number()
     } else {
       Int.min_value()

@@ -251,7 +251,8 @@ fn units(share: Share) -> Int {
 
 // The lowest rank in a line comes first.
 fn rank(tiers: [Tier], person: Person, class: Int) -> Int {
-  class * 100 - if tiers[class].class.order == :eldest_first { person.age } else { 0 }
+  greatest_possible_age = if person.papers.birth == uncertified { 99 } else { person.age }
+  class * 100 - if tiers[class].class.order == :eldest_first { greatest_possible_age } else { 0 }
 }
 
 fn settled_shares(tiers: [Tier], people: [Person], classes: [Int]) -> List<Int> {
