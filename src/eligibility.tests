@@ -71,6 +71,30 @@ test "a spouse's first marital change counts, and anyone else's latest" {
     == :pending(["marriage certificate"])
 }
 
+test "both a former spouse's divorce and their remarriage count" {
+  changes = `
+    "marital_changes": [
+      {"became": "divorced", "on": "2010-01-01", "certified": true},
+      {"became": "married", "on": "2028-01-01", "certified": true},
+      {"became": "divorced", "on": "2030-01-01", "certified": true}
+    ]
+    `
+  relation = each("wife", "husband")
+  remarried = each("2028-01-01", "2030-01-01")
+  until_remarriage = Class { ..anyone, marital_statuses: [:widowed, :divorced] }
+  expect verdict(until_remarriage, changes, "2027-12-31", relation) == :eligible
+  expect verdict(until_remarriage, changes, remarried, relation)
+    == :ineligible([:marital_status(:married)])
+
+  reported = changes.replace(`"2028-01-01", "certified": true`, `"2028-01-01"`)
+  expect verdict(until_remarriage, reported, remarried, relation)
+    == :pending(["marriage certificate"])
+
+  unless_divorced = Class { ..anyone, marital_statuses: [:widowed, :married] }
+  expect verdict(unless_divorced, each(changes, reported), remarried, relation)
+    == :ineligible([:marital_status(:divorced)])
+}
+
 test "until a change is entered, a spouse is widowed, a parent married and anyone else unmarried" {
   (relation, status) = each(
     (each("wife", "husband"), MaritalStatus.widowed),
