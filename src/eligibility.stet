@@ -32,6 +32,7 @@ type Outcome = met | unmet(Reason) | needs(Text)
 // One condition that's known to be unmet settles a claim, whatever documents are missing.
 pub fn judge(relative: Relative, class: Class, pensioner: Pensioner, on: Date) -> Verdict {
   claim if result is :eligible { is_documented(relative, class, pensioner, on) }
+  claim if result is :eligible { not is_barred_by_marriage(relative, class, on) }
   claim if result is :pending(missing) { missing.size > 0 }
   claim if result is :ineligible(reasons) {
     reasons.size > 0 and reasons.all(reason => is_established(reason, relative, class, on))
@@ -273,6 +274,20 @@ pub spec fn is_documented(
     and meets_income(relative, class, on)
     and meets_disability(relative, class, on)
     and class.papers.all(name => has_paper(relative, name, on))
+}
+
+// The class is closed to the married, and a marriage is on file that no later change undoes.
+// Nothing undoes a spouse's. This doesn't use `counts`, so that it catches a mistake in that rule.
+pub spec fn is_barred_by_marriage(relative: Relative, class: Class, on: Date) -> Bool {
+  class.marital_statuses is some(allowed)
+    and not allowed.has(:married)
+    and any marriage in relative.marital_changes {
+      marriage.became == :married
+        and marriage.on <= on
+        and (relative.relation is :wife | :husband or every change in relative.marital_changes {
+          if marriage.on <= change.on <= on { change.became == :married }
+        })
+    }
 }
 
 pub spec fn meets_marital_status(relative: Relative, class: Class, on: Date) -> Bool {
