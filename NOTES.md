@@ -30,8 +30,9 @@ SPEC.md names no scheme and no file format. These are the choices that its owner
 - A birth certificate is needed only for an age limit, for order of birth, or to rule someone out as
   not yet born.
 - Until a change is entered, a spouse is widowed, a parent is married and anyone else is unmarried.
-- A spouse's divorce from the pensioner, or remarriage, is final. For anyone else, the latest change
-  counts. While the change that counts is uncertified, a class that asks for a marital status is pending.
+- A spouse's divorce from the pensioner and their remarriage are each final, so someone with both needs
+  a class that allows `divorced` and `married`. For anyone else, the latest change counts.
+- While a change that counts is uncertified, a class that asks for a marital status is pending.
 - An income or disability certificate replaces any that started earlier, even after it has expired.
 - The timeline assumes no renewals, so it shows a share as held from the day after a document expires.
 - Someone who is eligible in one class and pending in an earlier one is paid what's theirs either way.

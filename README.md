@@ -89,7 +89,9 @@ These hold for every scheme and family that's accepted, on every day after the p
 Of each verdict:
 - A person is eligible in a class exactly when they have a valid document for each of its conditions,
   and nothing is reported that would end their claim. Only the certificate in force and the marital
-  change that counts are used.
+  changes that count are used.
+- A spouse who has remarried is never eligible in a class that's closed to the married. Nor is anyone
+  else whose latest change is a marriage.
 - They're ruled out exactly when a certified fact bars them, or the disability or the change of marital
   status that the class needs isn't claimed. A missing certificate never does it. Every reason that's
   given is true, and none is left out.

@@ -54,7 +54,10 @@ fn test_conditions(
   pensioner: Pensioner,
   on: Date,
 ) -> List<Outcome> {
-  claim if result.all(outcome => outcome is :met) { is_documented(relative, class, pensioner, on) }
+  claim if result.all(outcome => outcome is :met) {
+    is_documented(relative, class, pensioner, on) and not is_barred_by_marriage(relative, class, on)
+  }
+
   claim every outcome in result { is_grounded(outcome, relative, class, pensioner, on) }
   claim if relative.has_no_ties() and is_documented(relative, class, pensioner, on) {
     result.all(outcome => outcome is :met)
@@ -72,15 +75,15 @@ fn test_conditions(
     }
   }
 
-  outcomes: List<Outcome> = [
+  basics: List<Outcome> = [
     if pensioner.death.certified { :met } else { :needs("pensioner's death certificate") },
     test_birth(relative.birth, class, on),
     test_alive(relative.death, on),
     test_not_rejected(relative.rejection, on),
-    test_marital_status(relative, class, on),
-    test_income(relative, class, on),
-    test_disability(relative, class, on),
   ]
+  outcomes = basics
+    + test_marital_status(relative, class, on)
+    + [test_income(relative, class, on), test_disability(relative, class, on)]
   prove every outcome in outcomes { is_grounded(outcome, relative, class, pensioner, on) }
 
   papers = class.papers.map(name => test_paper(relative, name, on))
@@ -124,46 +127,65 @@ fn test_not_rejected(rejection: Event?, on: Date) -> Outcome {
   if event.certified { :unmet(:rejected(event.on)) } else { :needs("rejection order") }
 }
 
-fn test_marital_status(relative: Relative, class: Class, on: Date) -> Outcome {
-  claim match result {
-    :met => meets_marital_status(relative, class, on)
-    :unmet(reason) => is_established(reason, relative, class, on)
-    :needs(document) =>
-      class.marital_statuses is not none and lacks_marital_proof(document, relative, on)
+fn test_marital_status(relative: Relative, class: Class, on: Date) -> List<Outcome> {
+  claim if result.all(outcome => outcome is :met) {
+    meets_marital_status(relative, class, on) and not is_barred_by_marriage(relative, class, on)
+  }
+
+  claim every outcome in result {
+    match outcome {
+      :met => true
+      :unmet(reason) => reason is :marital_status(_) and is_established(reason, relative, class, on)
+      :needs(document) =>
+        class.marital_statuses is not none and lacks_marital_proof(document, relative, on)
+    }
   }
 
   claim every reason: Reason {
     if reason is :marital_status(_)
         and relative.has_no_ties()
         and is_established(reason, relative, class, on) {
-      result == :unmet(reason)
+      result.has(:unmet(reason))
     }
   }
 
-  allowed = class.marital_statuses else return :met
-  var status = relative.relation.usual_status
-  if deciding_change(relative, on) is some(change) {
-    if not change.certified { return :needs(change.became.certificate) }
-    status = change.became.status
+  allowed = class.marital_statuses else return []
+  changes = deciding_changes(relative, on)
+  if changes.is_empty() {
+    return [test_status(relative.relation.usual_status, allowed)]
   }
 
+  changes.map(change => if change.certified {
+    test_status(change.became.status, allowed)
+  } else {
+    :needs(change.became.certificate)
+  })
+}
+
+fn test_status(status: MaritalStatus, allowed: [MaritalStatus]) -> Outcome {
   if allowed.has(status) { :met } else { :unmet(:marital_status(status)) }
 }
 
-// A spouse's first change is final, so that losing a later husband doesn't make someone the
-// pensioner's widow again.
-fn deciding_change(relative: Relative, on: Date) -> MaritalChange? {
-  claim (result is none) == relative.marital_changes.all(change => on < change.on)
-  claim if result is some(change) {
+// A spouse's divorce from the pensioner and their remarriage are each final, so that losing a later
+// husband doesn't make someone the pensioner's widow again.
+fn deciding_changes(relative: Relative, on: Date) -> List<MaritalChange> {
+  claim result.is_empty() == relative.marital_changes.all(change => on < change.on)
+  claim every change in result {
     relative.marital_changes.has(change) and counts(change, relative, on)
   }
 
-  past = relative.marital_changes.filter(change => change.on <= on)
-  if relative.relation.role == :spouse {
-    past.min_by(change => change.on)
-  } else {
-    past.max_by(change => change.on)
+  claim every change in relative.marital_changes {
+    if counts(change, relative, on) { result.any(each => each.on == change.on) }
   }
+
+  past = relative.marital_changes.filter(change => change.on <= on)
+  if relative.relation.role != :spouse {
+    return if past.max_by(change => change.on) is some(latest) { [latest] } else { [] }
+  }
+
+  first = past.min_by(change => change.on) else return []
+  remarriage = past.filter(change => change.became == :married).min_by(change => change.on)
+  if remarriage is some(later) and later != first { [first, later] } else { [first] }
 }
 
 fn test_income(relative: Relative, class: Class, on: Date) -> Outcome {
@@ -293,6 +315,11 @@ pub spec fn is_barred_by_marriage(relative: Relative, class: Class, on: Date) ->
 pub spec fn meets_marital_status(relative: Relative, class: Class, on: Date) -> Bool {
   if class.marital_statuses is some(allowed) {
     allowed.any(status => has_status(relative, status, on))
+      and every change in relative.marital_changes {
+        if relative.has_no_ties() and counts(change, relative, on) {
+          allowed.any(status => certifies(change, status))
+        }
+      }
   }
 }
 
@@ -452,8 +479,8 @@ pub spec fn replaces(later: Period, earlier: Period, on: Date) -> Bool {
   later.from is some(start) and (earlier.from else earliest_date) < start <= on
 }
 
-// Either no change is reported by this day, or the one that counts is certified and gives this
-// status. The statuses are spelled out here, so that a slip in the tables of facts.stet is caught.
+// Either no change is reported by this day, or one that counts is certified and gives this status.
+// The statuses are spelled out here, so that a slip in the tables of facts.stet is caught.
 pub spec fn has_status(relative: Relative, status: MaritalStatus, on: Date) -> Bool {
   if relative.marital_changes.all(change => on < change.on) {
     status == match relative.relation {
@@ -463,20 +490,24 @@ pub spec fn has_status(relative: Relative, status: MaritalStatus, on: Date) -> B
     }
   } else {
     relative.marital_changes.any(
-      change => counts(change, relative, on)
-        and change.certified
-        and (change.became, status) is (:married, :married)
-          | (:divorced, :divorced)
-          | (:widowed, :widowed)
+      change => counts(change, relative, on) and certifies(change, status)
     )
   }
 }
 
-// Of the changes up to this day, a spouse's first counts, and anyone else's latest.
+pub spec fn certifies(change: MaritalChange, status: MaritalStatus) -> Bool {
+  change.certified
+    and (change.became, status) is (:married, :married)
+      | (:divorced, :divorced)
+      | (:widowed, :widowed)
+}
+
+// Of the changes up to this day, a spouse's first change and first marriage count, and anyone
+// else's latest change.
 pub spec fn counts(change: MaritalChange, relative: Relative, on: Date) -> Bool {
   change.on <= on and every other in relative.marital_changes {
     if relative.relation is :wife | :husband {
-      change.on <= other.on
+      change.on <= other.on or (change.became == :married and other.became != :married)
     } else {
       not (change.on < other.on <= on)
     }

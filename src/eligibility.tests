@@ -53,7 +53,7 @@ test "a certified rejection settles a claim that lacks documents" {
     == :pending(["rejection order", "affidavit"])
 }
 
-test "a spouse's first marital change counts, and anyone else's latest" {
+test "a spouse's remarriage is final, and anyone else's latest change counts" {
   class = Class { ..anyone, marital_statuses: [:unmarried, :widowed] }
   changes = `
     "marital_changes": [
