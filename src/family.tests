@@ -47,6 +47,14 @@ test "entries that contradict each other are refused" {
   expect false
 }
 
+test "dates that can't both be right are refused, and don't rule the person out" {
+  fields = each(
+    `"disability": {"since": "2030-07-01", "certificates": [{"percent": 80, "valid": {"from": "2020-01-01"}}]}`,
+    `"birth": {"on": "2010-01-01"}, "marital_changes": [{"became": "married", "on": "2001-01-01", "certified": true}]`,
+  )
+  expect family_of(`{"name": "X", "relation": "son", ` + fields + "}") fails InvalidFamily { .. }
+}
+
 test "entries that only come close to contradicting each other are accepted" {
   fields = each(
     `"relation": "son", "birth": {"on": "2026-04-01"}, "death": {"on": "2026-04-01"}`,
