@@ -89,5 +89,20 @@ pub spec fn Relative.has_no_ties(self) -> Bool {
     })
 }
 
+// Nobody dies or changes their marital status before they're born, and no certificate is dated
+// before the disability that it certifies.
+pub spec fn Relative.has_dates_in_order(self) -> Bool {
+  (if @birth is some(birth) {
+    (if @death is some(death) { birth.on <= death.on })
+      and every change in @marital_changes { birth.on <= change.on }
+  })
+    and (if @disability is some(disability) and disability.since is some(since) {
+      every each in disability.certificates {
+        (if each.valid.from is some(first) { since <= first })
+          and (if each.valid.until is some(last) { since <= last })
+      }
+    })
+}
+
 pub Pensioner is Json
 pub Relative is Json
