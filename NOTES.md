@@ -41,4 +41,5 @@ SPEC.md names no scheme and no file format. These are the choices that its owner
   under that relative.
 - Next in line means those who would gain if that person stopped qualifying on the day decided.
 - Names of people and papers match in any case, and ignoring spaces at either end.
-- A file with an unknown field or contradictory entries is refused, and nothing is decided.
+- A file with an unknown field or contradictory entries is refused, and nothing is decided. That includes
+  a death or a marital change before the birth, and a disability certificate dated before its `since`.

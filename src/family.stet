@@ -41,6 +41,8 @@ pub table Mistake             | advice: Str {
   unknown_other_parent        | "other_parent must name a wife, husband or partner who is listed"
   not_a_child                 | "only a son or a daughter has an other_parent"
   death_before_birth          | "the death is before the birth"
+  change_before_birth         | "a marital change is before the birth"
+  certificate_before_since    | "a disability certificate has a date before the disability's since"
   changes_on_one_day          | "two marital changes have the same date"
   not_a_spouses_change        | "a spouse's first marital change must be a divorce from the pensioner, or a marriage after the pensioner's death"
   certificates_start_together | "two certificates of one kind start on the same day"
@@ -152,6 +154,19 @@ fn date_mistake(relative: Relative, pensioner: Pensioner) -> Mistake? {
   }
 
   changes = relative.marital_changes
+  if relative.birth is some(birth) and changes.any(change => change.on < birth.on) {
+    return :change_before_birth
+  }
+
+  // Until `since`, this person would be ruled out as not disabled, whatever the certificate says.
+  if relative.disability is some(disability)
+      and disability.since is some(since)
+      and disability.certificates.any(
+        each => (each.valid.from else each.valid.until) is some(day) and day < since
+      ) {
+    return :certificate_before_since
+  }
+
   if Set.of(changes.map(change => change.on)).size < changes.size { return :changes_on_one_day }
 
   // Entering the marriage to the pensioner here would read as a remarriage.

@@ -28,6 +28,9 @@ table Refused        | fields: Str                                    | mistake:
   own_parent         | `"relation": "son", "other_parent": "X"`       | :unknown_other_parent
   sister_with_parent | `"relation": "sister", "other_parent": "Sita"` | :not_a_child
   died_first         | `"relation": "father", "birth": {"on": "1950-01-02"}, "death": {"on": "1950-01-01"}` | :death_before_birth
+  married_first      | `"relation": "brother", "birth": {"on": "2010-01-01"}, "marital_changes": [{"became": "married", "on": "2001-01-01", "certified": true}]` | :change_before_birth
+  certified_first    | `"relation": "brother", "disability": {"since": "2030-07-01", "certificates": [{"percent": 80, "valid": {"from": "2020-01-01"}}]}` | :certificate_before_since
+  expired_first      | `"relation": "brother", "disability": {"since": "2030-07-01", "certificates": [{"percent": 80, "valid": {"until": "2030-06-30"}}]}` | :certificate_before_since
   one_day            | `"relation": "sister", "marital_changes": [{"became": "married", "on": "2020-01-01"}, {"became": "divorced", "on": "2020-01-01"}]` | :changes_on_one_day
   own_wedding        | `"relation": "wife", "marital_changes": [{"became": "married", "on": "1990-01-01"}]` | :not_a_spouses_change
   late_divorce       | `"relation": "wife", "marital_changes": [{"became": "divorced", "on": "2026-03-16"}]` | :not_a_spouses_change
@@ -47,17 +50,12 @@ test "entries that contradict each other are refused" {
   expect false
 }
 
-test "dates that can't both be right are refused, and don't rule the person out" {
-  fields = each(
-    `"disability": {"since": "2030-07-01", "certificates": [{"percent": 80, "valid": {"from": "2020-01-01"}}]}`,
-    `"birth": {"on": "2010-01-01"}, "marital_changes": [{"became": "married", "on": "2001-01-01", "certified": true}]`,
-  )
-  expect family_of(`{"name": "X", "relation": "son", ` + fields + "}") fails InvalidFamily { .. }
-}
-
 test "entries that only come close to contradicting each other are accepted" {
   fields = each(
     `"relation": "son", "birth": {"on": "2026-04-01"}, "death": {"on": "2026-04-01"}`,
+    `"relation": "son", "birth": {"on": "2001-01-01"}, "marital_changes": [{"became": "married", "on": "2001-01-01"}]`,
+    `"relation": "son", "disability": {"since": "2020-01-01", "certificates": [{"percent": 40}, {"percent": 80, "valid": {"from": "2020-01-01"}}]}`,
+    `"relation": "son", "disability": {"since": "2020-01-01", "certificates": [{"percent": 80, "valid": {"until": "2020-01-01"}}]}`,
     `"relation": "wife", "marital_changes": [{"became": "divorced", "on": "2026-03-15"}]`,
     `"relation": "husband", "marital_changes": [{"became": "married", "on": "2026-03-16"}]`,
     `"relation": "partner", "marital_changes": [{"became": "married", "on": "1990-01-01"}]`,

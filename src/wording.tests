@@ -56,17 +56,21 @@ test "a timeline shows what's paid apart from what's held" {
 }
 
 test "each reason for a refusal is put into words" {
-  sister = `
+  sisters = `
     {"name": "Uma", "relation": "sister",
      "birth": {"on": "2027-02-01", "certified": true},
      "rejection": {"on": "2026-05-01", "certified": true},
-     "marital_changes": [{"became": "divorced", "on": "2026-04-01", "certified": true}],
-     "disability": {"certificates": [{"percent": 39}]}}
+     "disability": {"certificates": [{"percent": 39}]}},
+    {"name": "Asha", "relation": "sister",
+     "marital_changes": [{"became": "divorced", "on": "2026-04-01", "certified": true}]}
     `
-  expect printed(sister).ends_with("""
+  expect printed(sisters).ends_with("""
       Uma, sister: ineligible
         disabled: no (not yet born; claim rejected from 2026-05-01; disability is only 39%)
-        single: no (not yet born; claim rejected from 2026-05-01; divorced)
+        single: no (not yet born; claim rejected from 2026-05-01)
+      Asha, sister: ineligible
+        disabled: no (no disability claimed)
+        single: no (divorced)
 
     """)
 }
