@@ -10,6 +10,20 @@ SPEC.md names no scheme and no file format. These are the choices that its owner
 - **Where does a claimant stand whose date of birth isn't certified?** Here, first in their class,
   since they might be the eldest. So even a baby's missing certificate holds up the eldest's pension.
   Trusting the date that was entered would avoid that, but would sometimes pay the wrong child.
+- **Should a reported change that can't help someone keep others waiting?** Here it does. A son with
+  a certified marriage who reports a divorce is pending in a class for the unmarried, and his younger
+  brother waits, though he'd fail with or without the decree. He could be ruled out at once.
+- **Is a person paid up to a death or a marriage whose date isn't certified?** Here they are, so a
+  certificate with an earlier date would show an overpayment. Those earlier days could be held too.
+- **Can a child who was born years after the pensioner's death qualify?** Here they can, from birth.
+  The file could be refused, or a scheme could set a limit.
+- **Does a rejection release what was held before its date?** Here it doesn't, so those days stay held
+  unless the clerk dates it from the start of the pension. It could always count from the start.
+- **Is a certificate with no `from` the oldest of its kind?** Here it is, so a renewal that's entered
+  with only `until` is ignored once one with a `from` has started, even if it shows too high an income.
+  Such a pair could be refused.
+- **Must other projects be able to import the library?** Here only code in src/ can, and other callers
+  use `--json`. It could be laid out as a package.
 
 ## Rules that must always hold
 1. Nobody is paid while an eligible person stands ahead of them in the same branch.

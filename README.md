@@ -94,7 +94,8 @@ Of each verdict:
   else whose latest change is a marriage.
 - They're ruled out exactly when a certified fact bars them, or the disability or the change of marital
   status that the class needs isn't claimed. A missing certificate never does it. Every reason that's
-  given is true, and none is left out.
+  given is true, and none is left out. But once a later, uncertified change of marital status counts,
+  an earlier one no longer bars them. They wait for its certificate, even if it couldn't help them.
 - Otherwise they're pending, and the documents named are exactly those that are needed and missing.
 
 Of each decision:

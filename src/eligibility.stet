@@ -248,7 +248,7 @@ fn test_paper(relative: Relative, name: Name, on: Date) -> Outcome {
   if is_on_file { :met } else { :needs(name) }
 }
 
-// Nobody is kept waiting once the papers on file decide their claim. The reasons and the missing
+// A claim is pending only if it's neither documented nor ruled out. The reasons and the missing
 // documents that are given are all true, and none is left out.
 pub spec fn is_right_verdict(
   verdict: Verdict,
