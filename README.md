@@ -90,13 +90,13 @@ Of each verdict:
 - A person is eligible in a class exactly when they have a valid document for each of its conditions,
   and nothing is reported that would end their claim. Only the certificate in force and the marital
   changes that count are used.
-- A spouse who has remarried is never eligible in a class that's closed to the married. Nor is anyone
-  else whose latest change is a marriage.
 - They're ruled out exactly when a certified fact bars them, or the disability or the change of marital
   status that the class needs isn't claimed. A missing certificate never does it. Every reason that's
   given is true, and none is left out. But once a later, uncertified change of marital status counts,
   an earlier one no longer bars them. They wait for its certificate, even if it couldn't help them.
 - Otherwise they're pending, and the documents named are exactly those that are needed and missing.
+- A spouse who has remarried is never eligible in a class that's closed to the married. Nor is anyone
+  else whose latest change is a marriage.
 
 Of each decision:
 - Two people are in one branch exactly when the scheme pools the group, or they're related through
@@ -126,6 +126,7 @@ check that a wrong, uncertified date of birth overpays nobody, that the order of
 difference, and that the timeline agrees with each day's decision.
 
 Reading the files, which entries are refused or accepted, and printing text and JSON have example tests.
+It's proved, though, that no accepted family has the dates out of order that NOTES.md lists.
 
 ## What's checked at run time
 That a person's proven place is never ahead of their claimed one, that indexes are in range, and that
