@@ -26,6 +26,17 @@ test "the certificate settles it, one way or the other" {
   expect awards(family, "2026-08-14") == expected
 }
 
+test "before its date, a rejection is the reason only where the claim would be pending" {
+  family = sample_family_with(relative => if relative.name == "Mohan" {
+    relative.rejection = certified("2027-06-01")
+  })
+
+  mohan = decide(sample_scheme(), family, date("2027-01-08")).findings[1]
+  expect mohan.assessments.map(each => each.verdict)
+    == [:ineligible([:too_old]), :ineligible([:rejected(date("2027-06-01"))])]
+  expect awards(family, "2027-01-08") == "Uma 1/2+0, Sita 1/2+0"
+}
+
 test "twins divide their mother's share, which goes to the other branch when they turn 25" {
   family = sample_family_with(relative => if relative.name == "Sita" {
     relative.death = certified("2027-01-01")

@@ -5,11 +5,10 @@ import random
 import ./decision { Decision, decide }
 import ./facts {
   Disability, DisabilityCertificate, Event, IncomeCertificate, MaritalChange, MaritalStatus, Paper,
-  Pensioner, Relation, Relative, always,
+  Relation, Relative, always,
 }
-import ./family { Family }
 import ./report { Report, report_on }
-import ./samples { certified, date, sample_scheme }
+import ./samples { date, family_with, sample_scheme }
 import ./scheme { Branches, Class, Group, Order, Scheme }
 import ./share { Share }
 import ./succession { holdups_of }
@@ -156,10 +155,6 @@ fn entry_for(index: Int, person: Person) -> Relative {
 
 fn entries_for(people: [Person]) -> List<Relative> {
   List.filled_by(people.size, index => entry_for(index, people[index]))
-}
-
-fn family_with(relatives: List<Relative>) -> Family {
-  Family(Pensioner { name: "Ram", death: certified("2026-03-15") }, relatives)
 }
 
 fn decided(scheme: Scheme, relatives: List<Relative>) -> Decision {

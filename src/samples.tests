@@ -1,6 +1,6 @@
 // Helpers that the other tests share.
 import time { Date }
-import ./facts { Event, Relative }
+import ./facts { Event, IncomeCertificate, Name, Pensioner, Period, Relation, Relative }
 import ./family { Family }
 import ./scheme { Scheme }
 
@@ -11,6 +11,21 @@ pub const sample_family_json: [u8] = embed "../examples/family.json"
 pub fn family_of(relatives: Str) -> Family {
   pensioner = `{"name": "Ram", "death": {"on": "2026-03-15", "certified": true}}`
   Family.from_json(`{"pensioner": ` + pensioner + `, "relatives": [` + relatives + "]}")
+}
+
+pub fn family_with(relatives: List<Relative>) -> Family {
+  Family(Pensioner { name: "Ram", death: certified("2026-03-15") }, relatives)
+}
+
+// A child with a certified birth, and a certificate of no income from 2026-03-01.
+pub fn child(name: Name, relation: Relation, born: Str) -> Relative {
+  valid = Period { from: date("2026-03-01"), until: none }
+  Relative {
+    name,
+    relation,
+    birth: certified(born),
+    income_certificates: [IncomeCertificate { monthly: 0, valid }],
+  }
 }
 
 pub fn date(text: Str) -> Date { Date.parse(text) else panic("{text} isn't a date") }

@@ -3,7 +3,9 @@ import ./facts {
   Disability, DisabilityCertificate, Event, IncomeCertificate, MaritalChange, MaritalEvent, Paper,
   Relation, always,
 }
-import ./samples { certified, date, family_of, sample_family, sample_family_with, sample_scheme }
+import ./samples {
+  certified, child, date, family_of, family_with, sample_family, sample_family_with, sample_scheme,
+}
 import ./wording { timeline_text }
 
 fn lines(family: Family, scheme: Scheme = sample_scheme()) -> List<Text> {
@@ -34,6 +36,27 @@ test "the pension passes from a widow to her twins, and then to the mother" {
     "from 2033-03-01: Kamla 1",
     "from 2036-01-01: Kamla 1 held",
   ]
+}
+
+test "a rejection releases what was held before its date, once it's certified" {
+  var relatives = sample_family().relatives
+  relatives[1].rejection = certified("2027-06-01")
+  expect lines(family_with(relatives)) == ["from 2026-03-16: Uma 1/2, Sita 1/2"]
+
+  relatives[1].rejection = Event { on: date("2027-06-01") }
+  expect lines(family_with(relatives))
+    == ["from 2026-03-16: Uma 1/2, Sita 1/2", "from 2026-08-14: Mohan 1/2 held, Sita 1/2"]
+}
+
+test "a rejection leaves the days on which its claimant was rightly paid" {
+  amit = Relative {
+    ..child("Amit", :son, "2001-08-14"),
+    disability: Disability {},
+    rejection: certified("2027-06-01"),
+  }
+
+  expect lines(family_with([amit, child("Bela", :daughter, "1999-01-01")]))
+    == ["from 2026-03-16: Amit 1", "from 2026-08-14: Bela 1"]
 }
 
 test "with no relatives, there's one empty stage" {
