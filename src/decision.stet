@@ -62,6 +62,8 @@ pub fn decide(scheme: Scheme, family: Family, on: Date) -> Decision {
     }
   }
 
+  claim if succeeds { holds_nothing_for_the_rejected(result.findings, family) }
+
   died = family.pensioner.death.on
   if on <= died { fail TooEarly { died } }
 
@@ -215,6 +217,17 @@ pub spec fn pays_only_the_documented(
             and is_documented(relative, class, family.pensioner, on)
         }
       }
+    }
+  }
+}
+
+// No document will come for a claim that's been rejected, so whatever was held for it would stay
+// held. The order's date makes no difference to that.
+pub spec fn holds_nothing_for_the_rejected(findings: [Finding], family: Family) -> Bool {
+  opaque
+  findings.size == family.relatives.size and every person, relative in family.relatives {
+    if relative.rejection is some(order) and order.certified {
+      findings[person].award.held.numerator == 0
     }
   }
 }

@@ -8,7 +8,7 @@ import ./facts {
   Relation, Relative, always,
 }
 import ./report { Report, report_on }
-import ./samples { date, family_with, sample_scheme }
+import ./samples { certified, date, family_with, sample_scheme }
 import ./scheme { Branches, Class, Group, Order, Scheme }
 import ./share { Share }
 import ./succession { holdups_of }
@@ -438,6 +438,28 @@ test "whatever date of birth is given without a certificate, nobody is overpaid"
         expect units(finding.award.paid) <= units(due.findings[i].award.paid)
       }
     }
+  }
+}
+
+test "before its date, a rejection settles what's pending, and takes no payment away" (
+  draft: Draft,
+) {
+  scheme = either_scheme(draft)
+  tiers = tiers_of(scheme)
+  people = people_in(draft)
+  var relatives = entries_for(people), choices = choices_of(tiers, people)
+  var before = decided(scheme, relatives)
+  for person in 0..people.size {
+    relatives[person].rejection = certified("2027-01-09")
+    after = decided(scheme, relatives)
+    for i, finding in after.findings {
+      expect units(finding.award.paid) >= units(before.findings[i].award.paid)
+    }
+
+    choices[person] = [choices[person][choices[person].size - 1]]
+    expect after.findings.map(each => (units(each.award.paid), units(each.award.held)))
+      == model_awards(tiers, people, choices)
+    before = after
   }
 }
 
