@@ -17,8 +17,6 @@ SPEC.md names no scheme and no file format. These are the choices that its owner
   certificate with an earlier date would show an overpayment. Those earlier days could be held too.
 - **Can a child who was born years after the pensioner's death qualify?** Here they can, from birth.
   The file could be refused, or a scheme could set a limit.
-- **Does a rejection release what was held before its date?** Here it doesn't, so those days stay held
-  unless the clerk dates it from the start of the pension. It could always count from the start.
 - **Is a certificate with no `from` the oldest of its kind?** Here it is, so a renewal that's entered
   with only `until` is ignored once one with a `from` has started, even if it shows too high an income.
   Such a pair could be refused.
@@ -28,18 +26,23 @@ SPEC.md names no scheme and no file format. These are the choices that its owner
 ## Rules that must always hold
 1. Nobody is paid while an eligible person stands ahead of them in the same branch.
 2. Shares are exact fractions, and never total more than the whole pension.
-3. A missing certificate leaves a claim pending. It never qualifies anyone or rules anyone out.
+3. A missing certificate leaves a claim pending, unless a certified order rejects the claim. By itself,
+   it never qualifies anyone or rules anyone out.
 4. A pending claim's share never passes to someone else: however the pending claims are settled,
    nobody turns out to have been paid too much.
 5. An eligible person with nobody ahead of them is paid, and while anyone has a claim, all of the
    pension is either paid or held.
 6. Whenever a share is held, the decision names a document that's holding it up.
 7. The order in which a clerk enters the relatives makes no difference to anyone's share.
+8. Once a claim is rejected by a certified order, nothing is held for it on any day.
+9. A rejection never reduces what anyone is paid for a day before its date.
 
 ## Other rules
 - The pension starts on the day after the pensioner's death, and every claim is pending until that
   death is certified.
 - A relative's death ends their claim from the next day. Any other event counts from its own day.
+- Before its date, a certified rejection rules someone out of each class in which they'd be pending,
+  and is the reason given. Where they're eligible, they stay so until that date.
 - Someone born on 29 February reaches an age limit on 1 March, in a year with no such day.
 - A birth certificate is needed only for an age limit, for order of birth, or to rule someone out as
   not yet born.

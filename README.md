@@ -77,7 +77,7 @@ out. A *period* is `{"from": …, "until": …}`, includes both days, and may le
 | `name`, `relation` | Required. No two people have the same name |
 | `other_parent` | For a child, the spouse or partner, who is listed even if dead or divorced. If there's none, the pensioner's name |
 | `birth`, `death` | Events |
-| `rejection` | An event: an order that rejects the claim. It settles one whose documents never come |
+| `rejection` | An event: an order that rejects the claim. It settles one whose documents never come, even for the days before its date |
 | `marital_changes` | Events that also have `became`: `married`, `divorced` or `widowed`. Leave out a spouse's marriage to the pensioner |
 | `income_certificates` | Each has `monthly`, and a period `valid` |
 | `disability` | `{}` claims one. It may have a date `since`, and `certificates`, each with `percent` and maybe `valid` |
@@ -91,8 +91,9 @@ Of each verdict:
   and nothing is reported that would end their claim. Only the certificate in force and the marital
   changes that count are used.
 - They're ruled out exactly when a certified fact bars them, or the disability or the change of marital
-  status that the class needs isn't claimed. A missing certificate never does it. Every reason that's
-  given is true, and none is left out. But once a later, uncertified change of marital status counts,
+  status that the class needs isn't claimed, or they'd be pending but a certified order of any date
+  rejects their claim. A missing certificate alone never does it. Every reason that's given is true, and
+  none is left out, though a later order is given only if there's no other. But once a later, uncertified change of marital status counts,
   an earlier one no longer bars them. They wait for its certificate, even if it couldn't help them.
 - Otherwise they're pending, and the documents named are exactly those that are needed and missing.
 - A spouse who has remarried is never eligible in a class that's closed to the married. Nor is anyone
@@ -108,6 +109,7 @@ Of each decision:
   This doesn't cover a correction to an entry, such as a certificate that shows an earlier date of death.
 - Each person is paid exactly their share if their own pending claims fail and all the others succeed.
   Whatever more they'd get if theirs succeeded too is held for them.
+- Nothing is held for someone whose claim is rejected by a certified order, whatever its date.
 - What's paid and what's held add up to exactly the whole pension, or to nothing if nobody has a claim.
 
 Of the data that `report_on` returns:
@@ -122,8 +124,8 @@ The proofs cover calls that return, and rely on the standard library to compare 
 Generated families, with every relation, are compared with a model that tries every way of settling the
 pending claims, under the sample scheme and generated ones. That's the check on who is next in line, the
 lists of who is behind whom, and that no document but a holdup can change a share. Other generated tests
-check that a wrong, uncertified date of birth overpays nobody, that the order of entry makes no
-difference, and that the timeline agrees with each day's decision.
+check that a wrong, uncertified date of birth overpays nobody, that a rejection reduces no payment
+before its date, that the order of entry makes no difference, and that the timeline agrees with each day's decision.
 
 Reading the files, which entries are refused or accepted, and printing text and JSON have example tests.
 It's proved, though, that no accepted family has the dates out of order that NOTES.md lists.

@@ -87,6 +87,7 @@ pub fn decide(scheme: Scheme, family: Family, on: Date) -> Decision {
   proof places_are_right(findings, scheme, family, on)
   proof only_the_documented_are_paid(findings, scheme, family, on)
   proof the_first_in_line_are_paid(findings, scheme, family, on)
+  proof nothing_is_held_for_the_rejected(findings, scheme, family, on)
   Decision { on, findings }
 }
 
@@ -251,7 +252,7 @@ spec fn follows_the_verdicts(
     and (if standing.claimed is some(place) {
       class_at(scheme, place) is some(class)
         and class.relations.has(relative.relation)
-        and not is_ruled_out(relative, class, on)
+        and not is_ruled_out(relative, class, family.pensioner, on)
     })
     and every group_index, group in scheme.groups {
       every class_index, class in group.classes {
@@ -259,7 +260,7 @@ spec fn follows_the_verdicts(
           (if is_documented(relative, class, family.pensioner, on) {
             is_no_later(standing.proven, group_index, class_index)
           })
-            and (is_ruled_out(relative, class, on)
+            and (is_ruled_out(relative, class, family.pensioner, on)
               or is_no_later(standing.claimed, group_index, class_index))
         }
       }

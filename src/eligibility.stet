@@ -35,7 +35,10 @@ pub fn judge(relative: Relative, class: Class, pensioner: Pensioner, on: Date) -
   claim if result is :eligible { not is_barred_by_marriage(relative, class, on) }
   claim if result is :pending(missing) { missing.size > 0 }
   claim if result is :ineligible(reasons) {
-    reasons.size > 0 and reasons.all(reason => is_established(reason, relative, class, on))
+    reasons.size > 0
+      and reasons.all(
+        reason => is_established(reason, relative, class, on) or is_rejection(reason, relative)
+      )
   }
 
   // In a Family, nobody has ties.
@@ -45,7 +48,14 @@ pub fn judge(relative: Relative, class: Class, pensioner: Pensioner, on: Date) -
   reasons = outcomes.filter_map(outcome => if outcome is :unmet(reason) { reason } else { none })
   if not reasons.is_empty() { return :ineligible(reasons) }
   missing = outcomes.filter_map(outcome => if outcome is :needs(name) { copy name } else { none })
-  if missing.is_empty() { :eligible } else { :pending(missing) }
+  if missing.is_empty() { return :eligible }
+
+  // The documents will never come, so the order settles the days before its date too.
+  if relative.rejection is some(order) and order.certified {
+    return :ineligible([:rejected(order.on)])
+  }
+
+  :pending(missing)
 }
 
 fn test_conditions(
@@ -259,21 +269,39 @@ pub spec fn is_right_verdict(
 ) -> Bool {
   opaque
   (verdict is :eligible) == is_documented(relative, class, pensioner, on)
-    and (verdict is :ineligible(_)) == is_ruled_out(relative, class, on)
+    and (verdict is :ineligible(_)) == is_ruled_out(relative, class, pensioner, on)
     and match verdict {
       :eligible => true
       :pending(missing) => missing.size > 0 and every document: Text {
         missing.has(document) == is_missing(document, relative, class, pensioner, on)
       }
       :ineligible(reasons) => every reason: Reason {
-        reasons.has(reason) == is_established(reason, relative, class, on)
+        reasons.has(reason)
+          == if is_barred(relative, class, on) {
+            is_established(reason, relative, class, on)
+          } else {
+            is_rejection(reason, relative)
+          }
       }
     }
 }
 
-pub spec fn is_ruled_out(relative: Relative, class: Class, on: Date) -> Bool {
+// Before its date, a certified rejection rules out only a claim that isn't documented.
+pub spec fn is_ruled_out(relative: Relative, class: Class, pensioner: Pensioner, on: Date) -> Bool {
+  opaque
+  is_barred(relative, class, on)
+    or (relative.rejection is some(order)
+      and order.certified
+      and not is_documented(relative, class, pensioner, on))
+}
+
+pub spec fn is_barred(relative: Relative, class: Class, on: Date) -> Bool {
   opaque
   any reason: Reason { is_established(reason, relative, class, on) }
+}
+
+pub spec fn is_rejection(reason: Reason, relative: Relative) -> Bool {
+  reason is :rejected(day) and relative.rejection == Event { on: day, certified: true }
 }
 
 // Nothing is reported that would end the claim, and each condition has a document that supports it.
@@ -347,7 +375,7 @@ pub spec fn is_established(reason: Reason, relative: Relative, class: Class, on:
   match reason {
     :not_yet_born => relative.birth is some(birth) and birth.certified and on < birth.on
     :died(day) => relative.death == Event { on: day, certified: true } and day < on
-    :rejected(day) => relative.rejection == Event { on: day, certified: true } and day <= on
+    :rejected(day) => is_rejection(reason, relative) and day <= on
     :too_old => class.under_age is some(limit)
       and relative.birth is some(birth)
       and birth.certified

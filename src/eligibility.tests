@@ -47,8 +47,11 @@ test "a death ends a claim from the next day, once it's certified" {
 test "a certified rejection settles a claim that lacks documents" {
   class = Class { ..anyone, papers: ["affidavit"] }
   order = `"rejection": {"on": "2026-09-01", "certified": true}`
-  expect verdict(class, order, "2026-08-31") == :pending(["affidavit"])
-  expect verdict(class, order, "2026-09-01") == :ineligible([:rejected(date("2026-09-01"))])
+  rejected = Verdict.ineligible([:rejected(date("2026-09-01"))])
+  expect verdict(class, order, each("2026-08-31", "2026-09-01")) == rejected
+  expect verdict(anyone, order, "2026-08-31") == :eligible
+  expect verdict(anyone, order, "2026-09-01") == rejected
+  expect verdict(class, order.replace("true", "false"), "2026-08-31") == :pending(["affidavit"])
   expect verdict(class, order.replace("true", "false"), "2026-09-01")
     == :pending(["rejection order", "affidavit"])
 }

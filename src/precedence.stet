@@ -40,7 +40,7 @@ pub spec fn is_live(bid: Bid, scheme: Scheme, family: Family, on: Date) -> Bool 
   family.relatives.get(bid.person) is some(relative)
     and class_of(bid, scheme) is some(class)
     and class.relations.has(relative.relation)
-    and not is_ruled_out(relative, class, on)
+    and not is_ruled_out(relative, class, family.pensioner, on)
 }
 
 pub spec fn goes_before(a: Bid, b: Bid, scheme: Scheme, family: Family) -> Bool {

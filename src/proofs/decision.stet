@@ -84,3 +84,26 @@ proof fn only_the_documented_are_paid(
   require keeps_the_order(standings_in(findings), awards_in(findings))
   claim pays_only_the_documented(findings, scheme, family, on)
 }
+
+// Someone who is rejected is pending in no class, so their claimed place is their proven one.
+proof fn nothing_is_held_for_the_rejected(
+  findings: [Finding],
+  scheme: Scheme,
+  family: Family,
+  on: Date,
+) {
+  require are_findings_for(findings, scheme, family, on)
+  require holds_the_rest(standings_in(findings), awards_in(findings))
+  claim holds_nothing_for_the_rejected(findings, family)
+
+  prove every person, relative in family.relatives {
+    if relative.rejection is some(order) and order.certified {
+      findings[person].award.held.numerator == 0
+    }
+  } by {
+    finding = findings[person]
+    prove is_finding_for(finding, scheme, family, relative, on)
+    prove every each in finding.assessments { each.verdict is not :pending(_) }
+    prove finding.standing.claimed == finding.standing.proven
+  }
+}
