@@ -1,5 +1,7 @@
-import ./facts { Disability, DisabilityCertificate, Event, Paper }
-import ./samples { certified, date, family_of, sample_family, sample_family_with, sample_scheme }
+import ./facts { Disability, DisabilityCertificate, Event, IncomeCertificate, Paper, Period }
+import ./samples {
+  certified, child, date, family_of, family_with, sample_family, sample_family_with, sample_scheme,
+}
 
 // Writes each award that isn't nothing as paid+held.
 fn awards(family: Family, on: Str, scheme: Scheme = sample_scheme()) -> Text {
@@ -35,6 +37,19 @@ test "before its date, a rejection is the reason only where the claim would be p
   expect mohan.assessments.map(each => each.verdict)
     == [:ineligible([:too_old]), :ineligible([:rejected(date("2027-06-01"))])]
   expect awards(family, "2027-01-08") == "Uma 1/2+0, Sita 1/2+0"
+}
+
+test "a certificate with no from is replaced by one that starts after it ends" {
+  var son = child("Amit", :son, "2003-01-01")
+  valid = Period { from: none, until: date("2026-02-28") }
+  son.income_certificates.push(IncomeCertificate { monthly: 20_000, valid })
+  expect awards(family_with([son]), "2027-01-08") == "Amit 1+0"
+}
+
+test "a person's only disability certificate needs no dates" {
+  var son = child("Amit", :son, "1990-01-01")
+  son.disability = Disability { certificates: [DisabilityCertificate { percent: 60 }] }
+  expect awards(family_with([son]), "2027-01-08") == "Amit 1+0"
 }
 
 test "twins divide their mother's share, which goes to the other branch when they turn 25" {

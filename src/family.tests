@@ -1,4 +1,5 @@
-import ./samples { family_of }
+import ./facts { Disability, DisabilityCertificate, IncomeCertificate }
+import ./samples { child, date, family_of, family_with }
 
 const sita = `{"name": "Sita", "relation": "wife"}, `
 
@@ -63,6 +64,24 @@ test "entries that only come close to contradicting each other are accepted" {
     `"relation": "sister", "papers": [{"name": "a", "valid": {"from": "2026-01-01", "until": "2026-01-01"}}]`,
   )
   expect family_of(`{"name": "X", ` + fields + "}").relatives.size == 1
+}
+
+test "a certificate with no from is refused if it might be the later one" {
+  var son = child("Amit", :son, "2003-01-01")
+  valid = Period { from: none, until: date(each("2027-12-31", "2026-03-01")) }
+  son.income_certificates.push(IncomeCertificate { monthly: 20_000, valid })
+  expect family_with([son]) fails InvalidFamily { name: "Amit", .. }
+}
+
+test "an undated certificate is refused beside one that has expired" {
+  expired = DisabilityCertificate {
+    percent: 60,
+    valid: Period { from: date("2021-07-01"), until: date("2026-06-30") },
+  }
+
+  var son = child("Amit", :son, "1990-01-01")
+  son.disability = Disability { certificates: [expired, DisabilityCertificate { percent: 60 }] }
+  expect family_with([son]) fails InvalidFamily { name: "Amit", .. }
 }
 
 test "nobody is entered twice" {
