@@ -9,6 +9,7 @@ pub type Family {
   by_name: Map<Text, Size>,
 }
   claim every relative in @relatives { relative.has_no_ties() and relative.has_dates_in_order() }
+  claim every relative in @relatives { relative.has_certificates_in_order() }
   claim every relative in @relatives { has_known_parent(relative, @pensioner, @relatives) }
   claim indexes_the_names(@by_name, @relatives)
   claim not @by_name.has(unicode.name_key(@pensioner.name))
@@ -148,6 +149,7 @@ fn parentage_mistake(
 
 fn date_mistake(relative: Relative, pensioner: Pensioner) -> Mistake? {
   claim if result is none { relative.has_no_ties() and relative.has_dates_in_order() }
+  claim if result is none { relative.has_certificates_in_order() }
 
   if relative.birth is some(birth) and relative.death is some(death) and death.on < birth.on {
     return :death_before_birth
