@@ -17,9 +17,6 @@ SPEC.md names no scheme and no file format. These are the choices that its owner
   certificate with an earlier date would show an overpayment. Those earlier days could be held too.
 - **Can a child who was born years after the pensioner's death qualify?** Here they can, from birth.
   The file could be refused, or a scheme could set a limit.
-- **Is a certificate with no `from` the oldest of its kind?** Here it is, so a renewal that's entered
-  with only `until` is ignored once one with a `from` has started, even if it shows too high an income.
-  Such a pair could be refused.
 - **Must other projects be able to import the library?** Here only code in src/ can, and other callers
   use `--json`. It could be laid out as a package.
 
@@ -51,6 +48,8 @@ SPEC.md names no scheme and no file format. These are the choices that its owner
   a class that allows `divorced` and `married`. For anyone else, the latest change counts.
 - While a change that counts is uncertified, a class that asks for a marital status is pending.
 - An income or disability certificate replaces any that started earlier, even after it has expired.
+  So where someone has several of one kind, the file is refused if two have the same `from`, or if one
+  has no `from` and its `until` isn't earlier than every other's `from`.
 - The timeline assumes no renewals, so it shows a share as held from the day after a document expires.
 - Someone who is eligible in one class and pending in an earlier one is paid what's theirs either way.
 - A missing document is a holdup unless, in each class that needs it, someone ahead is already

@@ -56,6 +56,10 @@ pub fn Period.covers(self, day: Date) -> Bool {
   @first_day() <= day and not (@until is some(last) and last < day)
 }
 
+pub fn Period.ends_before(self, other: Period) -> Bool {
+  @until is some(last) and other.from is some(first) and last < first
+}
+
 pub data IncomeCertificate { monthly: Rupees, valid: Period }
 pub data DisabilityCertificate { percent: Percent, valid: Period = always }
 

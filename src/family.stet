@@ -1,7 +1,7 @@
 // A family whose entries agree with each other, and the branch that each relative is in.
 import json { Json }
 import unicode
-import ./facts { Name, Pensioner, Period, Relative }
+import ./facts { Name, Pensioner, Period, Relative, are_in_a_known_order }
 
 pub type Family {
   pub readonly pensioner: Pensioner,
@@ -46,6 +46,7 @@ pub table Mistake             | advice: Str {
   certificate_before_since    | "a disability certificate has a date before the disability's since"
   changes_on_one_day          | "two marital changes have the same date"
   not_a_spouses_change        | "a spouse's first marital change must be a divorce from the pensioner, or a marriage after the pensioner's death"
+  certificate_without_from    | "a certificate with no from may be later than another of its kind, so give its from, or an until that's before the others start"
   certificates_start_together | "two certificates of one kind start on the same day"
 }
 
@@ -178,17 +179,23 @@ fn date_mistake(relative: Relative, pensioner: Pensioner) -> Mistake? {
     }
   }
 
-  if start_together(relative.income_certificates.map(certificate => certificate.valid))
-      or (relative.disability is some(disability)
-        and start_together(disability.certificates.map(certificate => certificate.valid))) {
-    return :certificates_start_together
-  }
-
-  none
+  order_mistake(relative.income_certificates.map(each => each.valid))
+    else order_mistake((try relative.disability).certificates.map(each => each.valid))
 }
 
-// A later certificate replaces an earlier one, so a tie would leave the choice to the order of
-// entry.
-fn start_together(periods: [Period]) -> Bool {
-  Set.of(periods.map(period => period.first_day())).size < periods.size
+// A later certificate replaces an earlier one of its kind, so the dates have to say which that is.
+fn order_mistake(periods: [Period]) -> Mistake? {
+  claim (result is none) == are_in_a_known_order(periods)
+  claim if result is none { periods.all_distinct(period => period.first_day()) }
+
+  if periods.find_where(period => period.from is none) is some(undated) {
+    for index, other in periods {
+      if index != undated and not periods[undated].ends_before(other) {
+        return :certificate_without_from
+      }
+    }
+  }
+
+  starts = Set.of(periods.map(period => period.first_day()))
+  if starts.size < periods.size { :certificates_start_together } else { none }
 }

@@ -37,8 +37,10 @@ table Refused        | fields: Str                                    | mistake:
   late_divorce       | `"relation": "wife", "marital_changes": [{"became": "divorced", "on": "2026-03-16"}]` | :not_a_spouses_change
   husbands_wedding   | `"relation": "husband", "marital_changes": [{"became": "married", "on": "2026-03-15"}]` | :not_a_spouses_change
   widowed_first      | `"relation": "wife", "marital_changes": [{"became": "widowed", "on": "2026-03-16"}]` | :not_a_spouses_change
-  two_incomes        | `"relation": "father", "income_certificates": [{"monthly": 1, "valid": {}}, {"monthly": 2, "valid": {}}]` | :certificates_start_together
-  two_percents       | `"relation": "father", "disability": {"certificates": [{"percent": 1}, {"percent": 80}]}` | :certificates_start_together
+  two_incomes        | `"relation": "father", "income_certificates": [{"monthly": 1, "valid": {}}, {"monthly": 2, "valid": {}}]` | :certificate_without_from
+  two_percents       | `"relation": "father", "disability": {"certificates": [{"percent": 1}, {"percent": 80}]}` | :certificate_without_from
+  tied_incomes       | `"relation": "father", "income_certificates": [{"monthly": 1, "valid": {"from": "2026-01-01"}}, {"monthly": 2, "valid": {"from": "2026-01-01"}}]` | :certificates_start_together
+  tied_percents      | `"relation": "father", "disability": {"certificates": [{"percent": 1, "valid": {"from": "2026-01-01"}}, {"percent": 80, "valid": {"from": "2026-01-01"}}]}` | :certificates_start_together
 }
 
 test "entries that contradict each other are refused" {
@@ -55,12 +57,13 @@ test "entries that only come close to contradicting each other are accepted" {
   fields = each(
     `"relation": "son", "birth": {"on": "2026-04-01"}, "death": {"on": "2026-04-01"}`,
     `"relation": "son", "birth": {"on": "2001-01-01"}, "marital_changes": [{"became": "married", "on": "2001-01-01"}]`,
-    `"relation": "son", "disability": {"since": "2020-01-01", "certificates": [{"percent": 40}, {"percent": 80, "valid": {"from": "2020-01-01"}}]}`,
+    `"relation": "son", "disability": {"since": "2020-01-01", "certificates": [{"percent": 40}]}`,
+    `"relation": "son", "disability": {"since": "2020-01-01", "certificates": [{"percent": 80, "valid": {"from": "2020-01-01"}}]}`,
     `"relation": "son", "disability": {"since": "2020-01-01", "certificates": [{"percent": 80, "valid": {"until": "2020-01-01"}}]}`,
     `"relation": "wife", "marital_changes": [{"became": "divorced", "on": "2026-03-15"}]`,
     `"relation": "husband", "marital_changes": [{"became": "married", "on": "2026-03-16"}]`,
     `"relation": "partner", "marital_changes": [{"became": "married", "on": "1990-01-01"}]`,
-    `"relation": "father", "income_certificates": [{"monthly": 1, "valid": {}}, {"monthly": 2, "valid": {"from": "2026-01-01"}}]`,
+    `"relation": "father", "income_certificates": [{"monthly": 1, "valid": {"until": "2025-12-31"}}, {"monthly": 2, "valid": {"from": "2026-01-01"}}]`,
     `"relation": "sister", "papers": [{"name": "a", "valid": {"from": "2026-01-01", "until": "2026-01-01"}}]`,
   )
   expect family_of(`{"name": "X", ` + fields + "}").relatives.size == 1
@@ -70,7 +73,7 @@ test "a certificate with no from is refused if it might be the later one" {
   var son = child("Amit", :son, "2003-01-01")
   valid = Period { from: none, until: date(each("2027-12-31", "2026-03-01")) }
   son.income_certificates.push(IncomeCertificate { monthly: 20_000, valid })
-  expect family_with([son]) fails InvalidFamily { name: "Amit", .. }
+  expect family_with([son]) fails InvalidFamily { name: "Amit", mistake: :certificate_without_from }
 }
 
 test "an undated certificate is refused beside one that has expired" {
@@ -81,7 +84,7 @@ test "an undated certificate is refused beside one that has expired" {
 
   var son = child("Amit", :son, "1990-01-01")
   son.disability = Disability { certificates: [expired, DisabilityCertificate { percent: 60 }] }
-  expect family_with([son]) fails InvalidFamily { name: "Amit", .. }
+  expect family_with([son]) fails InvalidFamily { name: "Amit", mistake: :certificate_without_from }
 }
 
 test "nobody is entered twice" {

@@ -1,7 +1,7 @@
 import time { days_between }
 import ./facts {
   Disability, DisabilityCertificate, Event, IncomeCertificate, MaritalChange, MaritalEvent, Paper,
-  Relation, always,
+  Relation,
 }
 import ./samples {
   certified, child, date, family_of, family_with, sample_family, sample_family_with, sample_scheme,
@@ -196,7 +196,9 @@ test "on every day, the stage in force is that day's decision" (facts: List<(Who
     relation: Relation.from_name(who.name) else panic("each is a relation"),
     other_parent: if who is :son | :daughter { "Ram" } else { none },
     birth: certified("1980-01-01"),
-    income_certificates: [IncomeCertificate { monthly: 0, valid: always }],
+    income_certificates: [
+      IncomeCertificate { monthly: 0, valid: Period { from: day_at(-15), until: none } },
+    ],
     papers: [Paper { name: "proof of marriage" }, Paper { name: "dependency certificate" }],
   })
 
