@@ -3,6 +3,7 @@ import ./facts {
   Disability, DisabilityCertificate, Event, IncomeCertificate, MaritalChange, MaritalEvent, Paper,
   Relation,
 }
+import ./report { report_on }
 import ./samples {
   certified, child, date, family_of, family_with, sample_family, sample_family_with, sample_scheme,
 }
@@ -57,6 +58,23 @@ test "a rejection leaves the days on which its claimant was rightly paid" {
 
   expect lines(family_with([amit, child("Bela", :daughter, "1999-01-01")]))
     == ["from 2026-03-16: Amit 1", "from 2026-08-14: Bela 1"]
+}
+
+test "a reported divorce keeps a claim pending only in a class that it could satisfy" {
+  changes: List<MaritalChange> = [
+    MaritalChange { became: :married, on: date("2025-02-01"), certified: true },
+    MaritalChange { became: :divorced, on: date("2026-10-01") },
+  ]
+  bala = child("Bala", :son, "2008-01-01")
+  amit = Relative { ..child("Amit", :son, "2003-01-01"), marital_changes: changes }
+  report = report_on(sample_scheme(), family_with([amit, bala]), date("2027-01-08"))
+  expect report.recipients.map(each => "{each.name} {each.share}") == ["Bala 1"]
+  expect report.holdups.is_empty()
+  expect report.relatives[0].classes[0].verdict == :ineligible([:marital_status(:married)])
+
+  anu = Relative { ..amit, name: "Anu", relation: :daughter }
+  expect lines(family_with([anu, bala]))
+    == ["from 2026-03-16: Bala 1", "from 2033-01-01: Anu 1 held"]
 }
 
 test "with no relatives, there's one empty stage" {
