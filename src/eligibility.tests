@@ -1,4 +1,6 @@
+import ./facts { MaritalEvent, Relation }
 import ./samples { date, family_of }
+import ./scheme { MaritalStatuses }
 
 const anyone = Class { name: "anyone", relations: [:wife, :daughter], order: :together }
 
@@ -96,6 +98,45 @@ test "both a former spouse's divorce and their remarriage count" {
   unless_divorced = Class { ..anyone, marital_statuses: [:widowed, :married] }
   expect verdict(unless_divorced, each(changes, reported), remarried, relation)
     == :ineligible([:marital_status(:divorced)])
+}
+
+// Each way in which the reported changes could prove true or false. In the first, all are false.
+fn ways_to_settle(changes: [MaritalChange]) -> List<List<MaritalChange>> {
+  var ways: List<List<MaritalChange>> = [[]]
+  for change in changes {
+    upheld = ways.map(way => way + [MaritalChange { ..change, certified: true }])
+    ways = if change.certified { upheld } else { ways + upheld }
+  }
+
+  ways
+}
+
+test "marital status rules someone out exactly when it would however their reports are settled" (
+  relation: Relation,
+  allowed: MaritalStatuses,
+  history: [(MaritalEvent, Bool); 4],
+) {
+  class = Class { ..anyone, marital_statuses: allowed }
+  pensioner = family_of("").pensioner
+  changes = List.filled_by(4, i => MaritalChange {
+    became: history[i].0,
+    on: date("203{i}-01-01"),
+    certified: history[i].1,
+  })
+
+  relative = Relative { name: "X", relation, marital_changes: changes.reversed() }
+  on = date("203{each(0..4)}-01-01")
+  settled = ways_to_settle(changes)
+    .map(way => judge(Relative { ..relative, marital_changes: way }, class, pensioner, on))
+
+  actual = judge(relative, class, pensioner, on)
+  if settled.has(:eligible) {
+    expect actual is not :ineligible(_)
+  } else {
+    expect actual == settled[0]
+  }
+
+  if actual is :eligible { expect settled.all(other => other is :eligible) }
 }
 
 test "until a change is entered, a spouse is widowed, a parent married and anyone else unmarried" {
