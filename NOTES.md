@@ -10,9 +10,6 @@ SPEC.md names no scheme and no file format. These are the choices that its owner
 - **Where does a claimant stand whose date of birth isn't certified?** Here, first in their class,
   since they might be the eldest. So even a baby's missing certificate holds up the eldest's pension.
   Trusting the date that was entered would avoid that, but would sometimes pay the wrong child.
-- **Should a reported change that can't help someone keep others waiting?** Here it does. A son with
-  a certified marriage who reports a divorce is pending in a class for the unmarried, and his younger
-  brother waits, though he'd fail with or without the decree. He could be ruled out at once.
 - **Is a person paid up to a death or a marriage whose date isn't certified?** Here they are, so a
   certificate with an earlier date would show an overpayment. Those earlier days could be held too.
 - **Can a child who was born years after the pensioner's death qualify?** Here they can, from birth.
@@ -33,6 +30,7 @@ SPEC.md names no scheme and no file format. These are the choices that its owner
 7. The order in which a clerk enters the relatives makes no difference to anyone's share.
 8. Once a claim is rejected by a certified order, nothing is held for it on any day.
 9. A rejection never reduces what anyone is paid for a day before its date.
+10. Nobody is ruled out by marital status while certifying a reported change could satisfy the class.
 
 ## Other rules
 - The pension starts on the day after the pensioner's death, and every claim is pending until that
@@ -46,7 +44,9 @@ SPEC.md names no scheme and no file format. These are the choices that its owner
 - Until a change is entered, a spouse is widowed, a parent is married and anyone else is unmarried.
 - A spouse's divorce from the pensioner and their remarriage are each final, so someone with both needs
   a class that allows `divorced` and `married`. For anyone else, the latest change counts.
-- While a change that counts is uncertified, a class that asks for a marital status is pending.
+- Someone who would fail a class's marital condition whichever of their uncertified changes so far proved
+  true or false is ruled out at once, for the status that the certified changes alone give. Otherwise
+  that class is pending while a change that counts is uncertified.
 - An income or disability certificate replaces any that started earlier, even after it has expired.
   So where someone has several of one kind, the file is refused if two have the same `from`, or if one
   has no `from` and its `until` isn't earlier than every other's `from`.

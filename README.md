@@ -96,8 +96,9 @@ Of each verdict:
 - They're ruled out exactly when a certified fact bars them, or the disability or the change of marital
   status that the class needs isn't claimed, or they'd be pending but a certified order of any date
   rejects their claim. A missing certificate alone never does it. Every reason that's given is true, and
-  none is left out, though a later order is given only if there's no other. But once a later, uncertified change of marital status counts,
-  an earlier one no longer bars them. They wait for its certificate, even if it couldn't help them.
+  none is left out, though a later order is given only if there's no other.
+- Marital status bars them exactly when they'd fail the class's condition whichever of their uncertified
+  changes proved true or false. The reason is the status that the certified changes alone give.
 - Otherwise they're pending, and the documents named are exactly those that are needed and missing.
 - A spouse who has remarried is never eligible in a class that's closed to the married. Nor is anyone
   else whose latest change is a marriage.

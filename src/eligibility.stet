@@ -6,9 +6,11 @@ import time { Date }
 import unicode
 import ./facts {
   Disability, DisabilityCertificate, Event, IncomeCertificate, MaritalChange, MaritalStatus, Name,
-  Pensioner, Percent, Period, Relative, Rupees, earliest_date,
+  Pensioner, Percent, Period, Relation, Relative, Rupees, earliest_date,
 }
 import ./scheme { Class }
+
+part proofs/eligibility
 
 pub type Verdict =
   | eligible
@@ -81,7 +83,7 @@ fn test_conditions(
 
   claim every document: Text {
     if relative.has_no_ties() and is_missing(document, relative, class, pensioner, on) {
-      result.has(:needs(document))
+      result.has(:needs(document)) or result.any(outcome => outcome is :unmet(_))
     }
   }
 
@@ -159,8 +161,29 @@ fn test_marital_status(relative: Relative, class: Class, on: Date) -> List<Outco
     }
   }
 
+  claim if relative.has_no_ties() and meets_marital_status(relative, class, on) {
+    result.all(outcome => outcome is :met)
+  }
+
+  claim every document: Text {
+    if relative.has_no_ties()
+        and class.marital_statuses is not none
+        and lacks_marital_proof(document, relative, on) {
+      result.has(:needs(document)) or result.any(outcome => outcome is :unmet(_))
+    }
+  }
+
   allowed = class.marital_statuses else return []
-  changes = deciding_changes(relative, on)
+  bars = certain_bars(relative, allowed, on)
+  if not bars.is_empty() {
+    prove is_certain_bar(bars[0], relative, allowed, on)
+    prove could_prove_true(relative.marital_changes, relative)
+    prove would_fail(relative.marital_changes, allowed, relative.relation, on)
+    return bars.map(status => :unmet(:marital_status(status)))
+  }
+
+  proof what_counts_is_certain(relative, allowed, on)
+  changes = deciding_changes(relative.marital_changes, relative.relation, on)
   if changes.is_empty() {
     return [test_status(relative.relation.usual_status, allowed)]
   }
@@ -176,20 +199,56 @@ fn test_status(status: MaritalStatus, allowed: [MaritalStatus]) -> Outcome {
   if allowed.has(status) { :met } else { :unmet(:marital_status(status)) }
 }
 
+// Returns the certified statuses that the class doesn't allow, unless a reported change could help.
+fn certain_bars(relative: Relative, allowed: [MaritalStatus], on: Date) -> List<MaritalStatus> {
+  claim every status in result { is_certain_bar(status, relative, allowed, on) }
+  claim every status: MaritalStatus {
+    if relative.has_no_ties() and is_certain_bar(status, relative, allowed, on) {
+      result.has(status)
+    }
+  }
+
+  // At best, each reported change to an allowed status proves true, and the others prove false.
+  changes = relative.marital_changes
+  at_best = changes.filter(change => change.certified or allowed.has(change.became.status))
+  if statuses_after(at_best, relative.relation, on).all(status => allowed.has(status)) { return [] }
+
+  proof nothing_beats_the_best(at_best, relative, allowed, on)
+  statuses_after(changes.filter(change => change.certified), relative.relation, on)
+    .filter(status => not allowed.has(status))
+}
+
+fn statuses_after(changes: [MaritalChange], relation: Relation, on: Date) -> List<MaritalStatus> {
+  claim result.size > 0
+  claim every status in result { would_give(changes, status, relation, on) }
+  claim every status: MaritalStatus {
+    if changes.all_distinct(change => change.on) and would_give(changes, status, relation, on) {
+      result.has(status)
+    }
+  }
+
+  deciding = deciding_changes(changes, relation, on)
+  if deciding.is_empty() {
+    [relation.usual_status]
+  } else {
+    deciding.map(each => each.became.status)
+  }
+}
+
 // A spouse's divorce from the pensioner and their remarriage are each final, so that losing a later
 // husband doesn't make someone the pensioner's widow again.
-fn deciding_changes(relative: Relative, on: Date) -> List<MaritalChange> {
-  claim result.is_empty() == relative.marital_changes.all(change => on < change.on)
+fn deciding_changes(changes: [MaritalChange], relation: Relation, on: Date) -> List<MaritalChange> {
+  claim result.is_empty() == changes.all(change => on < change.on)
   claim every change in result {
-    relative.marital_changes.has(change) and counts(change, relative, on)
+    changes.has(change) and counts(change, changes, relation, on)
   }
 
-  claim every change in relative.marital_changes {
-    if counts(change, relative, on) { result.any(each => each.on == change.on) }
+  claim every change in changes {
+    if counts(change, changes, relation, on) { result.any(each => each.on == change.on) }
   }
 
-  past = relative.marital_changes.filter(change => change.on <= on)
-  if relative.relation.role != :spouse {
+  past = changes.filter(change => change.on <= on)
+  if relation.role != :spouse {
     return if past.max_by(change => change.on) is some(latest) { [latest] } else { [] }
   }
 
@@ -344,8 +403,9 @@ pub spec fn meets_marital_status(relative: Relative, class: Class, on: Date) -> 
   if class.marital_statuses is some(allowed) {
     allowed.any(status => has_status(relative, status, on))
       and every change in relative.marital_changes {
-        if relative.has_no_ties() and counts(change, relative, on) {
-          allowed.any(status => certifies(change, status))
+        if relative.has_no_ties()
+            and counts(change, relative.marital_changes, relative.relation, on) {
+          change.certified and allowed.any(status => leads_to(change, status))
         }
       }
   }
@@ -380,9 +440,8 @@ pub spec fn is_established(reason: Reason, relative: Relative, class: Class, on:
       and relative.birth is some(birth)
       and birth.certified
       and has_turned(limit, birth.on, on)
-    :marital_status(status) => class.marital_statuses is some(allowed)
-      and not allowed.has(status)
-      and has_status(relative, status, on)
+    :marital_status(status) =>
+      class.marital_statuses is some(allowed) and is_certain_bar(status, relative, allowed, on)
     :income_too_high(monthly) => class.income_below is some(limit)
       and monthly >= limit
       and relative.income_certificates.any(
@@ -437,11 +496,13 @@ pub spec fn lacks_birth_certificate(birth: Event?, class: Class, on: Date) -> Bo
 
 pub spec fn lacks_marital_proof(document: Str, relative: Relative, on: Date) -> Bool {
   relative.marital_changes.any(
-    change => counts(change, relative, on) and not change.certified and match change.became {
-      :married => document == "marriage certificate"
-      :divorced => document == "divorce decree"
-      :widowed => document == "spouse's death certificate"
-    }
+    change => counts(change, relative.marital_changes, relative.relation, on)
+      and not change.certified
+      and match change.became {
+        :married => document == "marriage certificate"
+        :divorced => document == "divorce decree"
+        :widowed => document == "spouse's death certificate"
+      }
   )
 }
 
@@ -508,33 +569,92 @@ pub spec fn replaces(later: Period, earlier: Period, on: Date) -> Bool {
 }
 
 // Either no change is reported by this day, or one that counts is certified and gives this status.
-// The statuses are spelled out here, so that a slip in the tables of facts.stet is caught.
 pub spec fn has_status(relative: Relative, status: MaritalStatus, on: Date) -> Bool {
   if relative.marital_changes.all(change => on < change.on) {
-    status == match relative.relation {
-      :wife | :husband => MaritalStatus.widowed
-      :mother | :father => :married
-      :partner | :son | :daughter | :brother | :sister => :unmarried
-    }
+    starts_as(relative.relation, status)
   } else {
     relative.marital_changes.any(
-      change => counts(change, relative, on) and certifies(change, status)
+      change => counts(change, relative.marital_changes, relative.relation, on)
+        and change.certified
+        and leads_to(change, status)
     )
   }
 }
 
-pub spec fn certifies(change: MaritalChange, status: MaritalStatus) -> Bool {
-  change.certified
-    and (change.became, status) is (:married, :married)
-      | (:divorced, :divorced)
-      | (:widowed, :widowed)
+// The certified changes give a status that isn't allowed, and the condition fails whichever of the
+// other changes prove true.
+pub spec fn is_certain_bar(
+  status: MaritalStatus,
+  relative: Relative,
+  allowed: [MaritalStatus],
+  on: Date,
+) -> Bool {
+  opaque
+  certified = relative.marital_changes.filter(change => change.certified)
+  not allowed.has(status)
+    and would_give(certified, status, relative.relation, on)
+    and every upheld: List<MaritalChange> {
+      if could_prove_true(upheld, relative) { would_fail(upheld, allowed, relative.relation, on) }
+    }
+}
+
+// These are all of the certified changes, with any of the others.
+pub spec fn could_prove_true(upheld: [MaritalChange], relative: Relative) -> Bool {
+  (every change in upheld { relative.marital_changes.has(change) })
+    and every change in relative.marital_changes {
+      if change.certified { upheld.has(change) }
+    }
+}
+
+pub spec fn would_fail(
+  changes: [MaritalChange],
+  allowed: [MaritalStatus],
+  relation: Relation,
+  on: Date,
+) -> Bool {
+  any status: MaritalStatus {
+    not allowed.has(status) and would_give(changes, status, relation, on)
+  }
+}
+
+// If just these changes happened, the person has this status. A spouse can have two.
+pub spec fn would_give(
+  changes: [MaritalChange],
+  status: MaritalStatus,
+  relation: Relation,
+  on: Date,
+) -> Bool {
+  if changes.all(change => on < change.on) {
+    starts_as(relation, status)
+  } else {
+    changes.any(change => counts(change, changes, relation, on) and leads_to(change, status))
+  }
+}
+
+// The statuses are spelled out here and below, so that a slip in the tables of facts.stet is
+// caught.
+pub spec fn starts_as(relation: Relation, status: MaritalStatus) -> Bool {
+  status == match relation {
+    :wife | :husband => MaritalStatus.widowed
+    :mother | :father => :married
+    :partner | :son | :daughter | :brother | :sister => :unmarried
+  }
+}
+
+pub spec fn leads_to(change: MaritalChange, status: MaritalStatus) -> Bool {
+  (change.became, status) is (:married, :married) | (:divorced, :divorced) | (:widowed, :widowed)
 }
 
 // Of the changes up to this day, a spouse's first change and first marriage count, and anyone
 // else's latest change.
-pub spec fn counts(change: MaritalChange, relative: Relative, on: Date) -> Bool {
-  change.on <= on and every other in relative.marital_changes {
-    if relative.relation is :wife | :husband {
+pub spec fn counts(
+  change: MaritalChange,
+  changes: [MaritalChange],
+  relation: Relation,
+  on: Date,
+) -> Bool {
+  change.on <= on and every other in changes {
+    if relation is :wife | :husband {
       change.on <= other.on or (change.became == :married and other.became != :married)
     } else {
       not (change.on < other.on <= on)

@@ -202,7 +202,11 @@ fn rolls_in(class: Class, person: Person) -> List<(Roll, Text)> {
 
   rolls.push((alive, "death certificate"))
   if class.marital_statuses is some(allowed) {
-    rolls.push((roll_for(single, not allowed.has(status_of(person))), "marriage certificate"))
+    is_barred = not allowed.has(status_of(person))
+    fails_either_way = is_barred and not allowed.has(:married)
+    rolls.push(
+      (if fails_either_way { against } else { roll_for(single, is_barred) }, "marriage certificate")
+    )
   }
 
   if class.income_below is not none { rolls.push((income, "income certificate")) }
