@@ -52,6 +52,10 @@ test "a person's only disability certificate needs no dates" {
   expect awards(family_with([son]), "2027-01-08") == "Amit 1+0"
 }
 
+test "a child who is born 300 days after the pensioner's death is paid from that day" {
+  expect awards(family_with([child("Amit", :son, "2027-01-09")]), "2027-01-09") == "Amit 1+0"
+}
+
 test "twins divide their mother's share, which goes to the other branch when they turn 25" {
   family = sample_family_with(relative => if relative.name == "Sita" {
     relative.death = certified("2027-01-01")

@@ -1,5 +1,5 @@
 import ./facts { Disability, DisabilityCertificate, IncomeCertificate }
-import ./samples { child, date, family_of, family_with }
+import ./samples { certified, child, date, family_of, family_with }
 
 const sita = `{"name": "Sita", "relation": "wife"}, `
 
@@ -85,6 +85,14 @@ test "an undated certificate is refused beside one that has expired" {
   var son = child("Amit", :son, "1990-01-01")
   son.disability = Disability { certificates: [expired, DisabilityCertificate { percent: 60 }] }
   expect family_with([son]) fails InvalidFamily { name: "Amit", mistake: :certificate_without_from }
+}
+
+test "a child who was born more than 300 days after a parent's death is refused" {
+  expect family_with([child("Amit", :son, "2027-01-10")]) fails InvalidFamily { name: "Amit", .. }
+
+  gita = Relative { name: "Gita", relation: :wife, death: certified("2005-01-01") }
+  son = Relative { ..child("Amit", :son, "2009-01-01"), other_parent: "Gita" }
+  expect family_with([gita, son]) fails InvalidFamily { name: "Amit", .. }
 }
 
 test "nobody is entered twice" {
