@@ -11,6 +11,7 @@ pub type Family {
   claim every relative in @relatives { relative.has_no_ties() and relative.has_dates_in_order() }
   claim every relative in @relatives { relative.has_certificates_in_order() }
   claim every relative in @relatives { has_known_parent(relative, @pensioner, @relatives) }
+  claim every relative in @relatives { is_born_in_time(relative, @pensioner, @relatives) }
   claim indexes_the_names(@by_name, @relatives)
   claim not @by_name.has(unicode.name_key(@pensioner.name))
 
@@ -24,6 +25,19 @@ spec fn has_known_parent(relative: Relative, pensioner: Pensioner, relatives: [R
           other => other.relation is :wife | :husband | :partner
             and is_same_name(parent, other.name)
         ))
+  }
+}
+
+// No son or daughter is born more than 300 days after either parent's death, certified or not.
+spec fn is_born_in_time(relative: Relative, pensioner: Pensioner, relatives: [Relative]) -> Bool {
+  if relative.relation is :son | :daughter and relative.birth is some(birth) {
+    birth.on.day_number() <= pensioner.death.on.day_number() + 300 and every other in relatives {
+      if relative.other_parent is some(parent)
+          and is_same_name(parent, other.name)
+          and other.death is some(death) {
+        birth.on.day_number() <= death.on.day_number() + 300
+      }
+    }
   }
 }
 
