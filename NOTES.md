@@ -12,8 +12,6 @@ SPEC.md names no scheme and no file format. These are the choices that its owner
   Trusting the date that was entered would avoid that, but would sometimes pay the wrong child.
 - **Is a person paid up to a death or a marriage whose date isn't certified?** Here they are, so a
   certificate with an earlier date would show an overpayment. Those earlier days could be held too.
-- **Can a child who was born years after the pensioner's death qualify?** Here they can, from birth.
-  The file could be refused, or a scheme could set a limit.
 - **Must other projects be able to import the library?** Here only code in src/ can, and other callers
   use `--json`. It could be laid out as a package.
 

@@ -83,6 +83,9 @@ out. A *period* is `{"from": …, "until": …}`, includes both days, and may le
 | `disability` | `{}` claims one. It may have a date `since`, and `certificates`, each with `percent` and maybe `valid` |
 | `papers` | Each has a `name`, and maybe `valid` |
 
+A file is refused if a son or daughter is born more than 300 days after the death of the pensioner or of
+their `other_parent`, whether or not the dates are certified.
+
 Among a person's income certificates, or their disability certificates, one may leave out `from` only if
 it's the only one, or its `until` is earlier than every other's `from`.
 
@@ -132,8 +135,8 @@ check that a wrong, uncertified date of birth overpays nobody, that a rejection 
 before its date, that the order of entry makes no difference, and that the timeline agrees with each day's decision.
 
 Reading the files, which entries are refused or accepted, and printing text and JSON have example tests.
-It's proved, though, that no accepted family has the dates out of order that NOTES.md lists, or two
-income or disability certificates whose dates don't show which is the later.
+It's proved, though, that no accepted family has the dates out of order that NOTES.md lists, a child who
+is born past the 300 days, or two income or disability certificates whose dates don't show which is the later.
 
 ## What's checked at run time
 That a person's proven place is never ahead of their claimed one, that indexes are in range, and that

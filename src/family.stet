@@ -1,7 +1,8 @@
 // A family whose entries agree with each other, and the branch that each relative is in.
 import json { Json }
+import time { days_between }
 import unicode
-import ./facts { Name, Pensioner, Period, Relative, are_in_a_known_order }
+import ./facts { Event, Name, Pensioner, Period, Relative, are_in_a_known_order }
 
 pub type Family {
   pub readonly pensioner: Pensioner,
@@ -30,6 +31,7 @@ spec fn has_known_parent(relative: Relative, pensioner: Pensioner, relatives: [R
 
 // No son or daughter is born more than 300 days after either parent's death, certified or not.
 spec fn is_born_in_time(relative: Relative, pensioner: Pensioner, relatives: [Relative]) -> Bool {
+  opaque
   if relative.relation is :son | :daughter and relative.birth is some(birth) {
     birth.on.day_number() <= pensioner.death.on.day_number() + 300 and every other in relatives {
       if relative.other_parent is some(parent)
@@ -50,12 +52,16 @@ spec fn indexes_the_names(by_name: Map<Text, Size>, relatives: [Relative]) -> Bo
 
 pub spec fn is_same_name(a: Str, b: Str) -> Bool { unicode.name_key(a) == unicode.name_key(b) }
 
+const max_days_to_birth = 300  // from a parent's death
+
 pub table Mistake             | advice: Str {
   repeated_name               | "someone else has this name, so add something that tells them apart"
   no_other_parent             | "give other_parent, which is the pensioner's own name if there's no other"
   unknown_other_parent        | "other_parent must name a wife, husband or partner who is listed"
   not_a_child                 | "only a son or a daughter has an other_parent"
   death_before_birth          | "the death is before the birth"
+  born_after_pensioner        | "the birth is more than {max_days_to_birth} days after the pensioner's death, so correct one of the dates, or the relation"
+  born_after_other_parent     | "the birth is more than {max_days_to_birth} days after other_parent's death, so correct one of the dates, or other_parent"
   change_before_birth         | "a marital change is before the birth"
   certificate_before_since    | "a disability certificate has a date before the disability's since"
   changes_on_one_day          | "two marital changes have the same date"
@@ -82,9 +88,13 @@ pub fn Family.new(take pensioner: Pensioner, take relatives: List<Relative>) -> 
     by_name[key] = index
   }
 
-  for relative in relatives {
+  for index, relative in relatives {
+    invariant every done in relatives[..index] { has_known_parent(done, pensioner, relatives) }
+    invariant every done in relatives[..index] { is_born_in_time(done, pensioner, relatives) }
+
     if (parentage_mistake(relative, pensioner, relatives, by_name)
-          else date_mistake(relative, pensioner))
+          else date_mistake(relative, pensioner)
+          else birth_mistake(relative, pensioner, relatives, by_name))
         is some(mistake) {
       fail InvalidFamily { name: relative.name, mistake }
     }
@@ -160,6 +170,26 @@ fn parentage_mistake(
   }
 
   if is_known { none } else { :unknown_other_parent }
+}
+
+fn birth_mistake(
+  relative: Relative,
+  pensioner: Pensioner,
+  relatives: [Relative],
+  by_name: Map<Text, Size>,
+) -> Mistake? {
+  proved require indexes_the_names(by_name, relatives)
+  claim (result is none) == is_born_in_time(relative, pensioner, relatives)
+
+  if relative.relation.role != :child { return none }
+  birth = try relative.birth
+  if is_too_late(birth, pensioner.death) { return :born_after_pensioner }
+  parent = try by_name.get(unicode.name_key(try relative.other_parent))
+  if is_too_late(birth, try relatives[parent].death) { :born_after_other_parent } else { none }
+}
+
+fn is_too_late(birth: Event, parents_death: Event) -> Bool {
+  days_between(parents_death.on, birth.on) > max_days_to_birth
 }
 
 fn date_mistake(relative: Relative, pensioner: Pensioner) -> Mistake? {

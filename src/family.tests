@@ -62,6 +62,7 @@ test "entries that only come close to contradicting each other are accepted" {
     `"relation": "son", "disability": {"since": "2020-01-01", "certificates": [{"percent": 80, "valid": {"until": "2020-01-01"}}]}`,
     `"relation": "wife", "marital_changes": [{"became": "divorced", "on": "2026-03-15"}]`,
     `"relation": "husband", "marital_changes": [{"became": "married", "on": "2026-03-16"}]`,
+    `"relation": "brother", "birth": {"on": "2027-01-10"}`,
     `"relation": "partner", "marital_changes": [{"became": "married", "on": "1990-01-01"}]`,
     `"relation": "father", "income_certificates": [{"monthly": 1, "valid": {"until": "2025-12-31"}}, {"monthly": 2, "valid": {"from": "2026-01-01"}}]`,
     `"relation": "sister", "papers": [{"name": "a", "valid": {"from": "2026-01-01", "until": "2026-01-01"}}]`,
@@ -88,11 +89,21 @@ test "an undated certificate is refused beside one that has expired" {
 }
 
 test "a child who was born more than 300 days after a parent's death is refused" {
-  expect family_with([child("Amit", :son, "2027-01-10")]) fails InvalidFamily { name: "Amit", .. }
+  var amit = child("Amit", each(:son, :daughter), "2027-01-10")
+  if each(false, true) { amit.birth = Event { on: date("2027-01-10") } }
+  expect family_with([amit]) fails InvalidFamily { name: "Amit", mistake: :born_after_pensioner }
 
-  gita = Relative { name: "Gita", relation: :wife, death: certified("2005-01-01") }
-  son = Relative { ..child("Amit", :son, "2009-01-01"), other_parent: "Gita" }
-  expect family_with([gita, son]) fails InvalidFamily { name: "Amit", .. }
+  death = Event { on: date("2005-01-01"), certified: each(true, false) }
+  gita = Relative { name: "Gita", relation: :wife, death }
+  amit.other_parent = "Gita"
+  amit.birth = certified(each("2009-01-01", "2005-10-29"))
+  expect family_with([amit, gita]) fails InvalidFamily {
+    name: "Amit",
+    mistake: :born_after_other_parent,
+  }
+
+  amit.birth = certified("2005-10-28")
+  expect family_with([amit, gita]).relatives.size == 2
 }
 
 test "nobody is entered twice" {

@@ -73,6 +73,12 @@ test "a mistake is reported with its file, and nothing is decided" with scenario
       == refused(2, `"lost": no such file or folder`)
     expect run_command("decide scheme family --on 2027-02-29").exit_code == 2
 
+    edit_file("family", "2001-08-14", "2011-08-14")
+    expect run_command(decide_sample) == refused(
+      1,
+      "family: Uma: the birth is more than 300 days after other_parent's death, so correct one of the dates, or other_parent",
+    )
+
     edit_file("family", `"name": "Kush"`, `"name": "Lav"`)
     expect run_command(decide_sample) == refused(
       1,
