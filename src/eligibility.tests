@@ -189,6 +189,23 @@ test "a paper is found by its name in any case, while it's valid" {
   expect verdict(class, papers, "2027-01-02") == :pending(["Affidavit"])
 }
 
+test "an income or disability certificate meets a paper of that name while it's in force" {
+  certificates = `
+    "income_certificates": [
+      {"monthly": 0, "valid": {"from": "2026-01-01"}},
+      {"monthly": 99000, "valid": {"from": "2027-01-01", "until": "2027-12-31"}}],
+    "disability": {"certificates": [
+      {"percent": 80, "valid": {"from": "2026-01-01"}},
+      {"percent": 0, "valid": {"from": "2027-01-01", "until": "2027-12-31"}}]}
+    `
+  name = each("Income Certificate", "disability certificate")
+  class = Class { ..anyone, papers: [name] }
+  expect verdict(class, certificates, "2027-12-31") == :eligible
+  expect verdict(class, certificates, each("2025-12-31", "2028-01-01")) == :pending([name])
+  expect verdict(class, "", "2027-12-31") == :pending([name])
+  expect verdict(class, `"papers": [{"name": "` + name + `"}]`, "2027-12-31") == :eligible
+}
+
 test "every claim waits for the pensioner's own death certificate" {
   pensioner = Pensioner { name: "Ram", death: Event { on: date("2026-03-15") } }
   expect judge(Relative { name: "Sita", relation: :wife }, anyone, pensioner, date("2027-01-01"))

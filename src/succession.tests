@@ -1,8 +1,10 @@
 import ./decision { decide }
-import ./facts { Disability, MaritalChange }
+import ./facts { Disability, Event, MaritalChange }
 import ./family { Family }
 import ./scheme { Class, Group, Scheme }
-import ./samples { certified, date, family_of, sample_family, sample_family_with, sample_scheme }
+import ./samples {
+  certified, child, date, family_of, family_with, sample_family, sample_family_with, sample_scheme,
+}
 
 fn position(decision: Decision, name: Str) -> Size {
   decision.findings.find_where(finding => finding.name == name)
@@ -100,4 +102,28 @@ test "someone with a held share isn't asked about a class that gives no more tha
   // Sita has her branch's half, with or without the affidavit. Gita waits behind her either way.
   expect holdups(decide(scheme, family, date("2027-01-08")))
     == "Sita: disability certificate; Gita: affidavit"
+}
+
+test "a certificate that's also listed as a paper is asked for once, and only if it's missing" {
+  var scheme = sample_scheme()
+  scheme.groups[0].classes[1].papers = ["Birth certificate", "income certificate"]
+  var bala = child("Bala", :son, "2008-01-01")
+  documented = decide(scheme, family_with([bala]), date("2027-01-08"))
+  expect "{documented.findings[0].award.paid}" == "1"
+
+  bala.birth = Event { on: date("2008-01-01") }
+  waiting = decide(scheme, family_with([bala]), date("2027-01-08"))
+  expect "{waiting.findings[0].award.held}" == "1"
+  expect waiting.findings[0].assessments[0].verdict == :pending(["birth certificate"])
+  expect holdups(waiting) == "Bala: birth certificate"
+}
+
+test "a paper is asked for once, however often and in whatever case the scheme lists it" {
+  var scheme = sample_scheme()
+  scheme.groups[0].classes[1].papers = ["Affidavit", "affidavit", "Affidavit"]
+  scheme.groups[0].classes[3].papers = ["AFFIDAVIT", "photo"]
+  decision =
+    decide(scheme, family_with([child("Uma", :daughter, "2008-01-01")]), date("2027-01-08"))
+  expect decision.findings[0].assessments[0].verdict == :pending(["Affidavit"])
+  expect holdups(decision) == "Uma: Affidavit, photo"
 }
