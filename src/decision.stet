@@ -6,7 +6,8 @@ import ./allotment {
 }
 import ./eligibility { Verdict, is_documented, is_right_verdict, is_ruled_out, judge }
 import ./facts { Name, Relative }
-import ./family { Family, is_same_name }
+import ./family { Family }
+import ./names { is_same_name }
 import ./precedence { Bid, goes_before, is_elder, is_first_in_line, is_live, is_proven, must_wait }
 import ./priority { Place }
 import ./scheme { Class, Scheme }

@@ -8,6 +8,7 @@ import ./facts {
   Disability, DisabilityCertificate, Event, IncomeCertificate, MaritalChange, MaritalStatus, Name,
   Pensioner, Percent, Period, Relation, Relative, Rupees, earliest_date,
 }
+import ./names { has_no_repeats, is_same_name }
 import ./scheme { Class }
 
 part proofs/eligibility
@@ -35,7 +36,7 @@ type Outcome = met | unmet(Reason) | needs(Text)
 pub fn judge(relative: Relative, class: Class, pensioner: Pensioner, on: Date) -> Verdict {
   claim if result is :eligible { is_documented(relative, class, pensioner, on) }
   claim if result is :eligible { not is_barred_by_marriage(relative, class, on) }
-  claim if result is :pending(missing) { missing.size > 0 }
+  claim if result is :pending(missing) { missing.size > 0 and has_no_repeats(missing) }
   claim if result is :ineligible(reasons) {
     reasons.size > 0
       and reasons.all(
@@ -311,6 +312,13 @@ fn in_force<T: Copy>(certificates: [T], valid: pure fn(T) -> Period, on: Date) -
 }
 
 fn test_paper(relative: Relative, name: Name, on: Date) -> Outcome {
+  claim match result {
+    :met => has_paper(relative, name, on)
+    :unmet(_) => false
+    :needs(document) =>
+      document == name and (if relative.has_no_ties() { not has_paper(relative, name, on) })
+  }
+
   key = unicode.name_key(name)
   is_on_file =
     relative.papers.any(paper => paper.valid.covers(on) and unicode.name_key(paper.name) == key)
@@ -662,8 +670,15 @@ pub spec fn counts(
   }
 }
 
+// It's among the relative's papers, or it's a certificate that has an entry of its own.
 pub spec fn has_paper(relative: Relative, name: Name, on: Date) -> Bool {
-  relative.papers.any(
-    paper => is_within(on, paper.valid) and unicode.name_key(paper.name) == unicode.name_key(name)
-  )
+  opaque
+  kind = unicode.name_key(name)
+  relative.papers.any(paper => is_within(on, paper.valid) and is_same_name(paper.name, name))
+    or (kind == "birth certificate" and relative.birth is some(birth) and birth.certified)
+    or (kind == "income certificate"
+      and relative.income_certificates.any(each => is_current_income(each, relative, on)))
+    or (kind == "disability certificate"
+      and relative.disability is some(disability)
+      and disability.certificates.any(each => is_current_disability(each, disability, on)))
 }

@@ -3,6 +3,7 @@ import json { Json }
 import time { days_between }
 import unicode
 import ./facts { Event, Name, Pensioner, Period, Relative, are_in_a_known_order }
+import ./names { is_same_name }
 
 pub type Family {
   pub readonly pensioner: Pensioner,
@@ -49,8 +50,6 @@ spec fn indexes_the_names(by_name: Map<Text, Size>, relatives: [Relative]) -> Bo
       index < relatives.size and unicode.name_key(relatives[index].name) == key
     }
 }
-
-pub spec fn is_same_name(a: Str, b: Str) -> Bool { unicode.name_key(a) == unicode.name_key(b) }
 
 const max_days_to_birth = 300  // from a parent's death
 

@@ -5,6 +5,7 @@ import json { Json }
 import ./allotment { Award, Standing, allot, claimed_places }
 import ./decision { Assessment, Decision, Finding, standings_in }
 import ./facts { Name }
+import ./names { has_no_repeats }
 import ./priority { Place, is_due, share_due }
 
 pub data Payee { name: Name, award: Award }
@@ -44,6 +45,7 @@ pub fn next_in_line(decision: Decision, person: Size) -> List<Payee> {
 // Returns this person's missing documents that could change what they're paid now.
 pub fn holdups_of(decision: Decision, person: Size) -> List<Text> {
   claim are_holdups(result, decision.findings, person)
+  claim has_no_repeats(result)
 
   var documents = List<Text>()
   for assessment in decision.findings[person].assessments {
