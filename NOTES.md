@@ -48,6 +48,7 @@ SPEC.md names no scheme and no file format. These are the choices that its owner
 - An income or disability certificate replaces any that started earlier, even after it has expired.
   So where someone has several of one kind, the file is refused if two have the same `from`, or if one
   has no `from` and its `until` isn't earlier than every other's `from`.
+- No list of a person's missing documents names one twice. The first spelling is kept.
 - The timeline assumes no renewals, so it shows a share as held from the day after a document expires.
 - Someone who is eligible in one class and pending in an earlier one is paid what's theirs either way.
 - A missing document is a holdup unless, in each class that needs it, someone ahead is already

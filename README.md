@@ -65,7 +65,7 @@ to the first of the `classes` in which anyone qualifies.
 | `marital_statuses` | Any of `unmarried`, `married`, `divorced`, `widowed` |
 | `income_below` | Rupees a month |
 | `min_disability` | A percentage |
-| `papers` | The names of any other documents that it needs |
+| `papers` | The names of any other documents that it needs. A certified birth also meets `birth certificate`, and one of that kind in force meets `income certificate` or `disability certificate`, whatever it shows |
 
 ## The family
 [examples/family.json](examples/family.json) has a `pensioner`, with a `name` and a `death`, and the
@@ -102,7 +102,8 @@ Of each verdict:
   none is left out, though a later order is given only if there's no other.
 - Marital status bars them exactly when they'd fail the class's condition whichever of their uncertified
   changes proved true or false. The reason is the status that the certified changes alone give.
-- Otherwise they're pending, and the documents named are exactly those that are needed and missing.
+- Otherwise they're pending, and the documents named are exactly those that are needed and missing, each
+  named once.
 - A spouse who has remarried is never eligible in a class that's closed to the married. Nor is anyone
   else whose latest change is a marriage.
 
@@ -123,7 +124,7 @@ Of the data that `report_on` returns:
 - It lists just the decision's payments and held shares, each with its amount and the right class,
   and every relative's status and verdicts.
 - Its holdups are just the missing documents that could gain their owner something, as NOTES.md defines
-  that. Everyone with a held share has at least one.
+  that, each named once. Everyone with a held share has at least one.
 
 The proofs cover calls that return, and rely on the standard library to compare names and dates.
 

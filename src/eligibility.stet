@@ -8,7 +8,7 @@ import ./facts {
   Disability, DisabilityCertificate, Event, IncomeCertificate, MaritalChange, MaritalStatus, Name,
   Pensioner, Percent, Period, Relation, Relative, Rupees, earliest_date,
 }
-import ./names { has_no_repeats, is_same_name }
+import ./names { has_no_repeats, is_listed, is_same_name, without_repeats }
 import ./scheme { Class }
 
 part proofs/eligibility
@@ -58,7 +58,7 @@ pub fn judge(relative: Relative, class: Class, pensioner: Pensioner, on: Date) -
     return :ineligible([:rejected(order.on)])
   }
 
-  :pending(missing)
+  :pending(without_repeats(missing))
 }
 
 fn test_conditions(
@@ -322,7 +322,19 @@ fn test_paper(relative: Relative, name: Name, on: Date) -> Outcome {
   key = unicode.name_key(name)
   is_on_file =
     relative.papers.any(paper => paper.valid.covers(on) and unicode.name_key(paper.name) == key)
-  if is_on_file { :met } else { :needs(name) }
+  if is_on_file or has_certificate(relative, key, on) { :met } else { :needs(name) }
+}
+
+// These have entries of their own, so a clerk needn't list them among the papers too.
+fn has_certificate(relative: Relative, key: Str, on: Date) -> Bool {
+  match key {
+    "birth certificate" => relative.birth is some(birth) and birth.certified
+    "income certificate" =>
+      in_force(relative.income_certificates, each => each.valid, on) is not none
+    "disability certificate" => relative.disability is some(disability)
+      and in_force(disability.certificates, each => each.valid, on) is not none
+    else => false
+  }
 }
 
 // A claim is pending only if it's neither documented nor ruled out. The reasons and the missing
@@ -339,9 +351,12 @@ pub spec fn is_right_verdict(
     and (verdict is :ineligible(_)) == is_ruled_out(relative, class, pensioner, on)
     and match verdict {
       :eligible => true
-      :pending(missing) => missing.size > 0 and every document: Text {
-        missing.has(document) == is_missing(document, relative, class, pensioner, on)
-      }
+      :pending(missing) => missing.size > 0
+        and has_no_repeats(missing)
+        and (every document in missing { is_missing(document, relative, class, pensioner, on) })
+        and every document: Text {
+          if is_missing(document, relative, class, pensioner, on) { is_listed(document, missing) }
+        }
       :ineligible(reasons) => every reason: Reason {
         reasons.has(reason)
           == if is_barred(relative, class, on) {

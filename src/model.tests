@@ -4,8 +4,8 @@
 import random
 import ./decision { Decision, decide }
 import ./facts {
-  Disability, DisabilityCertificate, Event, IncomeCertificate, MaritalChange, MaritalStatus, Paper,
-  Relation, Relative, always,
+  Disability, DisabilityCertificate, Event, IncomeCertificate, MaritalChange, MaritalStatus, Name,
+  Paper, Relation, Relative, always,
 }
 import ./report { Report, report_on }
 import ./samples { certified, date, family_with, sample_scheme }
@@ -24,6 +24,7 @@ const own_branch = 3
 
 type Decades = Int where 1 <= it <= 4  // With so few ages, there are often twins.
 type Mate = wife | husband | partner
+type Certificate = birth | income | disability
 type Kin = son | daughter | mother | father | brother | sister
 
 data Papers { birth: Roll, alive: Roll, single: Roll, income: Roll, paper: Roll, disability: Roll? }
@@ -40,6 +41,7 @@ data DraftClass {
   has_income_limit: Bool,
   needs_disability: Bool,
   needs_paper: Bool,
+  listed_certificate: Certificate?,
 }
 
 data Draft {
@@ -85,6 +87,8 @@ fn scheme_in(draft: Draft) -> Scheme {
     }
 
     statuses = MaritalStatus.all.filter(status => not each.barred_statuses.has(status))
+    var papers: List<Name> = if each.needs_paper { ["proof of marriage"] } else { [] }
+    if each.listed_certificate is some(kind) { papers.push("{kind.name} certificate") }
     group.1.push(Class {
       name: "class {index}",
       relations: if relations.is_empty() { [:son] } else { relations },
@@ -93,7 +97,7 @@ fn scheme_in(draft: Draft) -> Scheme {
       marital_statuses: if statuses.size is 0 | 4 { none } else { statuses },
       income_below: if each.has_income_limit { 9000 } else { none },
       min_disability: if each.needs_disability { 40 } else { none },
-      papers: if each.needs_paper { ["proof of marriage"] } else { [] },
+      papers,
     })
   }
 
@@ -214,7 +218,17 @@ fn rolls_in(class: Class, person: Person) -> List<(Roll, Text)> {
     rolls.push((disability else against, "disability certificate"))
   }
 
-  for name in class.papers { rolls.push((roll_for(paper, false), name)) }
+  for name in class.papers {
+    roll = match name {
+      "birth certificate" => birth
+      "income certificate" => income
+      "disability certificate" => disability else uncertified
+      else => paper
+    }
+
+    rolls.push((roll_for(roll, false), name))
+  }
+
   rolls
 }
 

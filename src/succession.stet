@@ -5,7 +5,7 @@ import json { Json }
 import ./allotment { Award, Standing, allot, claimed_places }
 import ./decision { Assessment, Decision, Finding, standings_in }
 import ./facts { Name }
-import ./names { has_no_repeats }
+import ./names { has_no_repeats, is_listed, without_repeats }
 import ./priority { Place, is_due, share_due }
 
 pub data Payee { name: Name, award: Award }
@@ -45,17 +45,26 @@ pub fn next_in_line(decision: Decision, person: Size) -> List<Payee> {
 // Returns this person's missing documents that could change what they're paid now.
 pub fn holdups_of(decision: Decision, person: Size) -> List<Text> {
   claim are_holdups(result, decision.findings, person)
-  claim has_no_repeats(result)
 
   var documents = List<Text>()
-  for assessment in decision.findings[person].assessments {
+  assessments = decision.findings[person].assessments
+  for at, assessment in assessments {
+    invariant every document: Text {
+      documents.has(document)
+        == assessments[..at].any(each => is_held_up_by(document, each, decision.findings, person))
+    }
+
     if assessment.verdict is :pending(missing)
         and could_gain_from(decision, person, assessment.place) {
-      for document in missing { documents.push_unique(document) }
+      documents.extend(missing)
     }
   }
 
-  documents
+  prove every document: Text {
+    documents.has(document) == is_holdup(document, decision.findings, person)
+  }
+
+  without_repeats(documents)
 }
 
 // A place is no use to someone if a proven one is ahead of it, even their own, or if they have all
@@ -78,10 +87,16 @@ fn could_gain_from(decision: Decision, person: Size, place: Place) -> Bool {
 
 pub spec fn are_holdups(documents: [Text], findings: [Finding], person: Int) -> Bool {
   opaque
-  findings.get(person) is some(finding) and every document: Text {
-    documents.has(document)
-      == finding.assessments.any(each => is_held_up_by(document, each, findings, person))
-  }
+  has_no_repeats(documents)
+    and (every document in documents { is_holdup(document, findings, person) })
+    and every document: Text {
+      if is_holdup(document, findings, person) { is_listed(document, documents) }
+    }
+}
+
+pub spec fn is_holdup(document: Text, findings: [Finding], person: Int) -> Bool {
+  findings.get(person) is some(finding)
+    and finding.assessments.any(each => is_held_up_by(document, each, findings, person))
 }
 
 pub spec fn is_held_up_by(
