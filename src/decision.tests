@@ -56,6 +56,12 @@ test "a child who is born 300 days after the pensioner's death is paid from that
   expect awards(family_with([child("Amit", :son, "2027-01-09")]), "2027-01-09") == "Amit 1+0"
 }
 
+test "a paper is found though its name has a doubled space" {
+  family =
+    family_of(`{"name": "Sita", "relation": "wife", "papers": [{"name": "proof of  marriage"}]}`)
+  expect awards(family, "2027-01-08") == "Sita 1+0"
+}
+
 test "twins divide their mother's share, which goes to the other branch when they turn 25" {
   family = sample_family_with(relative => if relative.name == "Sita" {
     relative.death = certified("2027-01-01")

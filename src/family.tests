@@ -114,6 +114,14 @@ test "nobody is entered twice" {
   }
 }
 
+test "a doubled space doesn't make one widow two" {
+  widow = `{"name": "Sita Devi", "relation": "wife"}`
+  expect family_of(widow + ", " + widow.replace("Sita ", "Sita  ")) fails InvalidFamily {
+    name: "Sita  Devi",
+    mistake: :repeated_name,
+  }
+}
+
 test "a value that makes no sense is refused" {
   field = each(
     `"deth": {"on": "2026-04-01"}`,
