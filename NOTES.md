@@ -55,6 +55,7 @@ SPEC.md names no scheme and no file format. These are the choices that its owner
   eligible or its owner already has all that the class could give them. The others are listed only
   under that relative.
 - Next in line means those who would gain if that person stopped qualifying on the day decided.
-- Names of people and papers match in any case, and ignoring spaces at either end.
+- Names of people and papers match in any case, and ignoring spaces at either end and the zero-width
+  joiner and non-joiner. A run of spaces, of any kind, counts as one. Names are printed as entered.
 - A file with an unknown field or contradictory entries is refused, and nothing is decided. That includes
   a death or a marital change before the birth, and a disability certificate dated before its `since`.

@@ -126,14 +126,15 @@ Of the data that `report_on` returns:
 - Its holdups are just the missing documents that could gain their owner something, as NOTES.md defines
   that, each named once. Everyone with a held share has at least one.
 
-The proofs cover calls that return, and rely on the standard library to compare names and dates.
+The proofs cover calls that return, and rely on the standard library to compare dates. Which spellings
+count as one name is only tested.
 
 ## What's only tested
 Generated families, with every relation, are compared with a model that tries every way of settling the
 pending claims, under the sample scheme and generated ones. That's the check on who is next in line, the
 lists of who is behind whom, and that no document but a holdup can change a share. Other generated tests
 check that a wrong, uncertified date of birth overpays nobody, that a rejection reduces no payment
-before its date, that the order of entry makes no difference, and that the timeline agrees with each day's decision.
+before its date, that neither the order of entry nor stray spaces and joiners in names make a difference, and that the timeline agrees with each day's decision.
 
 Reading the files, which entries are refused or accepted, and printing text and JSON have example tests.
 It's proved, though, that no accepted family has the dates out of order that NOTES.md lists, a child who

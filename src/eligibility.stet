@@ -3,12 +3,11 @@
 // A fact that isn't certified decides nothing, either for a claim or against it.
 import json { Json }
 import time { Date }
-import unicode
 import ./facts {
   Disability, DisabilityCertificate, Event, IncomeCertificate, MaritalChange, MaritalStatus, Name,
   Pensioner, Percent, Period, Relation, Relative, Rupees, earliest_date,
 }
-import ./names { has_no_repeats, is_listed, is_same_name, without_repeats }
+import ./names { has_no_repeats, is_listed, is_same_name, name_key, without_repeats }
 import ./scheme { Class }
 
 part proofs/eligibility
@@ -319,9 +318,8 @@ fn test_paper(relative: Relative, name: Name, on: Date) -> Outcome {
       document == name and (if relative.has_no_ties() { not has_paper(relative, name, on) })
   }
 
-  key = unicode.name_key(name)
-  is_on_file =
-    relative.papers.any(paper => paper.valid.covers(on) and unicode.name_key(paper.name) == key)
+  key = name_key(name)
+  is_on_file = relative.papers.any(paper => paper.valid.covers(on) and name_key(paper.name) == key)
   if is_on_file or has_certificate(relative, key, on) { :met } else { :needs(name) }
 }
 
@@ -688,7 +686,7 @@ pub spec fn counts(
 // It's among the relative's papers, or it's a certificate that has an entry of its own.
 pub spec fn has_paper(relative: Relative, name: Name, on: Date) -> Bool {
   opaque
-  kind = unicode.name_key(name)
+  kind = name_key(name)
   relative.papers.any(paper => is_within(on, paper.valid) and is_same_name(paper.name, name))
     or (kind == "birth certificate" and relative.birth is some(birth) and birth.certified)
     or (kind == "income certificate"

@@ -1,9 +1,8 @@
 // A family whose entries agree with each other, and the branch that each relative is in.
 import json { Json }
 import time { days_between }
-import unicode
 import ./facts { Event, Name, Pensioner, Period, Relative, are_in_a_known_order }
-import ./names { is_same_name }
+import ./names { is_same_name, name_key }
 
 pub type Family {
   pub readonly pensioner: Pensioner,
@@ -15,7 +14,7 @@ pub type Family {
   claim every relative in @relatives { has_known_parent(relative, @pensioner, @relatives) }
   claim every relative in @relatives { is_born_in_time(relative, @pensioner, @relatives) }
   claim indexes_the_names(@by_name, @relatives)
-  claim not @by_name.has(unicode.name_key(@pensioner.name))
+  claim not @by_name.has(name_key(@pensioner.name))
 
 // A child's other parent is the pensioner, or a spouse or partner who is listed. Nobody else has
 // one.
@@ -45,9 +44,9 @@ spec fn is_born_in_time(relative: Relative, pensioner: Pensioner, relatives: [Re
 }
 
 spec fn indexes_the_names(by_name: Map<Text, Size>, relatives: [Relative]) -> Bool {
-  (every index, relative in relatives { by_name.get(unicode.name_key(relative.name)) == index })
+  (every index, relative in relatives { by_name.get(name_key(relative.name)) == index })
     and every key, index in by_name {
-      index < relatives.size and unicode.name_key(relatives[index].name) == key
+      index < relatives.size and name_key(relatives[index].name) == key
     }
 }
 
@@ -77,9 +76,9 @@ pub InvalidFamily is Shown {
 
 pub fn Family.new(take pensioner: Pensioner, take relatives: List<Relative>) -> Family {
   var by_name = Map<Text, Size>()
-  pensioner_key = unicode.name_key(pensioner.name)
+  pensioner_key = name_key(pensioner.name)
   for index, relative in relatives {
-    key = unicode.name_key(relative.name)
+    key = name_key(relative.name)
     if key == pensioner_key or by_name.has(key) {
       fail InvalidFamily { name: relative.name, mistake: :repeated_name }
     }
@@ -125,7 +124,7 @@ pub fn Family.branch_head(self, relative: Relative) -> Size? {
   }
 
   head = if relative.relation.heads_a_branch() { relative.name } else { try relative.other_parent }
-  @by_name.get(unicode.name_key(head))
+  @by_name.get(name_key(head))
 }
 
 // A branch is a spouse or partner with their children. Everyone else is in the pensioner's own.
@@ -161,11 +160,11 @@ fn parentage_mistake(
     return if has_branches { :no_other_parent } else { none }
   }
 
-  key = unicode.name_key(parent)
+  key = name_key(parent)
   is_known = if by_name.get(key) is some(head) {
     relatives[head].relation.heads_a_branch()
   } else {
-    key == unicode.name_key(pensioner.name)
+    key == name_key(pensioner.name)
   }
 
   if is_known { none } else { :unknown_other_parent }
@@ -183,7 +182,7 @@ fn birth_mistake(
   if relative.relation.role != :child { return none }
   birth = try relative.birth
   if is_too_late(birth, pensioner.death) { return :born_after_pensioner }
-  parent = try by_name.get(unicode.name_key(try relative.other_parent))
+  parent = try by_name.get(name_key(try relative.other_parent))
   if is_too_late(birth, try relatives[parent].death) { :born_after_other_parent } else { none }
 }
 

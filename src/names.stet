@@ -1,6 +1,14 @@
 // How the names of people and papers are matched.
 import unicode
 
+// Two names match if they have the same key. It ignores case, the zero-width joiner and non-joiner,
+// and spaces at either end, and treats a run of spaces as one.
+pub fn name_key(name: Str) -> Text {
+  // The joiners go first, since one can hide a run of spaces, or part a letter from its accent.
+  visible = name.replace("\u{200c}", "").replace("\u{200d}", "")
+  unicode.name_key(unicode.words(visible).join(" "))
+}
+
 // Keeps the first spelling of each name.
 pub fn without_repeats(names: [Text]) -> List<Text> {
   claim has_no_repeats(result)
@@ -9,11 +17,11 @@ pub fn without_repeats(names: [Text]) -> List<Text> {
 
   var kept = List<Text>(), keys = Set<Text>()
   for at, name in names {
-    invariant keys.keys() == kept.map(each => unicode.name_key(each))
+    invariant keys.keys() == kept.map(each => name_key(each))
     invariant every each in kept { names.has(each) }
     invariant every each in names[..at] { is_listed(each, kept) }
 
-    if keys.add(unicode.name_key(name)) { kept.push(name) }
+    if keys.add(name_key(name)) { kept.push(name) }
   }
 
   kept
@@ -23,8 +31,6 @@ pub spec fn is_listed(name: Str, names: [Text]) -> Bool {
   names.any(other => is_same_name(other, name))
 }
 
-pub spec fn is_same_name(a: Str, b: Str) -> Bool { unicode.name_key(a) == unicode.name_key(b) }
+pub spec fn is_same_name(a: Str, b: Str) -> Bool { name_key(a) == name_key(b) }
 
-pub spec fn has_no_repeats(names: [Text]) -> Bool {
-  names.all_distinct(name => unicode.name_key(name))
-}
+pub spec fn has_no_repeats(names: [Text]) -> Bool { names.all_distinct(name => name_key(name)) }
