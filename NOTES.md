@@ -1,19 +1,11 @@
 # Notes
 
 ## Open questions
-SPEC.md names no scheme and no file format. These are the choices that its owner should confirm.
-
-- **Does the share of a branch with nobody left lapse?** Here it never does. The other branches
-  divide it equally.
-- **Can a fact with no certificate rule someone out?** Here it can't. A reported death, marriage or
-  age leaves the claim pending until it's certified, since a rival may be the one who reported it.
-- **Where does a claimant stand whose date of birth isn't certified?** Here, first in their class,
-  since they might be the eldest. So even a baby's missing certificate holds up the eldest's pension.
-  Trusting the date that was entered would avoid that, but would sometimes pay the wrong child.
-- **Is a person paid up to a death or a marriage whose date isn't certified?** Here they are, so a
-  certificate with an earlier date would show an overpayment. Those earlier days could be held too.
-- **Must other projects be able to import the library?** Here only code in src/ can, and other callers
-  use `--json`. It could be laid out as a package.
+- **Should a rejection also settle a doubt that has nothing to do with it?** Here it does. If an eligible
+  son is reported, with no certificate, to have married, and his claim is later rejected, he loses the
+  days in between, since he'd be pending on them. Rule 8 forbids holding them, but he could be paid.
+- **Should other certified events meet a paper too?** Here only a birth does. A class that lists
+  "pensioner's death certificate" or "divorce decree" in its `papers` still needs it among the relative's.
 
 ## Rules that must always hold
 1. Nobody is paid while an eligible person stands ahead of them in the same branch.
@@ -21,7 +13,8 @@ SPEC.md names no scheme and no file format. These are the choices that its owner
 3. A missing certificate leaves a claim pending, unless a certified order rejects the claim. By itself,
    it never qualifies anyone or rules anyone out.
 4. A pending claim's share never passes to someone else: however the pending claims are settled,
-   nobody turns out to have been paid too much.
+   nobody turns out to have been paid too much. This doesn't cover a certificate that later corrects
+   the reported date of a death or a marriage.
 5. An eligible person with nobody ahead of them is paid, and while anyone has a claim, all of the
    pension is either paid or held.
 6. Whenever a share is held, the decision names a document that's holding it up.
@@ -29,16 +22,21 @@ SPEC.md names no scheme and no file format. These are the choices that its owner
 8. Once a claim is rejected by a certified order, nothing is held for it on any day.
 9. A rejection never reduces what anyone is paid for a day before its date.
 10. Nobody is ruled out by marital status while certifying a reported change could satisfy the class.
+11. An uncertified fact never rules anyone out. A reported death, marriage or age leaves the claim pending,
+    unless something else rules it out.
 
 ## Other rules
 - The pension starts on the day after the pensioner's death, and every claim is pending until that
   death is certified.
 - A relative's death ends their claim from the next day. Any other event counts from its own day.
+- A person is paid up to the reported date of a death or a marriage, even if it isn't certified.
 - Before its date, a certified rejection rules someone out of each class in which they'd be pending,
   and is the reason given. Where they're eligible, they stay so until that date.
 - Someone born on 29 February reaches an age limit on 1 March, in a year with no such day.
-- A birth certificate is needed only for an age limit, for order of birth, or to rule someone out as
-  not yet born.
+- A birth certificate is needed only for an age limit, for order of birth, to rule someone out as not
+  yet born, or where a class lists it in its `papers`.
+- In a class that goes by order of birth, a claimant whose birth isn't certified stands first.
+- An empty branch's share goes to the other branches, equally.
 - Until a change is entered, a spouse is widowed, a parent is married and anyone else is unmarried.
 - A spouse's divorce from the pensioner and their remarriage are each final, so someone with both needs
   a class that allows `divorced` and `married`. For anyone else, the latest change counts.

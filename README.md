@@ -48,6 +48,7 @@ From Stet, in a file in src/:
     }
 
 `report.report_on` and `timeline.timeline_of` return all that the two commands print, as data.
+The library isn't a package, so other projects run the command with `--json`.
 
 ## The scheme
 [examples/scheme.json](examples/scheme.json) is an illustration, and not any government's rules.
@@ -96,11 +97,11 @@ Of each verdict:
 - A person is eligible in a class exactly when they have a valid document for each of its conditions,
   and nothing is reported that would end their claim. Only the certificate in force and the marital
   changes that count are used.
-- They're ruled out exactly when a certified fact bars them, or the disability or the change of marital
-  status that the class needs isn't claimed, or they'd be pending but a certified order of any date
-  rejects their claim. A missing certificate alone never does it. Every reason that's given is true, and
-  none is left out, though a later order is given only if there's no other.
-- Marital status bars them exactly when they'd fail the class's condition whichever of their uncertified
+- They're ruled out exactly when a certified fact or their marital status bars them, or the disability
+  that the class needs isn't claimed, or they'd be pending but a certified order of any date rejects their
+  claim. A missing certificate alone never does it. Every reason that's given is true, and none is left
+  out, though an order with a later date is given only if there's no other reason.
+  Marital status bars them exactly when they'd fail the class's condition whichever of their uncertified
   changes proved true or false. The reason is the status that the certified changes alone give.
 - Otherwise they're pending, and the documents named are exactly those that are needed and missing, each
   named once.
@@ -114,7 +115,8 @@ Of each decision:
 - Someone is paid exactly when they're eligible in a class, and no eligible or pending claim goes before
   theirs. [src/precedence.stet](src/precedence.stet) states this in terms of the two files' entries.
 - However the pending claims are upheld or rejected, nobody has been paid more than they're then due.
-  This doesn't cover a correction to an entry, such as a certificate that shows an earlier date of death.
+  This doesn't cover a correction to an entry, such as a certificate that shows an earlier date of death
+  or marriage, or a document that turns up for a claim that's been rejected.
 - Each person is paid exactly their share if their own pending claims fail and all the others succeed.
   Whatever more they'd get if theirs succeeded too is held for them.
 - Nothing is held for someone whose claim is rejected by a certified order, whatever its date.
@@ -133,12 +135,13 @@ count as one name is only tested.
 Generated families, with every relation, are compared with a model that tries every way of settling the
 pending claims, under the sample scheme and generated ones. That's the check on who is next in line, the
 lists of who is behind whom, and that no document but a holdup can change a share. Other generated tests
-check that a wrong, uncertified date of birth overpays nobody, that a rejection reduces no payment
-before its date, that neither the order of entry nor stray spaces and joiners in names make a difference, and that the timeline agrees with each day's decision.
+check that a wrong, uncertified date of birth overpays nobody (where no claim is rejected), that a
+rejection reduces no payment before its date, that neither the order of entry nor stray spaces and joiners
+in names make a difference, and that the timeline agrees with each day's decision.
 
 Reading the files, which entries are refused or accepted, and printing text and JSON have example tests.
 It's proved, though, that no accepted family has the dates out of order that NOTES.md lists, a child who
-is born past the 300 days, or two income or disability certificates whose dates don't show which is the later.
+is born past the 300 days, or two income or disability certificates whose dates don't show which is later.
 
 ## What's checked at run time
 That a person's proven place is never ahead of their claimed one, that indexes are in range, and that
