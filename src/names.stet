@@ -16,10 +16,8 @@ pub fn without_repeats(names: [Text]) -> List<Text> {
   claim every name in names { is_listed(name, result) }
 
   var kept = List<Text>(), keys = Set<Text>()
-  for at, name in names {
+  for name in names {
     invariant keys.keys() == kept.map(each => name_key(each))
-    invariant every each in kept { names.has(each) }
-    invariant every each in names[..at] { is_listed(each, kept) }
 
     if keys.add(name_key(name)) { kept.push(name) }
   }

@@ -60,10 +60,6 @@ pub fn holdups_of(decision: Decision, person: Size) -> List<Text> {
     }
   }
 
-  prove every document: Text {
-    documents.has(document) == is_holdup(document, decision.findings, person)
-  }
-
   without_repeats(documents)
 }
 

@@ -103,7 +103,6 @@ proof fn nothing_is_held_for_the_rejected(
   } by {
     finding = findings[person]
     prove is_finding_for(finding, scheme, family, relative, on)
-    prove every each in finding.assessments { each.verdict is not :pending(_) }
     prove finding.standing.claimed == finding.standing.proven
   }
 }

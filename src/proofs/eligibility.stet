@@ -50,6 +50,7 @@ proof fn one_way_fails(
   } else if decisive is some(change) {
     prove counts(change, upheld, relation, on)
     if not allowed.has(change.became.status) {
+      // The change that counts here fails by itself.
       fails_with(upheld, change.became.status, allowed, relation, on)
     } else {
       // This change is in the best case too, so the one that fails there ties with it.
@@ -64,6 +65,7 @@ proof fn one_way_fails(
       }
     }
   } else {
+    // Nothing is certified, so the best case can only have failed on the usual status.
     prove at_best.all(change => on < change.on)
     fails_with(upheld, relation.usual_status, allowed, relation, on)
   }
