@@ -1,11 +1,7 @@
 # Notes
 
 ## Open questions
-- **Should a rejection also settle a doubt that has nothing to do with it?** Here it does. If an eligible
-  son is reported, with no certificate, to have married, and his claim is later rejected, he loses the
-  days in between, since he'd be pending on them. Rule 8 forbids holding them, but he could be paid.
-- **Should other certified events meet a paper too?** Here only a birth does. A class that lists
-  "pensioner's death certificate" or "divorce decree" in its `papers` still needs it among the relative's.
+None.
 
 ## Rules that must always hold
 1. Nobody is paid while an eligible person stands ahead of them in the same branch.
@@ -24,6 +20,11 @@
 10. Nobody is ruled out by marital status while certifying a reported change could satisfy the class.
 11. An uncertified fact never rules anyone out. A reported death, marriage or age leaves the claim pending,
     unless something else rules it out.
+12. However the pending claims are settled, nobody turns out to have been told to repay too much, or
+    offered more than their due. Like rule 4, this doesn't cover a correction to an entry.
+13. In no month do everyone's due and held total more than the pension.
+14. One person's overpayment never reduces what another is to be paid, and what was due to someone who
+    has died never passes to the next in line.
 
 ## Other rules
 - The pension starts on the day after the pensioner's death, and every claim is pending until that
@@ -32,6 +33,10 @@
 - A person is paid up to the reported date of a death or a marriage, even if it isn't certified.
 - Before its date, a certified rejection rules someone out of each class in which they'd be pending,
   and is the reason given. Where they're eligible, they stay so until that date.
+- That's so whatever the doubt was. An eligible son who is reported, with no certificate, to have married,
+  and whose claim is later rejected, loses the days in between.
+- A birth is the only certified event that meets a paper. A class that lists "pensioner's death
+  certificate" or "divorce decree" in its `papers` needs it among the relative's.
 - Someone born on 29 February reaches an age limit on 1 March, in a year with no such day.
 - A birth certificate is needed only for an age limit, for order of birth, to rule someone out as not
   yet born, or where a class lists it in its `papers`.
@@ -57,3 +62,12 @@
   joiner and non-joiner. A run of spaces, of any kind, counts as one. Names are printed as entered.
 - A file with an unknown field or contradictory entries is refused, and nothing is decided. That includes
   a death or a marital change before the birth, and a disability certificate dated before its `since`.
+- A month's days are added exactly, and then rounded down to the paisa. Relief isn't rounded by itself.
+- Only what was received beyond the most that could be due is recovered. Each day's pending claims are
+  settled separately for that, in the person's favor.
+- An account lists a person if their due, held or received isn't zero, so not for payments that cancel out.
+  Their holdups are listed either way.
+- What's to pay is for the heirs once a death is entered, even one after the account's last day.
+- A payment counts in full, even if its `through` is before the pension's first day.
+- A run of a holdup isn't broken by a change of spelling, and ends on the account's last day at the latest.
+  A person's documents are listed in the order, and under the spelling, in which they're first named.
