@@ -1,5 +1,9 @@
 {
-  "pensioner": {"name": "Ram Prasad", "death": {"on": "2026-03-15", "certified": true}},
+  "pensioner": {
+    "name": "Ram Prasad",
+    "death": {"on": "2026-03-15", "certified": true},
+    "rates": [{"from": "2026-03-16", "monthly": 9000}]
+  },
   "relatives": [
     {
       "name": "Gita",

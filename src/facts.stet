@@ -8,7 +8,8 @@ pub type Name = Text
   where not unicode.trim(it).is_empty() and not it.chars.any(c => c.is_unsafe_to_print()),
     "must be one line of text, and not blank"
 
-pub type Rupees = Decimal(2) where it >= 0
+pub type SignedRupees = Decimal(2)
+pub type Rupees = SignedRupees where it >= 0
 pub type Percent = Int where 0 <= it <= 100
 
 pub type MaritalStatus = unmarried | married | divorced | widowed
@@ -69,7 +70,13 @@ pub data Disability { since: Date? = none, certificates: List<DisabilityCertific
 // Any other document that a scheme asks for by name.
 pub data Paper { name: Name, valid: Period = always }
 
-pub data Pensioner { name: Name, death: Event }
+// The whole pension before relief. A rate lasts until the next one starts.
+pub data Rate { from: Date, monthly: Rupees }
+
+// A negative amount is money returned. `through` is the last day that it was for.
+pub data Payment { amount: SignedRupees, through: Date }
+
+pub data Pensioner { name: Name, death: Event, rates: List<Rate> = [] }
 
 pub data Relative {
   name: Name,
@@ -82,7 +89,11 @@ pub data Relative {
   income_certificates: List<IncomeCertificate> = [],
   disability: Disability? = none,
   papers: List<Paper> = [],
+  payments: List<Payment> = [],
 }
+
+// The total is wider than any one amount, so that no list of payments overflows it.
+pub fn Relative.paise_received(self) -> i128 { @payments.sum(each => i128(each.amount.units)) }
 
 // No two marital changes have one date, and no two certificates of a kind start on one day.
 pub spec fn Relative.has_no_ties(self) -> Bool {

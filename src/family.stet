@@ -13,6 +13,8 @@ pub type Family {
   claim every relative in @relatives { relative.has_certificates_in_order() }
   claim every relative in @relatives { has_known_parent(relative, @pensioner, @relatives) }
   claim every relative in @relatives { is_born_in_time(relative, @pensioner, @relatives) }
+  claim every relative in @relatives { relative.payments.sum(each => each.amount.units) >= 0 }
+  claim @pensioner.rates.all_distinct(rate => rate.from)
   claim indexes_the_names(@by_name, @relatives)
   claim not @by_name.has(name_key(@pensioner.name))
 
@@ -66,6 +68,8 @@ pub table Mistake             | advice: Str {
   not_a_spouses_change        | "a spouse's first marital change must be a divorce from the pensioner, or a marriage after the pensioner's death"
   certificate_without_from    | "a certificate with no from may be later than another of its kind, so give its from, or an until that's before the others start"
   certificates_start_together | "two certificates of one kind start on the same day"
+  rates_start_together        | "two rates have the same from, so remove one or correct its date"
+  returned_too_much           | "the payments total less than zero, so correct an amount, or enter the payment that was returned"
 }
 
 pub data InvalidFamily { name: Name, mistake: Mistake }
@@ -75,6 +79,14 @@ pub InvalidFamily is Shown {
 }
 
 pub fn Family.new(take pensioner: Pensioner, take relatives: List<Relative>) -> Family {
+  if Set.of(pensioner.rates.map(rate => rate.from)).size < pensioner.rates.size {
+    fail InvalidFamily { name: pensioner.name, mistake: :rates_start_together }
+  }
+
+  if relatives.first_where(relative => relative.paise_received() < 0) is some(relative) {
+    fail InvalidFamily { name: relative.name, mistake: :returned_too_much }
+  }
+
   var by_name = Map<Text, Size>()
   pensioner_key = name_key(pensioner.name)
   for index, relative in relatives {

@@ -138,3 +138,21 @@ test "a value that makes no sense is refused" {
 test "a name in an Indian script may have joiners in it" {
   expect family_of(`{"name": "लक्\u200dष्\u200cमी", "relation": "wife"}`).relatives.size == 1
 }
+
+fn father_paid(amounts: [Str]) -> Family {
+  payments = amounts.map(amount => `{"amount": ` + amount + `, "through": "2026-05-31"}`)
+  family_of(`{"name": "X", "relation": "father", "payments": [` + payments.join(", ") + "]}")
+}
+
+test "money can be returned, in any order, but no more than was paid" {
+  expect father_paid(["-9000", "22645.16"]).relatives[0].paise_received() == 1_364_516
+  expect father_paid(["-0.01", "0.01"]).relatives[0].paise_received() == 0
+  expect father_paid(["5", "-5.01"]) fails InvalidFamily { name: "X", mistake: :returned_too_much }
+  expect father_paid(["0.001"]) fails json.Error { path: "relatives[0].payments[0].amount", .. }
+}
+
+test "the largest payments are added without overflow" {
+  (paid, returned) = ("92233720368547758.07", "-92233720368547758.07")
+  expect father_paid([paid, paid, returned, returned]).relatives[0].paise_received() == 0
+  expect father_paid([returned, returned]) fails InvalidFamily { mistake: :returned_too_much, .. }
+}

@@ -91,6 +91,25 @@ test "a mistake is reported with its file, and nothing is decided" with scenario
   })
 }
 
+table MoneySlip   | file: Str | right: Str        | wrong: Str                                         | message: Str {
+  negative_rate   | "family"  | `"monthly": 9000` | `"monthly": -1`                                    | `"pensioner.rates[0].monthly": must be at least 0`
+  part_of_a_paisa | "family"  | `"monthly": 9000` | `"monthly": 9000.001`                              | `"pensioner.rates[0].monthly": must have at most 2 digits after the point`
+  tied_rates      | "family"  | `"rates": [`      | `"rates": [{"from": "2026-03-16", "monthly": 1}, ` | "Ram Prasad: two rates have the same from, so remove one or correct its date"
+  tied_reliefs    | "scheme"  | `"groups"`        | `"relief": [{"from": "2026-01-01", "percent": 1}, {"from": "2026-01-01", "percent": 2}], "groups"` | `"relief": two have the same from, so remove one or correct its date`
+  negative_relief | "scheme"  | `"groups"`        | `"relief": [{"from": "2026-01-01", "percent": -1}], "groups"` | `"relief[0].percent": must be at least 0`
+  only_a_return   | "family"  | `"name": "Uma"`   | `"name": "Uma", "payments": [{"amount": -1, "through": "2026-08-31"}]` | "Uma: the payments total less than zero, so correct an amount, or enter the payment that was returned"
+}
+
+test "every command refuses a slip in the rates, the relief or the payments" with scenarios {
+  slip = each(MoneySlip.all)
+  with_samples(() => {
+    edit_file(slip.file, slip.right, slip.wrong)
+    for command in [decide_sample, "timeline scheme family"] {
+      expect run_command(command) == refused(1, "{slip.file}: {slip.message}")
+    }
+  })
+}
+
 test "a reader that goes away ends the tool with 141" with scenarios {
   with_samples(() => {
     process = start_command(decide_sample)

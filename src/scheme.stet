@@ -1,9 +1,19 @@
 // A scheme's own rules: who can qualify, on what conditions, and in what order.
 import json { Json }
+import time { Date }
 import ./facts { MaritalStatus, Name, Percent, Relation, Rupees }
 
 // The pension goes to the first group in which anyone qualifies.
-pub data Scheme { name: Name, groups: List<Group> } where not groups.is_empty(), "needs a group"
+pub data Scheme { name: Name, groups: List<Group>, relief: Reliefs = [] }
+  where not groups.is_empty(), "needs a group"
+
+// Dearness relief is added to the pensioner's rate. Each lasts until the next one starts.
+pub data Relief { from: Date, percent: ReliefPercent }
+pub type ReliefPercent = Int where it >= 0
+
+pub type Reliefs = List<Relief>
+  where Set.of(it.map(relief => relief.from)).size == it.size,
+    "two have the same from, so remove one or correct its date"
 
 // Within each branch of a group, it goes to the first class in which anyone qualifies.
 pub data Group { branches: Branches, classes: List<Class> }

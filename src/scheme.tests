@@ -42,3 +42,15 @@ test "a scheme needs a group, and a group needs a class" {
   groups = each("[]", `[{"branches": "pooled", "classes": []}]`)
   expect Scheme.from_json(`{"name": "Empty", "groups": ` + groups + "}") fails json.Error { .. }
 }
+
+test "relief may exceed 100 percent, but is whole and never negative" {
+  source = sample_scheme_json.replace(
+    `"groups"`,
+    `"relief": [{"from": "2026-04-21", "percent": 110}], "groups"`,
+  )
+  expect Scheme.from_json(source).relief.map(relief => relief.percent) == [110]
+  expect Scheme.from_json(source.replace("110", each("-1", "50.5"))) fails json.Error {
+    path: "relief[0].percent",
+    ..,
+  }
+}
