@@ -44,6 +44,34 @@ pub spec fn worst_outcome(standings: [Standing], person: Int) -> [Place?] {
   claimed_places(standings).with_item_at(person, standings[person].proven)
 }
 
+// The outcome in which this person's pending claim succeeds, and everyone else's fails.
+pub spec fn best_outcome(standings: [Standing], person: Int) -> [Place?] {
+  require 0 <= person < standings.size
+
+  standings.map(standing => standing.proven).with_item_at(person, standings[person].claimed)
+}
+
+// The most that this person could be due. It can be more than their award, since a share that's
+// held for somebody else could fall to them.
+pub fn best_share(standings: [Standing], person: Size) -> Share {
+  require person < standings.size
+  claim is_due(result, best_outcome(standings, person), person)
+  claim is_never_exceeded(result, standings, person)
+
+  var places = standings.map(standing => standing.proven)
+  places[person] = standings[person].claimed
+  share_due(places, person)
+}
+
+// However the pending claims are settled, this person is then due no more than `share`.
+pub spec fn is_never_exceeded(share: Share, standings: [Standing], person: Int) -> Bool {
+  every outcome: List<Place?> {
+    if could_settle_as(standings, outcome) and is_first(outcome, person) {
+      share.denominator <= share.numerator * parts_for(outcome, person)
+    }
+  }
+}
+
 // Each person is paid what they'd get in their worst outcome. Whatever more they'd get if every
 // claim succeeded is held.
 fn award_for(standings: [Standing], person: Size) -> Award {

@@ -30,3 +30,15 @@ test "someone with a pending claim to an earlier class is paid what's theirs eit
   expect awards([both, eligible(at(0, 0, 2))]) == "0+1 0+0"
   expect awards([both, eligible(at(0, 0, 3)), eligible(at(0, 0, 3))]) == "1/3+2/3 0+0 0+0"
 }
+
+fn best_shares(standings: [Standing]) -> Text {
+  List.filled_by(standings.size, person => "{best_share(standings, person)}").join(" ")
+}
+
+test "the most that someone could be due includes what's held for others" {
+  expect best_shares([pending(at(0, 0, 0)), eligible(at(0, 0, 1)), eligible(at(0, 1, 0))])
+    == "1/2 1/2 1/2"
+  expect best_shares([pending(at(0, 0, 0)), eligible(at(0, 1, 0))]) == "1/2 1"
+  expect best_shares([pending(at(0, 0, 0)), pending(at(1, 0, 0))]) == "1 1"
+  expect best_shares([eligible(at(0, 0, 0)), pending(at(0, 0, 1))]) == "1 0"
+}

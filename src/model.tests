@@ -2,6 +2,7 @@
 // generated one. The model tries every way of settling the pending claims, and calls none of the
 // library's rules.
 import random
+import ./allotment { best_share }
 import ./decision { Decision, decide }
 import ./facts {
   Disability, DisabilityCertificate, Event, IncomeCertificate, MaritalChange, MaritalStatus, Name,
@@ -309,6 +310,17 @@ test "each person is paid the least that they could be due, and the rest is held
   awards = decided(scheme, entries_for(people)).findings
     .map(each => (units(each.award.paid), units(each.award.held)))
   expect awards == model_awards(tiers, people, choices_of(tiers, people))
+}
+
+test "a person's best share is the most that any settlement gives them" (draft: Draft) {
+  scheme = either_scheme(draft)
+  tiers = tiers_of(scheme)
+  people = people_in(draft)
+  outcomes = settlements(choices_of(tiers, people)).map(way => settled_shares(tiers, people, way))
+  standings = decided(scheme, entries_for(people)).findings.map(each => each.standing)
+  for i in 0..people.size {
+    expect units(best_share(standings, i)) == outcomes.map(shares => shares[i]).max()
+  }
 }
 
 test "those next in line are those who gain when someone drops out" (draft: Draft) {
