@@ -27,7 +27,7 @@ pub fn timeline_of(scheme: Scheme, family: Family) -> List<Stage> {
 }
 
 // Every day on which a verdict could differ from the day before's, in order.
-fn turning_points(scheme: Scheme, family: Family) -> List<Date> {
+pub fn turning_points(scheme: Scheme, family: Family) -> List<Date> {
   age_limits = scheme.groups.flat_map(group => group.classes.filter_map(class => class.under_age))
   died = family.pensioner.death.on
 

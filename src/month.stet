@@ -1,0 +1,35 @@
+// Divides one month's pension into what's due, what's held and what's left.
+import ./facts { Rupees }
+import ./money { Accrual, MonthLength, amount_of }
+import ./share { Share }
+import ./spell { Spell }
+
+pub data Entitlement { due: Rupees, held: Rupees }
+
+// There's an entitlement for each of the family's relatives, in the same order.
+pub data Division { pension: Rupees, unallotted: Rupees, entitlements: List<Entitlement> }
+
+pub fn divide(spells: [Spell], people: Size, length: MonthLength) -> Division {
+  pension = amount_of(spells.map(spell => accrual(spell, Share.one_in(1))), length)
+  var entitlements = List<Entitlement>(), unallotted = pension
+  for person in 0..people {
+    entitlement = entitlement_of(spells, person, length)
+    unallotted -= entitlement.due + entitlement.held
+    entitlements.push(entitlement)
+  }
+
+  Division { pension, unallotted, entitlements }
+}
+
+// What's held isn't rounded by itself, so that due and held make up what's due if the claim
+// succeeds.
+fn entitlement_of(spells: [Spell], person: Size, length: MonthLength) -> Entitlement {
+  paid = spells.map(spell => accrual(spell, spell.decision.findings[person].award.paid))
+  held = spells.map(spell => accrual(spell, spell.decision.findings[person].award.held))
+  due = amount_of(paid, length)
+  Entitlement { due, held: amount_of(paid + held, length) - due }
+}
+
+fn accrual(spell: Spell, share: Share) -> Accrual {
+  Accrual { days: spell.days, monthly: spell.monthly, relief: spell.relief, share }
+}

@@ -1,0 +1,46 @@
+// Cuts a month into spells: runs of days with the same rate, relief and decision.
+import time { Date }
+import ./decision { Decision, decide }
+import ./facts { Rate, Rupees }
+import ./family { Family }
+import ./scheme { Relief, ReliefPercent, Scheme }
+import ./timeline { turning_points }
+
+// A spell starts on its decision's day.
+pub data Spell { days: Size, monthly: Rupees, relief: ReliefPercent, decision: Decision }
+
+// The days on which anything can change. The rates and reliefs are in order.
+pub type Schedule { changes: Set<Date>, rates: List<Rate>, reliefs: List<Relief> }
+
+pub fn Schedule.new(scheme: Scheme, family: Family) -> Schedule {
+  rates = family.pensioner.rates.sorted_by(rate => rate.from)
+  reliefs = scheme.relief.sorted_by(relief => relief.from)
+  var changes = Set.of(turning_points(scheme, family))
+  changes.extend(rates.map(rate => rate.from) + reliefs.map(relief => relief.from))
+  Schedule { changes, rates, reliefs }
+}
+
+pub fn Schedule.rate_on(self, day: Date) -> Rupees? {
+  @rates[..@rates.partition_point(rate => rate.from <= day)].last()?.monthly
+}
+
+fn Schedule.relief_on(self, day: Date) -> ReliefPercent {
+  @reliefs[..@reliefs.partition_point(relief => relief.from <= day)].last()?.percent else 0
+}
+
+// `days` are consecutive, and none is before the pension's first day or its first rate.
+pub fn Schedule.spells(self, scheme: Scheme, family: Family, days: [Date]) -> List<Spell> {
+  var spells = List<Spell>()
+  for day in days {
+    if not spells.is_empty() and not @changes.has(day) {
+      spells[spells.size - 1].days += 1
+      continue
+    }
+
+    monthly = @rate_on(day) else panic("a rate lasts until the next one starts")
+    decision = decide(scheme, family, day) catch _ { panic("a spell is after the death") }
+    spells.push(Spell { days: 1, monthly, relief: @relief_on(day), decision })
+  }
+
+  spells
+}
