@@ -1,14 +1,22 @@
 // Works out the money from the pension's first day, as data that can be written as JSON.
 import json { Json }
 import time { Date, YearMonth, days_in_month }
+import ./balance { Balance, balance_of }
 import ./decision { TooEarly }
 import ./facts { Name, Rupees }
 import ./family { Family }
-import ./month { Division, divide }
+import ./month { Division, Entitlement, divide }
 import ./scheme { Scheme }
 import ./spell { Schedule }
 
-pub data Account { pensioner: Name, scheme: Name, from: Date, through: Date, months: List<Month> }
+pub data Account {
+  pensioner: Name,
+  scheme: Name,
+  from: Date,
+  through: Date,
+  people: List<Balance>,  // those with anything due, held or received
+  months: List<Month>,
+}
 
 // Only those with something due or held are listed.
 pub data Month { month: YearMonth, pension: Rupees, unallotted: Rupees, people: List<Allotment> }
@@ -24,22 +32,44 @@ pub NoRate is Shown {
   }
 }
 
+pub data PaidLater { name: Name, through: Date }
+
+pub PaidLater is Shown {
+  fn text(self) -> Text {
+    "{@name}: a payment is through {@through}, and leaving it out could get it paid twice, so correct that date, or ask for an account through that day or later"
+  }
+}
+
 pub fn account_of(scheme: Scheme, family: Family, through: Date) -> Account {
   died = family.pensioner.death.on
   if through <= died { fail TooEarly { died } }
   from = died.plus_days(1) else panic("there's a later day")
   schedule = Schedule(scheme, family)
   if schedule.rate_on(from) is none { fail NoRate { on: from } }
+  if latest_payment(family) is some(latest) and through < latest.through { fail latest }
 
-  var months = List<Month>()
+  var months = List<Month>(), totals = List.filled(family.relatives.size, Entitlement {})
   for month in from.year_month().through(through.year_month()) {
     days = month.first_day().through(month.last_day()).filter(day => from <= day <= through)
     spells = schedule.spells(scheme, family, days)
     division = divide(spells, family.relatives.size, days_in_month(month.year, month.month))
     months.push(month_entry(month, division, family))
+    for person, each in division.entitlements { totals[person] = totals[person].plus(each) }
   }
 
-  Account { pensioner: family.pensioner.name, scheme: scheme.name, from, through, months }
+  people = List
+    .filled_by(totals.size, person => balance_of(family.relatives[person], totals[person]))
+    .filter(each => each.due > 0 or each.held > 0 or each.received > 0)
+  Account { pensioner: family.pensioner.name, scheme: scheme.name, from, through, people, months }
+}
+
+fn latest_payment(family: Family) -> PaidLater? {
+  payments = family.relatives.flat_map(relative => relative.payments.map(each => PaidLater {
+    name: relative.name,
+    through: each.through,
+  }))
+
+  payments.max_by(payment => payment.through)
 }
 
 fn month_entry(month: YearMonth, division: Division, family: Family) -> Month {

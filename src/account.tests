@@ -1,4 +1,8 @@
-import ./facts { IncomeCertificate, Paper, Pensioner, Period, Rate, Relative }
+import ./facts {
+  Disability, DisabilityCertificate, Event, IncomeCertificate, Paper, Payment, Pensioner, Period,
+  Rate, Relative, SignedRupees,
+}
+import ./money { TooLarge }
 import ./samples { certified, child, date, sample_family, sample_scheme }
 import ./scheme { Relief }
 
@@ -93,4 +97,120 @@ test "an account needs a day of pension, and a rate on the first" {
   expect account_of(sample_scheme(), family_at(rates, relatives), date("2026-08-31")) fails NoRate {
     ..,
   }
+}
+
+fn payment(amount: SignedRupees, through: Str) -> Payment {
+  Payment { amount, through: date(through) }
+}
+
+// The sample family, in which Mohan is at 1 and Uma at 3.
+fn with_uma_paid() -> List<Relative> {
+  var relatives = sample_family().relatives
+  relatives[3].payments = [payment(25_000, "2026-08-31")]
+  relatives
+}
+
+// Writes each person as due+held, and then received, to pay, to recover and in doubt.
+fn balances(account: Account) -> List<Text> {
+  account.people.map(each => {
+    Balance { name, due, held, received, to_pay, for_heirs, to_recover, in_doubt } = each
+    heirs = if for_heirs { " to heirs" } else { "" }
+    "{name} {due}+{held}, got {received}, pay {to_pay}{heirs}, recover {to_recover}, doubt {in_doubt}"
+  })
+}
+
+const sita_unpaid = "Sita 24822.58+0.00, got 0.00, pay 24822.58, recover 0.00, doubt 0.00"
+
+test "what's due and hasn't been received is to pay" {
+  expect balances(account_for(sample_family().relatives, "2026-08-31")) == [
+    "Mohan 0.00+2612.90, got 0.00, pay 0.00, recover 0.00, doubt 0.00",
+    "Uma 22209.67+0.00, got 0.00, pay 22209.67, recover 0.00, doubt 0.00",
+    sita_unpaid,
+  ]
+}
+
+test "an overpayment is in doubt as far as another's held share could cover it" {
+  expect balances(account_for(with_uma_paid(), "2026-08-31")) == [
+    "Mohan 0.00+2612.90, got 0.00, pay 0.00, recover 0.00, doubt 0.00",
+    "Uma 22209.67+0.00, got 25000.00, pay 0.00, recover 177.42, doubt 2612.91",
+    sita_unpaid,
+  ]
+}
+
+test "a certificate turns the doubt into money to recover" {
+  var relatives = with_uma_paid()
+  relatives[1].disability = Disability { certificates: [DisabilityCertificate { percent: 60 }] }
+  expect balances(account_for(relatives, "2026-08-31")) == [
+    "Mohan 2612.90+0.00, got 0.00, pay 2612.90, recover 0.00, doubt 0.00",
+    "Uma 22209.67+0.00, got 25000.00, pay 0.00, recover 2790.33, doubt 0.00",
+    sita_unpaid,
+  ]
+}
+
+test "a rejection turns the doubt into money that's due" {
+  var relatives = with_uma_paid()
+  relatives[1].rejection = certified("2027-06-01")
+  expect balances(account_for(relatives, "2026-08-31"))
+    == ["Uma 24822.58+0.00, got 25000.00, pay 0.00, recover 177.42, doubt 0.00", sita_unpaid]
+}
+
+test "what was paid for a person's own held days is in doubt" {
+  var son = son_with_a_gap()
+  expect balances(account_for([son], "2026-06-30"))
+    == ["Amit 19838.70+11806.46, got 0.00, pay 19838.70, recover 0.00, doubt 0.00"]
+
+  son.payments = [payment(20_000, "2026-06-30")]
+  expect balances(account_for([son], "2026-06-30"))
+    == ["Amit 19838.70+11806.46, got 20000.00, pay 0.00, recover 0.00, doubt 161.30"]
+}
+
+test "a widow's arrears go to her heirs, and her overpayment costs her sons nothing" {
+  var sita = Relative { ..wife(), death: certified("2026-04-20") }
+  twins = ["Lav", "Kush"].map(name => Relative {
+    ..child(name, :son, "2009-06-10"),
+    other_parent: "Sita",
+  })
+
+  sons =
+    twins.map(son => "{son.name} 6000.00+0.00, got 0.00, pay 6000.00, recover 0.00, doubt 0.00")
+  expect balances(account_for([sita] + twins, "2026-05-31"))
+    == ["Sita 10645.16+0.00, got 0.00, pay 10645.16 to heirs, recover 0.00, doubt 0.00"] + sons
+
+  sita.payments = [payment(22_645.16, "2026-05-31"), payment(-9000, "2026-05-31")]
+  expect balances(account_for([sita] + twins, "2026-05-31"))
+    == ["Sita 10645.16+0.00, got 13645.16, pay 0.00 to heirs, recover 3000.00, doubt 0.00"] + sons
+}
+
+test "any death that's entered sends the arrears to the heirs" {
+  death = Event { on: date(each("2026-04-20", "2027-01-01")), certified: each(true, false) }
+  expect account_for([Relative { ..wife(), death }], "2026-05-31").people[0].for_heirs
+}
+
+test "someone with no claim is listed until they've returned all that they were paid" {
+  var dev = Relative { name: "Dev", relation: :brother, payments: [payment(500, "2026-03-01")] }
+  expect balances(account_for([dev], "2026-05-31"))
+    == ["Dev 0.00+0.00, got 500.00, pay 0.00, recover 500.00, doubt 0.00"]
+
+  dev.payments.push(payment(-500, "2026-03-01"))
+  expect account_for([dev], "2026-05-31").people.is_empty()
+}
+
+test "an account can't end before a payment does, and the latest is named" {
+  var relatives = with_uma_paid()
+  relatives[1].payments = [payment(1, "2026-08-30")]
+  relatives[3].payments.push(payment(1, "2026-04-30"))
+  _ = account_for(relatives, each("2026-08-30", "2026-05-01")) catch PaidLater(latest) {
+    expect latest == PaidLater { name: "Uma", through: date("2026-08-31") }
+    return
+  }
+
+  expect false
+}
+
+test "a total that's too large to write is refused" {
+  largest = Rupees.units(Int.max_value())
+  expect account_for([wife()], "2026-04-30", largest) fails TooLarge {}
+
+  sita = Relative { ..wife(), payments: List.filled(2, payment(largest, "2026-03-31")) }
+  expect account_for([sita], "2026-04-30") fails TooLarge {}
 }

@@ -1,13 +1,21 @@
 // Cuts a month into spells: runs of days with the same rate, relief and decision.
 import time { Date }
+import ./allotment { best_share }
 import ./decision { Decision, decide }
 import ./facts { Rate, Rupees }
 import ./family { Family }
 import ./scheme { Relief, ReliefPercent, Scheme }
+import ./share { Share }
 import ./timeline { turning_points }
 
 // A spell starts on its decision's day.
-pub data Spell { days: Size, monthly: Rupees, relief: ReliefPercent, decision: Decision }
+pub data Spell {
+  days: Size,
+  monthly: Rupees,
+  relief: ReliefPercent,
+  decision: Decision,
+  best_shares: List<Share>,  // the most that each relative could be due
+}
 
 // The days on which anything can change. The rates and reliefs are in order.
 pub type Schedule { changes: Set<Date>, rates: List<Rate>, reliefs: List<Relief> }
@@ -39,8 +47,14 @@ pub fn Schedule.spells(self, scheme: Scheme, family: Family, days: [Date]) -> Li
 
     monthly = @rate_on(day) else panic("a rate lasts until the next one starts")
     decision = decide(scheme, family, day) catch _ { panic("a spell is after the death") }
-    spells.push(Spell { days: 1, monthly, relief: @relief_on(day), decision })
+    best_shares = best_shares_in(decision)
+    spells.push(Spell { days: 1, monthly, relief: @relief_on(day), decision, best_shares })
   }
 
   spells
+}
+
+fn best_shares_in(decision: Decision) -> List<Share> {
+  standings = decision.findings.map(finding => finding.standing)
+  List.filled_by(standings.size, person => best_share(standings, person))
 }
