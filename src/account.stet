@@ -3,6 +3,7 @@ import json { Json }
 import time { Date, YearMonth, days_in_month }
 import ./balance { Balance, balance_of }
 import ./decision { TooEarly }
+import ./delays { Delay, Delays }
 import ./facts { Name, Rupees }
 import ./family { Family }
 import ./month { Division, Entitlement, divide }
@@ -15,6 +16,7 @@ pub data Account {
   from: Date,
   through: Date,
   people: List<Balance>,  // those with anything due, held or received
+  holdups: List<Delay>,
   months: List<Month>,
 }
 
@@ -49,9 +51,11 @@ pub fn account_of(scheme: Scheme, family: Family, through: Date) -> Account {
   if latest_payment(family) is some(latest) and through < latest.through { fail latest }
 
   var months = List<Month>(), totals = List.filled(family.relatives.size, Entitlement {})
+  var delays = Delays(family.relatives.size)
   for month in from.year_month().through(through.year_month()) {
     days = month.first_day().through(month.last_day()).filter(day => from <= day <= through)
     spells = schedule.spells(scheme, family, days)
+    for spell in spells { delays.add(spell) }
     division = divide(spells, family.relatives.size, days_in_month(month.year, month.month))
     months.push(month_entry(month, division, family))
     for person, each in division.entitlements { totals[person] = totals[person].plus(each) }
@@ -60,7 +64,15 @@ pub fn account_of(scheme: Scheme, family: Family, through: Date) -> Account {
   people = List
     .filled_by(totals.size, person => balance_of(family.relatives[person], totals[person]))
     .filter(each => each.due > 0 or each.held > 0 or each.received > 0)
-  Account { pensioner: family.pensioner.name, scheme: scheme.name, from, through, people, months }
+  Account {
+    pensioner: family.pensioner.name,
+    scheme: scheme.name,
+    from,
+    through,
+    people,
+    holdups: delays.list(),
+    months,
+  }
 }
 
 fn latest_payment(family: Family) -> PaidLater? {

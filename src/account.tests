@@ -214,3 +214,43 @@ test "a total that's too large to write is refused" {
   sita = Relative { ..wife(), payments: List.filled(2, payment(largest, "2026-03-31")) }
   expect account_for([sita], "2026-04-30") fails TooLarge {}
 }
+
+fn holdups(account: Account) -> List<Text> {
+  account.holdups.map(each => "{each.name}, {each.document}: {each.from} {each.through}")
+}
+
+test "a holdup that's still open runs to the account's last day" {
+  expect holdups(account_for(sample_family().relatives, "2026-08-31"))
+    == ["Mohan, disability certificate: 2026-08-14 2026-08-31"]
+}
+
+test "an old gap between certificates is listed, as one run across the months" {
+  expect holdups(account_for([son_with_a_gap()], "2026-06-30"))
+    == ["Amit, income certificate: 2026-04-11 2026-05-20"]
+}
+
+test "each document has its own runs, which one day is enough to break" {
+  var son = Relative { ..son_with_a_gap(), death: Event { on: date("2026-04-30") } }
+  son.income_certificates[1].valid.until = date("2026-05-21")
+  expect holdups(account_for([son], "2026-06-30")) == [
+    "Amit, income certificate: 2026-04-11 2026-05-20",
+    "Amit, income certificate: 2026-05-22 2026-06-30",
+    "Amit, death certificate: 2026-05-01 2026-06-30",
+  ]
+}
+
+test "a run isn't broken when another class asks for the document in another spelling" {
+  var scheme = sample_scheme()
+  scheme.groups[0].classes[1].papers = ["Ration Card"]
+  scheme.groups[0].classes[3].papers = ["ration  card"]
+  var uma = child("Uma", :daughter, "2001-08-14")
+  uma.papers = [
+    Paper {
+      name: "ration card",
+      valid: Period { from: date("2026-10-01"), until: date("2026-10-31") },
+    },
+  ]
+  expect holdups(
+    account_of(scheme, family_at([rate("2026-03-16", 9000)], [uma]), date("2026-12-31"))
+  ) == ["Uma, Ration Card: 2026-03-16 2026-09-30", "Uma, Ration Card: 2026-11-01 2026-12-31"]
+}
