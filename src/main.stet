@@ -4,11 +4,12 @@ import io
 import json { Json }
 import system
 import time { Date }
+import ./account { account_of }
 import ./family { Family }
 import ./report { report_on }
 import ./scheme { Scheme }
 import ./timeline { timeline_of }
-import ./wording { report_text, timeline_text }
+import ./wording { account_text, report_text, timeline_text }
 
 // Decides who inherits a survivor's pension.
 data Options {
@@ -18,14 +19,20 @@ data Options {
 
 type Command =
   | decide(scheme: cli.File, family: cli.File, Day)  // decide the pension for one day
-  | timeline(scheme: cli.File, family: cli.File)     // list each day on which the shares change
+  | timeline(scheme: cli.File, family: cli.File)  // list each day on which the shares change
+  | account(scheme: cli.File, family: cli.File, LastDay)  // work out the money up to a day
 
 data Day {
   on: Date,  // the day to decide for, as YYYY-MM-DD
 }
 
+data LastDay {
+  through: Date,  // the last day to cover, as YYYY-MM-DD
+}
+
 Options is cli.Cli { command as "COMMAND" }
 Day is cli.Cli { on as "--on DATE" }
+LastDay is cli.Cli { through as "--through DATE" }
 
 type Refusal { exit_code: u8, message: Text }
 
@@ -60,6 +67,15 @@ fn answer(options: Options) -> Text {
     :timeline(scheme_file, family_file) => {
       stages = timeline_of(read_scheme(scheme_file), read_family(family_file))
       if options.json { json_text(stages) } else { timeline_text(stages) }
+    }
+    :account(scheme_file, family_file, last) => {
+      scheme = read_scheme(scheme_file)
+      family = read_family(family_file)
+      account = account_of(scheme, family, last.through) catch e {
+        fail invalid(family_file, "{e}")
+      }
+
+      if options.json { json_text(account) } else { account_text(account) }
     }
   }
 }

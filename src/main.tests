@@ -1,11 +1,14 @@
 // These tests run the real main on a simulated machine.
 import server/scenarios { CommandResult, read_file, run_command, start_command, write_file }
+import ./account { Account }
 import ./report { Report }
 import ./samples { date, sample_family, sample_family_json, sample_scheme, sample_scheme_json }
 import ./timeline { Stage }
 
 const sample_decision: Str = embed "../examples/decision.txt"
 const decide_sample = "decide scheme family --on 2027-01-08"
+const sample_account: Str = embed "../examples/account.txt"
+const account_sample = "account scheme family --through 2026-08-31"
 
 fn with_samples(scene: fn()) {
   scenarios.run(main, autostart: false, () => {
@@ -104,9 +107,59 @@ test "every command refuses a slip in the rates, the relief or the payments" wit
   slip = each(MoneySlip.all)
   with_samples(() => {
     edit_file(slip.file, slip.right, slip.wrong)
-    for command in [decide_sample, "timeline scheme family"] {
+    for command in [decide_sample, "timeline scheme family", account_sample] {
       expect run_command(command) == refused(1, "{slip.file}: {slip.message}")
     }
+  })
+}
+
+test "the account is printed as text or JSON" with scenarios {
+  with_samples(() => {
+    expect run_command(account_sample) == CommandResult { stdout: sample_account }
+
+    printed = run_command("{account_sample} --json").stdout
+    expect printed.contains(`"to_pay": 22209.67,`)
+    expect json.decode_strict<Account>(printed)
+      == account_of(sample_scheme(), sample_family(), date("2026-08-31"))
+  })
+}
+
+test "an overpayment is printed, and so is money for someone's heirs" with scenarios {
+  with_samples(() => {
+    edit_file("family", `"name": "Uma"`, uma_paid + `, "death": {"on": "2026-09-01"}`)
+    expect run_command(account_sample).stdout.contains("""
+        Uma: due 22209.67, held 0.00, received 25000.00
+          to pay 0.00 for their heirs, to recover 177.42, in doubt 2612.91
+      """)
+  })
+}
+
+const uma_paid = `"name": "Uma", "payments": [{"amount": 25000, "through": "2026-08-31"}]`
+
+test "an account is refused if it ends before the pension starts, or before a payment"
+    with scenarios {
+  with_samples(() => {
+    expect run_command("account scheme family --through 2026-03-15")
+      == refused(1, "family: the survivor's pension starts only after the death on 2026-03-15")
+
+    edit_file("family", `"name": "Uma"`, uma_paid)
+    expect run_command("account scheme family --through 2026-08-30") == refused(
+      1,
+      "family: Uma: a payment is through 2026-08-31, and leaving it out could get it paid twice, so correct that date, or ask for an account through that day or later",
+    )
+    expect run_command(decide_sample) == CommandResult { stdout: sample_decision }
+  })
+}
+
+test "only an account needs a rate on the first day" with scenarios {
+  rates = each("", `, "rates": []`, `, "rates": [{"from": "2026-03-17", "monthly": 9000}]`)
+  with_samples(() => {
+    edit_file("family", ",\n    " + `"rates": [{"from": "2026-03-16", "monthly": 9000}]`, rates)
+    expect run_command(account_sample) == refused(
+      1,
+      "family: there's no rate on the pension's first day, so give the pensioner's rates one from 2026-03-16",
+    )
+    expect run_command(decide_sample) == CommandResult { stdout: sample_decision }
   })
 }
 

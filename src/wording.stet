@@ -1,4 +1,6 @@
-// Puts a report or a timeline into words.
+// Puts a report, a timeline or an account into words.
+import ./account { Account, Month }
+import ./balance { Balance }
 import ./eligibility { Reason, Verdict }
 import ./report { Entry, Portion, Report }
 import ./succession { Payee }
@@ -22,6 +24,33 @@ pub fn report_text(report: Report) -> Text {
 
 pub fn timeline_text(stages: [Stage]) -> Text {
   stages.map(stage => "from {stage.from}: {payees_text(stage.payees)}\n").join("")
+}
+
+pub fn account_text(account: Account) -> Text {
+  var text =
+    "Survivor's pension of {account.pensioner} from {account.from} through {account.through}"
+  text += ", in rupees\nUnder: {account.scheme}\n"
+  people = account.people.flat_map(balance_lines)
+  text += section("Each person", if people.is_empty() { ["nobody"] } else { people })
+  text += section(
+    "Documents holding up the decision",
+    account.holdups.map(each => "{each.name}: {each.document}, from {each.from} to {each.through}"),
+  )
+  text + section("Each month", account.months.flat_map(month_lines))
+}
+
+fn balance_lines(balance: Balance) -> List<Text> {
+  heirs = if balance.for_heirs { " for their heirs" } else { "" }
+  [
+    "{balance.name}: due {balance.due}, held {balance.held}, received {balance.received}",
+    "  to pay {balance.to_pay}{heirs}, to recover {balance.to_recover}, in doubt {balance.in_doubt}",
+  ]
+}
+
+fn month_lines(month: Month) -> List<Text> {
+  var heading = "{month.month}: pension {month.pension}"
+  if month.unallotted > 0 { heading += ", unallotted {month.unallotted}" }
+  [heading] + month.people.map(each => "  {each.name}: due {each.due}, held {each.held}")
 }
 
 fn section(title: Str, lines: List<Text>) -> Text {

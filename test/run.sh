@@ -6,6 +6,9 @@ examples="$(dirname "$0")/../examples"
 "$PROGRAM" decide "$examples/scheme.json" "$examples/family.json" --on 2027-01-08 > out
 diff "$examples/decision.txt" out
 
+"$PROGRAM" account "$examples/scheme.json" "$examples/family.json" --through 2026-08-31 > out
+diff "$examples/account.txt" out
+
 code=0
 "$PROGRAM" decide "$examples/family.json" "$examples/scheme.json" --on 2027-01-08 > out 2> err || code=$?
 test "$code" = 1
