@@ -1,0 +1,226 @@
+// Compares accounts with a slow model, on generated families. The model decides every day afresh,
+// tries every way of settling that day's pending claims, and shares no code with the account.
+import time { Date, days_in_month }
+import ./account { Account, Allotment, Month, account_of }
+import ./balance { Balance }
+import ./decision { Finding, decide }
+import ./delays { Delay }
+import ./facts {
+  Disability, Event, IncomeCertificate, MaritalChange, Paper, Payment, Pensioner, Period, Rate,
+  Relation, Relative, Rupees,
+}
+import ./family { Family }
+import ./priority { Place, share_due }
+import ./report { report_on }
+import ./samples { certified, date, sample_scheme }
+import ./scheme { Relief, Scheme }
+import ./share { Share }
+
+// The pension starts on 2028-01-25, so these days reach through a leap February into March.
+type Offset = Int where 0 <= it <= 40
+type Paise = Int where 0 <= it <= 2_000_000
+type Points = Int where 0 <= it <= 250
+
+type Kin = wife | son | daughter | mother
+
+data Reported { at: Offset, certified: Bool }
+
+data Claimant {
+  kin: Kin,
+  turns_25: Offset,
+  has_papers: Bool,
+  claims_disability: Bool,
+  income_gap: (Offset, Offset)?,
+  end: Ending?,
+  received: Paise,
+}
+
+type Ending = dies(Reported) | marries(Reported) | rejected(Reported)
+
+data Case {
+  claimants: List<Claimant>,
+  first_rate: Paise,
+  rates: Map<Offset, Paise>,
+  relief: Map<Offset, Points>,
+  days_left_out: Offset,
+} where claimants.size <= 5
+
+fn day_at(offset: Int) -> Date {
+  date("2028-01-25").plus_days(offset) else panic("that's within the calendar")
+}
+
+fn Case.through(self) -> Date { day_at(40 - @days_left_out) }
+
+fn Reported.event(self) -> Event { Event { on: day_at(@at), certified: @certified } }
+
+fn no_income(from: Date, until: Date?) -> IncomeCertificate {
+  IncomeCertificate { monthly: 0, valid: Period { from, until } }
+}
+
+fn entry_for(index: Int, claimant: Claimant) -> Relative {
+  var relative = Relative {
+    name: "P{index}",
+    relation: Relation.from_name(claimant.kin.name) else panic("each is a relation"),
+    other_parent: if claimant.kin is :son | :daughter { "Ram" } else { none },
+    birth: Event {
+      on: day_at(claimant.turns_25).plus_months(-25 * 12) else panic("that's in 2003"),
+      certified: true,
+    },
+    income_certificates: if claimant.income_gap is some((a, b)) {
+      [no_income(day_at(-9), day_at(min(a, b) - 1)), no_income(day_at(max(a, b) + 1), none)]
+    } else {
+      [no_income(day_at(-9), none)]
+    },
+    disability: if claimant.claims_disability { Disability {} } else { none },
+    payments: [Payment { amount: Rupees.units(claimant.received), through: day_at(0) }],
+  }
+
+  if claimant.has_papers { relative.papers = all_papers() }
+  match claimant.end {
+    some(:dies(reported)) => relative.death = reported.event()
+    some(:rejected(reported)) => relative.rejection = reported.event()
+    some(:marries(Reported { at, certified })) =>
+      relative.marital_changes = [MaritalChange { became: :married, on: day_at(at), certified }]
+    none => {}
+  }
+
+  relative
+}
+
+fn all_papers() -> List<Paper> {
+  [Paper { name: "proof of marriage" }, Paper { name: "dependency certificate" }]
+}
+
+fn Case.family(self) -> Family {
+  var rates = @rates.map((at, paise) => Rate { from: day_at(at), monthly: Rupees.units(paise) })
+  rates.push(Rate { from: day_at(-1), monthly: Rupees.units(@first_rate) })
+  Family(
+    Pensioner { name: "Ram", death: certified("2028-01-24"), rates },
+    List.filled_by(@claimants.size, index => entry_for(index, @claimants[index])),
+  )
+}
+
+fn Case.scheme(self) -> Scheme {
+  relief = @relief.map((at, percent) => Relief { from: day_at(at), percent })
+  Scheme { ..sample_scheme(), relief }
+}
+
+const whole = 60  // Any share among five people divides this exactly.
+
+fn units(share: Share) -> Int {
+  expect whole % share.denominator == 0
+  share.numerator * whole / share.denominator
+}
+
+fn settlements(findings: [Finding]) -> List<List<Place?>> {
+  var ways: List<List<Place?>> = [[]]
+  for finding in findings {
+    var places = List<Place?>()
+    for each in finding.assessments {
+      if each.verdict is :eligible { break }
+      if each.verdict is :pending(_) { places.push(each.place) }
+    }
+
+    places.push(finding.standing.proven)
+    ways = ways.flat_map(way => places.map(place => way + [place]))
+  }
+
+  ways
+}
+
+// These are in units of a month's length, times 100, times `whole`, to the paisa.
+data Sums { paid: Int = 0, held: Int = 0, most: Int = 0 }
+
+// Returns the month, and the most that each person could be due for it.
+fn model_month(scheme: Scheme, family: Family, days: [Date]) -> (Month, List<Rupees>) {
+  var pension = 0, sums = List.filled(family.relatives.size, Sums {})
+  for day in days {
+    rate = family.pensioner.rates.filter(each => each.from <= day).max_by(each => each.from)
+      else panic("the first rate starts before the pension")
+    percent =
+      scheme.relief.filter(each => each.from <= day).max_by(each => each.from)?.percent else 0
+    today = rate.monthly.units * 100 + rate.monthly.units * percent
+    pension += today * whole
+    findings = decide(scheme, family, day).findings
+    ways = settlements(findings)
+    for i, finding in findings {
+      sums[i].paid += today * units(finding.award.paid)
+      sums[i].held += today * units(finding.award.held)
+      best = ways.map(way => units(share_due(way, i))).max() else panic("there's always a way")
+      sums[i].most += today * best
+    }
+  }
+
+  paisa = days_in_month(days[0].year, days[0].month) * 100 * whole
+  people = List.filled_by(sums.size, i => Allotment {
+    name: family.relatives[i].name,
+    due: Rupees.units(sums[i].paid / paisa),
+    held: Rupees.units((sums[i].paid + sums[i].held) / paisa - sums[i].paid / paisa),
+  })
+
+  month = Month {
+    month: days[0].year_month(),
+    pension: Rupees.units(pension / paisa),
+    unallotted: Rupees.units(pension / paisa) - people.sum(each => each.due + each.held),
+    people,
+  }
+
+  (month, sums.map(each => Rupees.units(each.most / paisa)))
+}
+
+test "an account's figures are what its days add up to" (case: Case) {
+  (scheme, family) = (case.scheme(), case.family())
+  modeled = day_at(0)
+    .through(case.through())
+    .group_by(day => day.month)
+    .map((_, days) => model_month(scheme, family, days))
+  balances = List.filled_by(family.relatives.size, i => {
+    due = modeled.sum(((month, _)) => month.people[i].due)
+    received = Rupees.units(case.claimants[i].received)
+    to_recover = max(received - modeled.sum(((_, most)) => most[i]), 0)
+    Balance {
+      name: "P{i}",
+      due,
+      held: modeled.sum(((month, _)) => month.people[i].held),
+      received,
+      to_pay: max(due - received, 0),
+      for_heirs: case.claimants[i].end is some(:dies(_)),
+      to_recover,
+      in_doubt: max(received - due - to_recover, 0),
+    }
+  })
+
+  account = account_of(scheme, family, case.through())
+  expect account.people == balances.filter(each => each.due + each.held + each.received > 0)
+  expect account.months == modeled.map(((month, _)) => Month {
+    ..month,
+    people: month.people.filter(each => each.due + each.held > 0),
+  })
+}
+
+test "an account's holdups are the runs of days on which a report names them" (case: Case) {
+  (scheme, family) = (case.scheme(), case.family())
+  var expected = List<Delay>()
+  for day in day_at(0).through(case.through()) {
+    for holdup in report_on(scheme, family, day).holdups {
+      for document in holdup.documents {
+        if expected.find_where(
+          run => run.name == holdup.name
+            and run.document == document
+            and run.through.plus_days(1) == day
+        ) is some(at) {
+          expected[at].through = day
+        } else {
+          expected.push(Delay { name: holdup.name, document, from: day, through: day })
+        }
+      }
+    }
+  }
+
+  expect account_of(scheme, family, case.through()).holdups == expected.sorted_by(
+    run => (
+      run.name[..],
+      expected.find_where(each => each.name == run.name and each.document == run.document) else 0,
+    )
+  )
+}
