@@ -1,7 +1,9 @@
 # Notes
 
 ## Open questions
-None.
+- **Should a rejected claimant have to repay while the pensioner's death is still uncertified?** Here not
+  for the days before the rejection on which that certificate is all they lack. `decide` rules them out on
+  those days, but the certificate would make them eligible, so rule 12 leaves up to the whole pension in doubt.
 
 ## Rules that must always hold
 1. Nobody is paid while an eligible person stands ahead of them in the same branch.

@@ -254,3 +254,28 @@ test "a run isn't broken when another class asks for the document in another spe
     account_of(scheme, family_at([rate("2026-03-16", 9000)], [uma]), date("2026-12-31"))
   ) == ["Uma, Ration Card: 2026-03-16 2026-09-30", "Uma, Ration Card: 2026-11-01 2026-12-31"]
 }
+
+test "nothing is recovered that the pensioner's death certificate would make due" {
+  sita = Relative {
+    ..wife(),
+    rejection: certified("2026-05-01"),
+    payments: [payment(20_000, "2026-05-31")],
+  }
+
+  expect balances(account_for([sita], "2026-05-31"))
+    == ["Sita 13645.16+0.00, got 20000.00, pay 0.00, recover 6354.84, doubt 0.00"]
+
+  pensioner = Pensioner {
+    name: "Ram",
+    death: Event { on: date("2026-03-15") },
+    rates: [rate("2026-03-16", 9000)],
+  }
+
+  expect balances(account_of(sample_scheme(), Family(pensioner, [sita]), date("2026-05-31")))
+    == ["Sita 0.00+0.00, got 20000.00, pay 0.00, recover 6354.84, doubt 13645.16"]
+
+  // The rejection does settle a document of her own.
+  without_papers = Family(pensioner, [Relative { ..sita, papers: [] }])
+  expect balances(account_of(sample_scheme(), without_papers, date("2026-05-31")))
+    == ["Sita 0.00+0.00, got 20000.00, pay 0.00, recover 20000.00, doubt 0.00"]
+}

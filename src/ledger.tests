@@ -6,8 +6,8 @@ import ./balance { Balance }
 import ./decision { Finding, decide }
 import ./delays { Delay }
 import ./facts {
-  Disability, Event, IncomeCertificate, MaritalChange, Paper, Payment, Pensioner, Period, Rate,
-  Relation, Relative, Rupees,
+  Disability, DisabilityCertificate, Event, IncomeCertificate, MaritalChange, Paper, Payment,
+  Pensioner, Period, Rate, Relation, Relative, Rupees,
 }
 import ./family { Family }
 import ./priority { Place, share_due }
@@ -223,4 +223,54 @@ test "an account's holdups are the runs of days on which a report names them" (c
       expected.find_where(each => each.name == run.name and each.document == run.document) else 0,
     )
   )
+}
+
+// What a clerk later enters for one relative. A document can go either way.
+type Settlement = nothing | rejection | documents(upheld: Bool)
+
+fn settle(edit relative: Relative, claimant: Claimant, settlement: Settlement) {
+  if relative.rejection is some(order) and order.certified { return }
+  if settlement is :rejection {
+    relative.rejection = Event { on: relative.rejection?.on else day_at(99), certified: true }
+  }
+
+  :documents(upheld) = settlement else return
+  if upheld {
+    relative.papers = all_papers()
+    if relative.death is some(death) and not death.certified { relative.death = none }
+    relative.marital_changes.retain(change => change.certified)
+    relative.rejection = none
+  } else {
+    if edit relative.death is some(death) { death.certified = true }
+    for edit change in relative.marital_changes { change.certified = true }
+  }
+
+  if edit relative.disability is some(disability) {
+    disability.certificates = [DisabilityCertificate { percent: if upheld { 40 } else { 39 } }]
+  }
+
+  if claimant.income_gap is some((a, b)) {
+    relative.income_certificates.push(IncomeCertificate {
+      monthly: if upheld { 0 } else { 9000 },
+      valid: Period { from: day_at(min(a, b)), until: day_at(max(a, b)) },
+    })
+  }
+}
+
+test "once documents or orders arrive, nobody was offered or asked to repay too much" (
+  case: Case,
+  settlements: [Settlement; 5],
+) {
+  var family = case.family(), relatives = family.relatives
+  for i, claimant in case.claimants { settle(edit relatives[i], claimant, settlements[i]) }
+  after = account_of(case.scheme(), Family(family.pensioner, relatives), case.through())
+
+  // The pensioner's death certificate may be one of the documents that arrive.
+  death = Event { ..family.pensioner.death, certified: each(true, false) }
+  family = Family(Pensioner { ..family.pensioner, death }, family.relatives)
+  for told in account_of(case.scheme(), family, case.through()).people {
+    due = after.people.first_where(each => each.name == told.name)?.due else 0
+    expect told.to_pay <= max(due - told.received, 0)
+    expect told.to_recover <= max(told.received - due, 0)
+  }
 }
