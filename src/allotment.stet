@@ -60,6 +60,7 @@ pub fn best_share(standings: [Standing], person: Size) -> Share {
 
   var places = standings.map(standing => standing.proven)
   places[person] = standings[person].claimed
+  proof best_outcome_is_best(standings, person)
   share_due(places, person)
 }
 

@@ -5,6 +5,8 @@ import ./facts { Rupees }
 import ./scheme { ReliefPercent }
 import ./share { Share }
 
+part proofs/money
+
 pub type MonthLength = Int where 28 <= it <= 31
 
 // A share of some days' pension, all at one rate and with one relief.
@@ -23,7 +25,11 @@ pub fn amount_of(accruals: [Accrual], month_length: MonthLength) -> Rupees {
   claim if succeeds { is_amount_of(result.units, accruals, month_length) }
 
   var numerator = Integer.from_int(0), denominator = Integer.from_int(1)
-  for accrual in accruals {
+  for at, accrual in accruals {
+    invariant denominator.value() > 0
+      and is_total_of(numerator.value(), denominator.value(), accruals[..at])
+
+    proof one_more_accrual(numerator.value(), denominator.value(), accruals, at)
     Accrual { days, monthly, relief, share } = accrual
     if share.is_nothing() { continue }
     weight = Integer.from_int(relief).add_int(100).mul_int(monthly.units).mul_int(days)
@@ -34,6 +40,13 @@ pub fn amount_of(accruals: [Accrual], month_length: MonthLength) -> Rupees {
 
   paise = numerator.div_rem_floor(denominator.mul_int(100 * month_length))
     else panic("no denominator is zero")
+  proof quotient_is_the_amount(
+    paise.quotient.value(),
+    numerator.value(),
+    denominator.value(),
+    accruals,
+    month_length,
+  )
   Rupees.units(paise.quotient.to_int() else fail TooLarge {})
 }
 

@@ -22,6 +22,29 @@ proof fn worst_outcome_is_worst(standings: [Standing], outcome: [Place?], person
   }
 }
 
+// The reverse holds for their best outcome.
+proof fn best_outcome_is_best(standings: [Standing], person: Int) {
+  require 0 <= person < standings.size
+  claim every outcome: List<Place?> {
+    if could_settle_as(standings, outcome) and is_first(outcome, person) {
+      is_first(best_outcome(standings, person), person)
+        and parts_for(best_outcome(standings, person), person) <= parts_for(outcome, person)
+    }
+  } by {
+    best = best_outcome(standings, person)
+    if best[person] is some(claimed) and outcome[person] is some(place) {
+      branches = live_branches(best, claimed.group)
+      if place.group == claimed.group {
+        pigeonhole(branches, branch => branch, live_branches(outcome, place.group))
+      } else {
+        pigeonhole(branches, branch => branch, [claimed.branch])
+      }
+
+      fewer_level(best, claimed, outcome, place)
+    }
+  }
+}
+
 proof fn fewer_level(a: [Place?], in_a: Place, b: [Place?], in_b: Place) {
   require a.size == b.size,
     every i in 0..a.size {

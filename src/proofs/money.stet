@@ -1,0 +1,140 @@
+part of money
+
+// Cutting the pension into this many units makes every share exact, since it's the product of all
+// the numbers that could be a denominator.
+pub spec fn finest_whole() -> Int {
+  opaque
+
+  claim result > 0 and every share: Share { result % share.denominator == 0 }
+
+  factorial(Int.max_value())
+}
+
+spec fn factorial(n: Int) -> Int {
+  opaque
+
+  claim result > 0 and every factor in 1..n + 1 { result % factor == 0 }
+
+  if n <= 0 { return 1 }
+  before = factorial(n - 1)
+  prove every factor in 1..n + 1 { (before * n) % factor == 0 } by {
+    divides_the_product(before, n, factor)
+  }
+
+  before * n
+}
+
+proof fn divides_the_product(a: Int, b: Int, factor: Int) {
+  require a > 0, b > 0, factor > 0, a % factor == 0 or b == factor
+  claim (a * b) % factor == 0
+
+  if b == factor {
+    big.division_is_unique(a * b, factor, a, 0)
+  } else {
+    big.division_is_unique(a * b, factor, a / factor * b, 0)
+  }
+}
+
+spec fn is_total_of(numerator: Int, denominator: Int, accruals: [Accrual]) -> Bool {
+  opaque
+  every whole: Units {
+    if are_exact_in(accruals, whole.count) {
+      numerator * whole.count == denominator * units_in(accruals, whole.count)
+    }
+  }
+}
+
+proof fn one_more_accrual(numerator: Int, denominator: Int, accruals: [Accrual], at: Int) {
+  require 0 <= at < accruals.size, is_total_of(numerator, denominator, accruals[..at])
+  claim is_total_of(
+    numerator * accruals[at].share.denominator
+      + accruals[at].weight() * accruals[at].share.numerator * denominator,
+    denominator * accruals[at].share.denominator,
+    accruals[..at + 1],
+  )
+  claim if accruals[at].share.numerator == 0 {
+    is_total_of(numerator, denominator, accruals[..at + 1])
+  }
+
+  share = accruals[at].share
+  weight = accruals[at].weight()
+  prove every whole: Units {
+    if are_exact_in(accruals[..at + 1], whole.count) {
+      (numerator * share.denominator + weight * share.numerator * denominator) * whole.count
+        == denominator * share.denominator * units_in(accruals[..at + 1], whole.count)
+    }
+  } by {
+    before = units_in(accruals[..at], whole.count)
+    prove are_exact_in(accruals[..at], whole.count)
+    prove numerator * whole.count == denominator * before
+    prove units_in(accruals[..at + 1], whole.count) == before + weight * share.units_of(whole.count)
+    fractions_add(numerator, denominator, before, weight, share, whole.count)
+  }
+}
+
+proof fn fractions_add(
+  numerator: Int,
+  denominator: Int,
+  units: Int,
+  weight: Int,
+  share: Share,
+  whole: Int,
+) {
+  require whole % share.denominator == 0, numerator * whole == denominator * units
+  claim (numerator * share.denominator + weight * share.numerator * denominator) * whole
+    == denominator * share.denominator * (units + weight * share.units_of(whole))
+
+  big.multiply_both_sides(share.denominator, numerator * whole, denominator * units)
+  big.multiply_both_sides(
+    weight * share.numerator * denominator,
+    whole,
+    whole / share.denominator * share.denominator,
+  )
+}
+
+proof fn quotient_is_the_amount(
+  paise: Int,
+  numerator: Int,
+  denominator: Int,
+  accruals: [Accrual],
+  month_length: Int,
+) {
+  require denominator > 0, is_total_of(numerator, denominator, accruals)
+  require rounds_down_to(paise, numerator, denominator * 100 * month_length)
+  claim is_amount_of(paise, accruals, month_length)
+
+  prove every whole: Units {
+    if are_exact_in(accruals, whole.count) {
+      rounds_down_to(paise, units_in(accruals, whole.count), whole.count * 100 * month_length)
+    }
+  } by {
+    equal_fractions_round_alike(
+      paise,
+      numerator,
+      denominator,
+      units_in(accruals, whole.count),
+      whole.count,
+      100 * month_length,
+    )
+  }
+}
+
+proof fn equal_fractions_round_alike(quotient: Int, a: Int, b: Int, c: Int, d: Int, scale: Int) {
+  require b > 0, d > 0, a * d == b * c, rounds_down_to(quotient, a, b * scale)
+  claim rounds_down_to(quotient, c, d * scale)
+
+  prove quotient * b * scale * d <= a * d < (quotient + 1) * b * scale * d
+}
+
+// An amount is the one number that its accruals round down to.
+pub proof fn amount_in_units(paise: Int, accruals: [Accrual], month_length: Int) {
+  require is_amount_of(paise, accruals, month_length)
+  claim rounds_down_to(
+    paise,
+    units_in(accruals, finest_whole()),
+    finest_whole() * 100 * month_length,
+  )
+
+  whole = Units { count: finest_whole() }
+  prove are_exact_in(accruals, whole.count)
+}
