@@ -43,6 +43,15 @@ pub PaidLater is Shown {
 }
 
 pub fn account_of(scheme: Scheme, family: Family, through: Date) -> Account {
+  claim if succeeds {
+    every month in result.months { adds_up(month) }
+  }
+
+  // No account leaves a payment out.
+  claim if succeeds {
+    every relative in family.relatives { relative.payments.all(each => each.through <= through) }
+  }
+
   died = family.pensioner.death.on
   if through <= died { fail TooEarly { died } }
   from = died.plus_days(1) else panic("there's a later day")
@@ -75,22 +84,39 @@ pub fn account_of(scheme: Scheme, family: Family, through: Date) -> Account {
   }
 }
 
+// The latest is the one to name, since an account through its day covers all the others.
 fn latest_payment(family: Family) -> PaidLater? {
-  payments = family.relatives.flat_map(relative => relative.payments.map(each => PaidLater {
-    name: relative.name,
-    through: each.through,
-  }))
+  claim every relative in family.relatives {
+    every payment in relative.payments {
+      result is some(latest) and payment.through <= latest.through
+    }
+  }
 
-  payments.max_by(payment => payment.through)
+  latest_of_each = family.relatives.filter_map(relative => {
+    last = try relative.payments.max_by(payment => payment.through)
+    PaidLater { name: relative.name, through: last.through }
+  })
+
+  latest_of_each.max_by(payment => payment.through)
 }
 
 fn month_entry(month: YearMonth, division: Division, family: Family) -> Month {
+  claim adds_up(result)
+
   var people = List<Allotment>()
   for person, each in division.entitlements {
+    invariant people.sum(listed => listed.due + listed.held)
+      == division.entitlements[..person].sum(done => done.due + done.held)
+
     if each.due > 0 or each.held > 0 {
       people.push(Allotment { name: family.relatives[person].name, due: each.due, held: each.held })
     }
   }
 
-  Month { month, pension: division.pension, unallotted: division.unallotted, people }
+  Month { month, pension: division.pension, unallotted: division.unallotted(), people }
+}
+
+pub spec fn adds_up(month: Month) -> Bool {
+  month.people.sum(each => each.due.units + each.held.units) + month.unallotted.units
+    == month.pension.units
 }

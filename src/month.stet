@@ -1,8 +1,16 @@
 // Divides one month's pension into what's due, what's held and what's left.
+import ./allotment { Units, could_settle_as }
+import ./decision { awards_in, standings_in }
 import ./facts { Rupees }
-import ./money { Accrual, MonthLength, TooLarge, amount_of }
+import ./money {
+  Accrual, MonthLength, TooLarge, amount_in_units, amount_of, finest_whole, is_amount_of,
+  larger_shares_are_worth_more, units_in,
+}
+import ./priority { Place, is_due }
 import ./share { Share }
 import ./spell { Spell }
+
+part proofs/month
 
 // `most` is the most that could be due, however the pending claims are settled.
 pub data Entitlement { due: Rupees = 0, held: Rupees = 0, most: Rupees = 0 } where due <= most
@@ -16,23 +24,47 @@ pub fn Entitlement.plus(self, other: Entitlement) -> Entitlement {
 }
 
 // There's an entitlement for each of the family's relatives, in the same order.
-pub data Division { pension: Rupees, unallotted: Rupees, entitlements: List<Entitlement> }
+pub type Division { pub readonly pension: Rupees, pub readonly entitlements: List<Entitlement> }
+  claim @entitlements.sum(each => each.due.units + each.held.units) <= @pension.units
+
+pub fn Division.unallotted(self) -> Rupees {
+  @pension - @entitlements.sum(each => each.due + each.held)
+}
 
 pub fn divide(spells: [Spell], people: Size, length: MonthLength) -> Division {
-  pension = amount_of(spells.map(spell => accrual(spell, Share.one_in(1))), length)
-  var entitlements = List<Entitlement>(), unallotted = pension
-  for person in 0..people {
-    entitlement = entitlement_of(spells, person, length)
-    unallotted -= entitlement.due + entitlement.held
-    entitlements.push(entitlement)
+  proved require spells.all(spell => spell.decision.findings.size == people)
+  claim if succeeds {
+    is_amount_of(result.pension.units, pension_in(spells), length)
   }
 
-  Division { pension, unallotted, entitlements }
+  claim if succeeds {
+    result.entitlements.size == people and every person, each in result.entitlements {
+      is_entitlement(each, spells, person, length)
+        and covers_every_settlement(each, spells, person, length)
+    }
+  }
+
+  pension = amount_of(spells.map(spell => accrual(spell, Share.one_in(1))), length)
+  var entitlements = List<Entitlement>()
+  for person in 0..people {
+    invariant entitlements.size == person
+
+    entitlements.push(entitlement_of(spells, person, length))
+  }
+
+  proof month_is_not_overspent(entitlements, pension.units, spells, length)
+  Division { pension, entitlements }
 }
 
 // What's held isn't rounded by itself, so that due and held make up what's due if the claim
 // succeeds.
 fn entitlement_of(spells: [Spell], person: Size, length: MonthLength) -> Entitlement {
+  proved require spells.all(spell => person < spell.decision.findings.size)
+  claim if succeeds { is_entitlement(result, spells, person, length) }
+  claim if succeeds { covers_every_settlement(result, spells, person, length) } by {
+    settlements_are_covered(result, spells, person, length)
+  }
+
   paid = spells.map(spell => accrual(spell, spell.decision.findings[person].award.paid))
   held = spells.map(spell => accrual(spell, spell.decision.findings[person].award.held))
   best = spells.map(spell => accrual(spell, spell.best_shares[person]))
@@ -42,4 +74,80 @@ fn entitlement_of(spells: [Spell], person: Size, length: MonthLength) -> Entitle
 
 fn accrual(spell: Spell, share: Share) -> Accrual {
   Accrual { days: spell.days, monthly: spell.monthly, relief: spell.relief, share }
+}
+
+// Each figure is the exact total of the person's shares on the month's days, rounded down.
+pub spec fn is_entitlement(
+  entitlement: Entitlement,
+  spells: [Spell],
+  person: Int,
+  length: Int,
+) -> Bool {
+  opaque
+  Entitlement { due, held, most } = entitlement
+  (every spell in spells { 0 <= person < spell.decision.findings.size })
+    and is_amount_of(due.units, paid_in(spells, person), length)
+    and is_amount_of(
+      due.units + held.units,
+      paid_in(spells, person) + held_in(spells, person),
+      length,
+    )
+    and is_amount_of(most.units, best_in(spells, person), length)
+}
+
+pub spec fn share_of(spell: Spell, share: Share) -> Accrual {
+  Spell { days, monthly, relief, .. } = spell
+  Accrual { days, monthly, relief, share }
+}
+
+pub spec fn pension_in(spells: [Spell]) -> [Accrual] {
+  spells.map(spell => share_of(spell, Share.one_in(1)))
+}
+
+pub spec fn paid_in(spells: [Spell], person: Int) -> [Accrual] {
+  spells.map(
+    spell => share_of(spell, spell.decision.findings.get(person)?.award.paid else Share.nothing())
+  )
+}
+
+pub spec fn held_in(spells: [Spell], person: Int) -> [Accrual] {
+  spells.map(
+    spell => share_of(spell, spell.decision.findings.get(person)?.award.held else Share.nothing())
+  )
+}
+
+pub spec fn best_in(spells: [Spell], person: Int) -> [Accrual] {
+  spells.map(spell => share_of(spell, spell.best_shares.get(person) else Share.nothing()))
+}
+
+// However each spell's pending claims are settled, the month then comes to at least `due`, and to
+// no more than `most`.
+pub spec fn covers_every_settlement(
+  entitlement: Entitlement,
+  spells: [Spell],
+  person: Int,
+  length: Int,
+) -> Bool {
+  opaque
+  every settled: List<Accrual> {
+    every paise: Units {
+      if could_accrue(settled, spells, person) and is_amount_of(paise.count, settled, length) {
+        entitlement.due.units <= paise.count <= entitlement.most.units
+      }
+    }
+  }
+}
+
+pub spec fn could_accrue(settled: [Accrual], spells: [Spell], person: Int) -> Bool {
+  settled.size == spells.size and every at, each in settled {
+    each == share_of(spells[at], each.share) and could_be_due(each.share, spells[at], person)
+  }
+}
+
+pub spec fn could_be_due(share: Share, spell: Spell, person: Int) -> Bool {
+  opaque
+  any outcome: List<Place?> {
+    could_settle_as(standings_in(spell.decision.findings), outcome)
+      and is_due(share, outcome, person)
+  }
 }

@@ -1,7 +1,7 @@
 // Cuts a month into spells: runs of days with the same rate, relief and decision.
 import time { Date }
-import ./allotment { best_share }
-import ./decision { Decision, decide }
+import ./allotment { best_share, is_never_exceeded }
+import ./decision { Decision, decide, standings_in }
 import ./eligibility { judge }
 import ./facts { Event, Pensioner, Rate, Relative, Rupees }
 import ./family { Family }
@@ -10,12 +10,19 @@ import ./share { Share }
 import ./timeline { turning_points }
 
 // A spell starts on its decision's day.
-pub data Spell {
-  days: Size,
-  monthly: Rupees,
-  relief: ReliefPercent,
-  decision: Decision,
-  best_shares: List<Share>,  // the most that each relative could be due
+pub type Spell {
+  pub readonly days: Size,
+  pub readonly monthly: Rupees,
+  pub readonly relief: ReliefPercent,
+  pub readonly decision: Decision,
+  pub readonly best_shares: List<Share>,  // the most that each relative could be due
+}
+  claim are_never_exceeded(@best_shares, @decision)
+
+pub spec fn are_never_exceeded(shares: [Share], decision: Decision) -> Bool {
+  shares.size == decision.findings.size and every person, share in shares {
+    is_never_exceeded(share, standings_in(decision.findings), person)
+  }
 }
 
 // The days on which anything can change. The rates and reliefs are in order.
@@ -39,6 +46,8 @@ fn Schedule.relief_on(self, day: Date) -> ReliefPercent {
 
 // `days` are consecutive, and none is before the pension's first day or its first rate.
 pub fn Schedule.spells(self, scheme: Scheme, family: Family, days: [Date]) -> List<Spell> {
+  claim every spell in result { spell.decision.findings.size == family.relatives.size }
+
   var spells = List<Spell>()
   for day in days {
     if not spells.is_empty() and not @changes.has(day) {
@@ -60,6 +69,8 @@ pub fn Schedule.spells(self, scheme: Scheme, family: Family, days: [Date]) -> Li
 // them eligible again. Until it comes, anyone else's claim may fail, so they could be due
 // everything.
 fn best_shares_in(decision: Decision, scheme: Scheme, family: Family) -> List<Share> {
+  claim are_never_exceeded(result, decision)
+
   standings = decision.findings.map(finding => finding.standing)
   List.filled_by(standings.size, person => {
     if awaits_only_the_death_certificate(

@@ -138,3 +138,46 @@ pub proof fn amount_in_units(paise: Int, accruals: [Accrual], month_length: Int)
   whole = Units { count: finest_whole() }
   prove are_exact_in(accruals, whole.count)
 }
+
+pub spec fn Accrual.is_at_most(self, other: Accrual) -> Bool {
+  @weight() == other.weight() and @share.is_at_most(other.share)
+}
+
+proof fn larger_share_has_more_units(a: Accrual, b: Accrual, whole: Int) {
+  require a.is_at_most(b),
+    whole > 0,
+    whole % a.share.denominator == 0,
+    whole % b.share.denominator == 0
+  claim a.weight() * a.share.units_of(whole) <= b.weight() * b.share.units_of(whole)
+
+  both = a.share.denominator * b.share.denominator
+  prove a.share.units_of(whole) * both == a.share.numerator * b.share.denominator * whole
+  prove b.share.units_of(whole) * both == b.share.numerator * a.share.denominator * whole
+  prove a.share.units_of(whole) <= b.share.units_of(whole)
+}
+
+proof fn larger_shares_have_more_units(a: [Accrual], b: [Accrual]) {
+  require a.size == b.size, every at, each in a { each.is_at_most(b[at]) }
+  claim units_in(a, finest_whole()) <= units_in(b, finest_whole())
+
+  if a.size > 0 {
+    larger_shares_have_more_units(a[..a.size - 1], b[..b.size - 1])
+    larger_share_has_more_units(a[a.size - 1], b[b.size - 1], finest_whole())
+  }
+}
+
+pub proof fn larger_shares_are_worth_more(
+  less: Int,
+  a: [Accrual],
+  more: Int,
+  b: [Accrual],
+  month_length: MonthLength,
+) {
+  require is_amount_of(less, a, month_length), is_amount_of(more, b, month_length)
+  require a.size == b.size, every at, each in a { each.is_at_most(b[at]) }
+  claim less <= more
+
+  amount_in_units(less, a, month_length)
+  amount_in_units(more, b, month_length)
+  larger_shares_have_more_units(a, b)
+}

@@ -1,0 +1,157 @@
+// Compares amounts by counting them all in the same units, which `finest_whole` gives.
+part of month
+
+spec fn units_of(spell: Spell, share: Share) -> Int {
+  share_of(spell, share).weight() * share.units_of(finest_whole())
+}
+
+spec fn units_awarded(spell: Spell, person: Int) -> Int {
+  finding = spell.decision.findings.get(person) else return 0
+  units_of(spell, finding.award.paid) + units_of(spell, finding.award.held)
+}
+
+proof fn spell_is_not_overspent(spell: Spell, people: Int) {
+  require spell.decision.findings.size == people
+  claim range_list(0, people).sum(person => units_awarded(spell, person))
+    <= units_of(spell, Share.one_in(1))
+
+  whole = Units { count: finest_whole() }
+  awards = awards_in(spell.decision.findings)
+  weight = share_of(spell, Share.one_in(1)).weight()
+  prove awards.all(award => award.is_exact_in(whole.count))
+  prove awards.sum(award => award.units_of(whole.count)) <= whole.count
+  sum_scaled(
+    range_list(0, people),
+    weight,
+    person => if awards.get(person) is some(award) { award.units_of(whole.count) } else { 0 },
+    person => units_awarded(spell, person),
+  )
+  prove range_list(0, people).sum(person => if awards.get(person) is some(award) {
+    award.units_of(whole.count)
+  } else {
+    0
+  }) == awards.sum(award => award.units_of(whole.count))
+}
+
+proof fn spells_are_not_overspent(spells: [Spell], count: Int) {
+  require count >= 0, every spell in spells { spell.decision.findings.size == count }
+  claim range_list(0, count).sum(person => spells.sum(spell => units_awarded(spell, person)))
+    <= spells.sum(spell => units_of(spell, Share.one_in(1)))
+
+  if spells.last() is some(last) {
+    earlier = spells[..spells.size - 1]
+    spells_are_not_overspent(earlier, count)
+    spell_is_not_overspent(last, count)
+    terms_add_up(
+      range_list(0, count),
+      person => earlier.sum(spell => units_awarded(spell, person)),
+      person => units_awarded(last, person),
+      person => spells.sum(spell => units_awarded(spell, person)),
+    )
+  } else {
+    sum_bounds(
+      range_list(0, count),
+      person => spells.sum(spell => units_awarded(spell, person)),
+      0,
+      0,
+    )
+  }
+}
+
+proof fn terms_add_up(people: [Int], a: fn(Int) -> Int, b: fn(Int) -> Int, both: fn(Int) -> Int) {
+  require every person in people { both(person) == a(person) + b(person) }
+  claim people.sum(both) == people.sum(a) + people.sum(b)
+}
+
+proof fn entitlement_in_units(entitlement: Entitlement, spells: [Spell], person: Int, length: Int) {
+  require is_entitlement(entitlement, spells, person, length)
+  claim (entitlement.due.units + entitlement.held.units) * (finest_whole() * 100 * length)
+    <= spells.sum(spell => units_awarded(spell, person))
+
+  paid = paid_in(spells, person)
+  held = held_in(spells, person)
+  amount_in_units(entitlement.due.units + entitlement.held.units, paid + held, length)
+  prove units_in(paid + held, finest_whole())
+    == units_in(paid, finest_whole()) + units_in(held, finest_whole())
+  prove units_in(paid, finest_whole()) + units_in(held, finest_whole())
+    == spells.sum(spell => units_awarded(spell, person))
+}
+
+// Each entitlement is rounded down from a part of the exact pension, and their total is whole
+// paise.
+proof fn month_is_not_overspent(
+  entitlements: [Entitlement],
+  pension: Int,
+  spells: [Spell],
+  length: MonthLength,
+) {
+  require every spell in spells { spell.decision.findings.size == entitlements.size }
+  require every person, each in entitlements { is_entitlement(each, spells, person, length) }
+  require is_amount_of(pension, pension_in(spells), length)
+  claim entitlements.sum(each => each.due.units + each.held.units) <= pension
+
+  people = range_list(0, entitlements.size)
+  paisa = finest_whole() * 100 * length
+  prove every person in people {
+    paisa * paise_allotted(entitlements, person)
+      <= spells.sum(spell => units_awarded(spell, person))
+  } by {
+    entitlement_in_units(entitlements[person], spells, person, length)
+  }
+
+  sum_scaled(
+    people,
+    paisa,
+    person => paise_allotted(entitlements, person),
+    person => paisa * paise_allotted(entitlements, person),
+  )
+  sum_le(
+    people,
+    person => paisa * paise_allotted(entitlements, person),
+    person => spells.sum(spell => units_awarded(spell, person)),
+  )
+  spells_are_not_overspent(spells, entitlements.size)
+  amount_in_units(pension, pension_in(spells), length)
+  prove units_in(pension_in(spells), finest_whole())
+    == spells.sum(spell => units_of(spell, Share.one_in(1)))
+  total = people.sum(person => paise_allotted(entitlements, person))
+  prove total == entitlements.sum(each => each.due.units + each.held.units)
+  prove total * paisa < (pension + 1) * paisa
+}
+
+spec fn paise_allotted(entitlements: [Entitlement], person: Int) -> Int {
+  if entitlements.get(person) is some(each) { each.due.units + each.held.units } else { 0 }
+}
+
+proof fn settled_share_is_between(share: Share, spell: Spell, person: Int) {
+  require 0 <= person < spell.decision.findings.size, could_be_due(share, spell, person)
+  claim spell.decision.findings[person].award.paid.is_at_most(share)
+  claim share.is_at_most(spell.best_shares[person])
+}
+
+proof fn settlements_are_covered(
+  entitlement: Entitlement,
+  spells: [Spell],
+  person: Int,
+  length: MonthLength,
+) {
+  require is_entitlement(entitlement, spells, person, length)
+  claim covers_every_settlement(entitlement, spells, person, length)
+
+  prove every settled: List<Accrual> {
+    every paise: Units {
+      if could_accrue(settled, spells, person) and is_amount_of(paise.count, settled, length) {
+        entitlement.due.units <= paise.count <= entitlement.most.units
+      }
+    }
+  } by {
+    paid = paid_in(spells, person)
+    best = best_in(spells, person)
+    prove every at, each in settled { paid[at].is_at_most(each) and each.is_at_most(best[at]) } by {
+      settled_share_is_between(each.share, spells[at], person)
+    }
+
+    larger_shares_are_worth_more(entitlement.due.units, paid, paise.count, settled, length)
+    larger_shares_are_worth_more(paise.count, settled, entitlement.most.units, best, length)
+  }
+}
