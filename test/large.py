@@ -1,5 +1,5 @@
 #!/usr/bin/env python3
-# Runs both commands on a family of over 450. Its branches hold 2, 3, 5 ... 59 children who stand
+# Runs each command on a family of over 450. Its branches hold 2, 3, 5 ... 59 children who stand
 # level, so the shares' common denominator is beyond 64 bits. An argument of 100 makes it over 1,000.
 import json
 import os
@@ -18,9 +18,10 @@ def certified(day):
 
 def run(command, *options):
     arguments = [os.environ["PROGRAM"], command, scheme, "family.json", "--json", *options]
-    return json.loads(subprocess.check_output(arguments))
+    return json.loads(subprocess.check_output(arguments), parse_float=Fraction)
 
 
+rates = [{"from": "2026-03-16", "monthly": 9000}]
 relatives, paid, held = [], {}, {}
 for branch, size in enumerate(sizes):
     mother = f"wife {branch}"
@@ -38,7 +39,7 @@ for branch, size in enumerate(sizes):
         (held if is_pending else paid)[name] = Fraction(1, len(sizes) * size)
 
 with open("family.json", "w") as file:
-    pensioner = {"name": "Ram", "death": certified("2026-03-15")}
+    pensioner = {"name": "Ram", "death": certified("2026-03-15"), "rates": rates}
     json.dump({"pensioner": pensioner, "relatives": relatives}, file)
 
 report = run("decide", "--on", "2027-01-08")
@@ -52,3 +53,15 @@ totals = [
     for stage in run("timeline")
 ]
 assert totals == [1] * len(sizes) + [0]
+
+# In January 2035 a branch drops out each day, so everyone's share keeps changing.
+january = run("account", "--through", "2035-01-31")["months"][-1]
+expected = {}
+for name, share in {**paid, **held}.items():
+    branch = int(name.split()[1].split(".")[0])
+    days = sum(share * len(sizes) / (len(sizes) - day) for day in range(1, branch + 1))
+    amount = Fraction(days * 900_000 // 31, 100)
+    if amount:
+        expected[name] = (amount, 0) if name in paid else (0, amount)
+assert {each["name"]: (each["due"], each["held"]) for each in january["people"]} == expected
+assert january["unallotted"] == 9000 - sum(sum(each) for each in expected.values())
