@@ -2,13 +2,15 @@
 
 A library, with a small command, that decides which relatives qualify for a survivor's pension. Give
 it a scheme's rules and a family. It names who is paid and their exact shares, who is next in line,
-and the documents that are holding up a decision.
+and the documents that are holding up a decision. It also works out the money: arrears, held sums
+and overpayments.
 
 ## Running it
 
     stet build
     tmp/main decide examples/scheme.json examples/family.json --on 2027-01-08
     tmp/main timeline examples/scheme.json examples/family.json
+    tmp/main account examples/scheme.json examples/family.json --through 2026-08-31
 
 `decide` prints this, and then each relative's reasons ([in full](examples/decision.txt)):
 
@@ -30,8 +32,14 @@ and the documents that are holding up a decision.
     from 2026-03-16: Uma 1/2, Sita 1/2
     from 2026-08-14: Mohan 1/2 held, Sita 1/2
 
-Both take `--json`. The exit code is 0 for an answer, even a pending one, 1 for a mistake in a file
-or a day before the pension starts, 2 for a wrong option or an unreadable file, and 3 for lost output.
+`account` gives each person's figures from the pension's first day, then each run of days on which a
+document was a holdup, and then every month ([in full](examples/account.txt)):
+
+    Uma: due 22209.67, held 0.00, received 0.00
+      to pay 22209.67, to recover 0.00, in doubt 0.00
+
+All three take `--json`. The exit code is 0 for an answer, even a pending one, 1 for a mistake in a file
+or a day that's refused, 2 for a wrong option or an unreadable file, and 3 for lost output.
 
 From Stet, in a file in src/:
 
@@ -47,8 +55,8 @@ From Stet, in a file in src/:
       }
     }
 
-`report.report_on` and `timeline.timeline_of` return all that the two commands print, as data.
-The library isn't a package, so other projects run the command with `--json`.
+`report.report_on`, `timeline.timeline_of` and `account.account_of` return all that the commands print,
+as data. The library isn't a package, so other projects run the command with `--json`.
 
 ## The scheme
 [examples/scheme.json](examples/scheme.json) is an illustration, and not any government's rules.
@@ -68,10 +76,14 @@ to the first of the `classes` in which anyone qualifies.
 | `min_disability` | A percentage |
 | `papers` | The names of any other documents that it needs. A certified birth also meets `birth certificate`, and one of that kind in force meets `income certificate` or `disability certificate`, whatever it shows |
 
+The scheme may list its dearness `relief`, each with `from` and a whole `percent`, which may exceed 100.
+Each lasts until the next starts, and before the first there is none.
+
 ## The family
 [examples/family.json](examples/family.json) has a `pensioner`, with a `name` and a `death`, and the
 `relatives`. An *event* is `{"on": "2026-03-15", "certified": true}`, and is uncertified if that's left
 out. A *period* is `{"from": …, "until": …}`, includes both days, and may leave either out.
+The pensioner may have `rates`, each with `from` and `monthly` rupees, which last until the next starts.
 
 | A relative's field | Meaning |
 |-|-|
@@ -83,12 +95,34 @@ out. A *period* is `{"from": …, "until": …}`, includes both days, and may le
 | `income_certificates` | Each has `monthly`, and a period `valid` |
 | `disability` | `{}` claims one. It may have a date `since`, and `certificates`, each with `percent` and maybe `valid` |
 | `papers` | Each has a `name`, and maybe `valid` |
+| `payments` | Each has an `amount` in rupees, and `through`, the last day that it was for. A negative amount is money returned |
 
 A file is refused if a son or daughter is born more than 300 days after the death of the pensioner or of
 their `other_parent`, whether or not the dates are certified.
 
 Among a person's income certificates, or their disability certificates, one may leave out `from` only if
 it's the only one, or its `until` is earlier than every other's `from`.
+
+Every command refuses a negative rate or percent, a fraction of a paisa, two rates or two reliefs with
+the same `from`, and a person whose payments total less than zero.
+
+## The account
+A day's pension is its rate plus its relief, divided by the days in that month, and is shared as `decide`
+shares it. Each month's days are added exactly, and then rounded down to the paisa. Whatever isn't due or
+held is *unallotted*: days with no claimant, and paise left by rounding.
+
+| A person's figure | Meaning |
+|-|-|
+| `due` | Their paid shares, month by month |
+| `held` | Their paid and held shares together, month by month, less their due |
+| `received` | The sum of their payments |
+| `to_pay` | Whatever of their due they haven't received. It's `for_heirs` if their death is entered, certified or not |
+| `to_recover` | Whatever they've received beyond the most that they could be due, however each day's pending claims are settled |
+| `in_doubt` | The rest of what they've received beyond their due |
+
+`account` refuses a day before the pension starts or before any payment's `through`, a family with no rate
+on the first day, and a figure above Rs 92233720368547758.07, which is the most that it can write.
+In JSON, amounts are exact numbers with two decimals.
 
 ## What's proved
 These hold for every scheme and family that's accepted, on every day after the pensioner's death.
@@ -128,6 +162,16 @@ Of the data that `report_on` returns:
 - Its holdups are just the missing documents that could gain their owner something, as NOTES.md defines
   that, each named once. Everyone with a held share has at least one.
 
+Of the money, given the rate, the relief and the decision that were found for each day:
+- A month's pension, each person's due, and their due and held together are the exact totals, rounded down.
+- In no month do everyone's due and held total more than the pension. With what's unallotted, they make
+  up exactly the pension.
+- However each day's pending claims are upheld or rejected, a person's month then comes to at least their
+  due, and to no more than the most that's used to work out what to recover.
+- Whatever their total turns out to be between those two, what's to pay takes them no higher, and what's
+  to recover takes them no lower. All that's owed beyond doubt is asked for, and the rest is in doubt.
+- No account ends before a payment's `through`.
+
 The proofs cover calls that return, and rely on the standard library to compare dates. Which spellings
 count as one name is only tested.
 
@@ -139,14 +183,24 @@ check that a wrong, uncertified date of birth overpays nobody (where no claim is
 rejection reduces no payment before its date, that neither the order of entry nor stray spaces and joiners
 in names make a difference, and that the timeline agrees with each day's decision.
 
+For accounts, finding each day's rate and relief, the days on which a decision changes, adding the months
+into each person's totals, and the runs of holdups are only tested, against a model that decides every day
+afresh. That also checks that the most someone could be due isn't set too high. Another generated test enters
+missing documents and rejections, and checks that nobody had been offered or asked to repay too much. That
+includes a rejected claim that the pensioner's death certificate revives (see NOTES.md), which no proof covers.
+
 Reading the files, which entries are refused or accepted, and printing text and JSON have example tests.
 It's proved, though, that no accepted family has the dates out of order that NOTES.md lists, a child who
-is born past the 300 days, or two income or disability certificates whose dates don't show which is later.
+is born past the 300 days, two income or disability certificates whose dates don't show which is later,
+two rates with one `from`, or payments that total less than zero.
 
 ## What's checked at run time
-That a person's proven place is never ahead of their claimed one, that indexes are in range, and that
-no number overflows.
+That a person's proven place is never ahead of their claimed one, that no amount in an account is negative,
+that indexes are in range, and that no number overflows.
 
 ## Size
 There's no limit on a family's size. A thousand relatives take a second or two, but `decide` takes up to
 a minute if they all share at once, since it works out who is next in line to each.
+
+An account of sixty years for twenty relatives takes about a tenth of a second with yearly certificates, and
+about a second if each relative has two for every month. For a thousand relatives it takes about four seconds.
