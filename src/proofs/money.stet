@@ -28,6 +28,7 @@ proof fn divides_the_product(a: Int, b: Int, factor: Int) {
   require a > 0, b > 0, factor > 0, a % factor == 0 or b == factor
   claim (a * b) % factor == 0
 
+  // Either way, the quotient can be named.
   if b == factor {
     big.division_is_unique(a * b, factor, a, 0)
   } else {
@@ -65,31 +66,8 @@ proof fn one_more_accrual(numerator: Int, denominator: Int, accruals: [Accrual],
     }
   } by {
     before = units_in(accruals[..at], whole.count)
-    prove are_exact_in(accruals[..at], whole.count)
     prove numerator * whole.count == denominator * before
-    prove units_in(accruals[..at + 1], whole.count) == before + weight * share.units_of(whole.count)
-    fractions_add(numerator, denominator, before, weight, share, whole.count)
   }
-}
-
-proof fn fractions_add(
-  numerator: Int,
-  denominator: Int,
-  units: Int,
-  weight: Int,
-  share: Share,
-  whole: Int,
-) {
-  require whole % share.denominator == 0, numerator * whole == denominator * units
-  claim (numerator * share.denominator + weight * share.numerator * denominator) * whole
-    == denominator * share.denominator * (units + weight * share.units_of(whole))
-
-  big.multiply_both_sides(share.denominator, numerator * whole, denominator * units)
-  big.multiply_both_sides(
-    weight * share.numerator * denominator,
-    whole,
-    whole / share.denominator * share.denominator,
-  )
 }
 
 proof fn quotient_is_the_amount(
@@ -122,8 +100,6 @@ proof fn quotient_is_the_amount(
 proof fn equal_fractions_round_alike(quotient: Int, a: Int, b: Int, c: Int, d: Int, scale: Int) {
   require b > 0, d > 0, a * d == b * c, rounds_down_to(quotient, a, b * scale)
   claim rounds_down_to(quotient, c, d * scale)
-
-  prove quotient * b * scale * d <= a * d < (quotient + 1) * b * scale * d
 }
 
 // An amount is the one number that its accruals round down to.
@@ -134,9 +110,6 @@ pub proof fn amount_in_units(paise: Int, accruals: [Accrual], month_length: Int)
     units_in(accruals, finest_whole()),
     finest_whole() * 100 * month_length,
   )
-
-  whole = Units { count: finest_whole() }
-  prove are_exact_in(accruals, whole.count)
 }
 
 pub spec fn Accrual.is_at_most(self, other: Accrual) -> Bool {
@@ -177,6 +150,7 @@ pub proof fn larger_shares_are_worth_more(
   require a.size == b.size, every at, each in a { each.is_at_most(b[at]) }
   claim less <= more
 
+  // Both amounts are rounded down from counts of the same units.
   amount_in_units(less, a, month_length)
   amount_in_units(more, b, month_length)
   larger_shares_have_more_units(a, b)

@@ -18,7 +18,6 @@ proof fn spell_is_not_overspent(spell: Spell, people: Int) {
   whole = Units { count: finest_whole() }
   awards = awards_in(spell.decision.findings)
   weight = share_of(spell, Share.one_in(1)).weight()
-  prove awards.all(award => award.is_exact_in(whole.count))
   prove awards.sum(award => award.units_of(whole.count)) <= whole.count
   sum_scaled(
     range_list(0, people),
@@ -47,13 +46,6 @@ proof fn spells_are_not_overspent(spells: [Spell], count: Int) {
       person => earlier.sum(spell => units_awarded(spell, person)),
       person => units_awarded(last, person),
       person => spells.sum(spell => units_awarded(spell, person)),
-    )
-  } else {
-    sum_bounds(
-      range_list(0, count),
-      person => spells.sum(spell => units_awarded(spell, person)),
-      0,
-      0,
     )
   }
 }
@@ -111,12 +103,10 @@ proof fn month_is_not_overspent(
     person => spells.sum(spell => units_awarded(spell, person)),
   )
   spells_are_not_overspent(spells, entitlements.size)
-  amount_in_units(pension, pension_in(spells), length)
   prove units_in(pension_in(spells), finest_whole())
     == spells.sum(spell => units_of(spell, Share.one_in(1)))
   total = people.sum(person => paise_allotted(entitlements, person))
   prove total == entitlements.sum(each => each.due.units + each.held.units)
-  prove total * paisa < (pension + 1) * paisa
 }
 
 spec fn paise_allotted(entitlements: [Entitlement], person: Int) -> Int {
