@@ -279,3 +279,11 @@ test "nothing is recovered that the pensioner's death certificate would make due
   expect balances(account_of(sample_scheme(), without_papers, date("2026-05-31")))
     == ["Sita 0.00+0.00, got 20000.00, pay 0.00, recover 20000.00, doubt 0.00"]
 }
+
+test "twins in one of four branches are each due an eighth" {
+  wives = ["A", "B", "C"].map(name => Relative { ..wife(), name })
+  twins =
+    ["D", "E"].map(name => Relative { ..child(name, :son, "2009-06-10"), other_parent: "Ram" })
+  expect account_for(wives + twins, "2026-04-30").months[1].people.map(each => each.due)
+    == [2250, 2250, 2250, 1125, 1125]
+}

@@ -105,7 +105,7 @@ fn Case.scheme(self) -> Scheme {
   Scheme { ..sample_scheme(), relief }
 }
 
-const whole = 60  // Any share among five people divides this exactly.
+const whole = 360  // Among five people, a share can be 1/5, 1/8 or 1/9, which all divide this.
 
 fn units(share: Share) -> Int {
   expect whole % share.denominator == 0
