@@ -1,9 +1,13 @@
 # Notes
 
 ## Open questions
-- **Should a rejected claimant have to repay while the pensioner's death is still uncertified?** Here not
-  for the days before the rejection on which that certificate is all they lack. `decide` rules them out on
-  those days, but the certificate would make them eligible, so rule 12 leaves up to the whole pension in doubt.
+- **In whole rupees, who goes without when the nearest rupees come to more than the pension?** Two widows
+  on Rs 9,001 would get Rs 4,501 each, which breaks rule 13. Here those furthest from the next rupee are
+  rounded down until the month fits, and those with the same paise are treated alike. So each gets Rs 4,500,
+  and Rs 1 is unallotted. The sample family's March is such a month.
+- **Should a rupee be offered if settling a pending claim could take it back?** Here it isn't, by rule 12,
+  so that due is rounded down until the claim is settled. There are too many settlements to try, so anyone
+  whose month is still open is taken to be able to end on any paise. That can delay a rupee that was safe.
 
 ## Rules that must always hold
 1. Nobody is paid while an eligible person stands ahead of them in the same branch.
@@ -27,6 +31,9 @@
 13. In no month do everyone's due and held total more than the pension.
 14. One person's overpayment never reduces what another is to be paid, and what was due to someone who
     has died never passes to the next in line.
+15. With whole rupees, each month's pension, and each person's due for it, is a whole number of rupees
+    that's less than one rupee from the exact amount.
+16. A scheme that doesn't ask for whole rupees gets every figure to the paisa, untouched by their rounding.
 
 ## Other rules
 - The pension starts on the day after the pensioner's death, and every claim is pending until that
@@ -64,7 +71,14 @@
   joiner and non-joiner. A run of spaces, of any kind, counts as one. Names are printed as entered.
 - A file with an unknown field or contradictory entries is refused, and nothing is decided. That includes
   a death or a marital change before the birth, and a disability certificate dated before its `since`.
-- A month's days are added exactly, and then rounded down to the paisa. Relief isn't rounded by itself.
+- A month's days are added exactly, and then rounded once: down to the paisa, or with `whole_rupees` to the
+  nearest rupee, with 50 paise going up. Relief isn't rounded by itself, and rates and payments never are.
+- In whole rupees, due and held together are rounded down only if the month would be overspent should every
+  pending claim succeed. A delayed rupee is held if its owner has a held share, and is otherwise unallotted.
+- In whole rupees, the most that could be due is rounded down where the dues alone already force that. So
+  with nothing pending, a rupee that was paid but isn't due is to recover, and not in doubt.
+- In whole rupees, an account that ends within a month rounds that month as it stands. Its later days can
+  move a rupee.
 - Only what was received beyond the most that could be due is recovered. Each day's pending claims are
   settled separately for that, in the person's favor.
 - An account lists a person if their due, held or received isn't zero, so not for payments that cancel out.
@@ -73,3 +87,5 @@
 - A payment counts in full, even if its `through` is before the pension's first day.
 - A run of a holdup isn't broken by a change of spelling, and ends on the account's last day at the latest.
   A person's documents are listed in the order, and under the spelling, in which they're first named.
+- While the pensioner's death is uncertified, a rejected claimant isn't asked to repay for the days before the
+  rejection on which that certificate is all they lack. Up to the whole pension for those days is in doubt.
