@@ -113,6 +113,31 @@ test "every command refuses a slip in the rates, the relief or the payments" wit
   })
 }
 
+fn set_whole_rupees(value: Str) {
+  edit_file("scheme", `"groups"`, `"whole_rupees": ` + value + `, "groups"`)
+}
+
+test "every command refuses a number or a string for whole_rupees" with scenarios {
+  value = each(`"yes"`, `"true"`, "1", "0")
+  with_samples(() => {
+    set_whole_rupees(value)
+    for command in [decide_sample, "timeline scheme family", account_sample] {
+      expect run_command(command) == refused(1, `scheme: "whole_rupees": must be true or false`)
+    }
+  })
+}
+
+test "whole rupees change no decision or timeline, and false changes nothing" with scenarios {
+  value = each("true", "false")
+  command = each(decide_sample, "timeline scheme family", account_sample) + each("", " --json")
+  if value == "true" and command.starts_with("account") { return }
+  with_samples(() => {
+    before = run_command(command)
+    set_whole_rupees(value)
+    expect before.exit_code == 0 and run_command(command) == before
+  })
+}
+
 test "the account is printed as text or JSON" with scenarios {
   with_samples(() => {
     expect run_command(account_sample) == CommandResult { stdout: sample_account }

@@ -4,8 +4,12 @@ import time { Date }
 import ./facts { MaritalStatus, Name, Percent, Relation, Rupees }
 
 // The pension goes to the first group in which anyone qualifies.
-pub data Scheme { name: Name, groups: List<Group>, relief: Reliefs = [] }
-  where not groups.is_empty(), "needs a group"
+pub data Scheme {
+  name: Name,
+  groups: List<Group>,
+  relief: Reliefs = [],
+  whole_rupees: Bool = false,  // an account's months are rounded to the rupee, and not the paisa
+} where not groups.is_empty(), "needs a group"
 
 // Dearness relief is added to the pensioner's rate. Each lasts until the next one starts.
 pub data Relief { from: Date, percent: ReliefPercent }
