@@ -6,7 +6,7 @@ import ./decision { TooEarly }
 import ./delays { Delay, Delays }
 import ./facts { Name, Rupees }
 import ./family { Family }
-import ./month { Division, Entitlement, divide }
+import ./month { Division, Entitlement, divide, divide_in_rupees }
 import ./scheme { Scheme }
 import ./spell { Schedule }
 
@@ -65,7 +65,13 @@ pub fn account_of(scheme: Scheme, family: Family, through: Date) -> Account {
     days = month.first_day().through(month.last_day()).filter(day => from <= day <= through)
     spells = schedule.spells(scheme, family, days)
     for spell in spells { delays.add(spell) }
-    division = divide(spells, family.relatives.size, days_in_month(month.year, month.month))
+    length = days_in_month(month.year, month.month)
+    division = if scheme.whole_rupees {
+      divide_in_rupees(spells, family.relatives.size, length)
+    } else {
+      divide(spells, family.relatives.size, length)
+    }
+
     months.push(month_entry(month, division, family))
     for person, each in division.entitlements { totals[person] = totals[person].plus(each) }
   }

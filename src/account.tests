@@ -287,3 +287,107 @@ test "twins in one of four branches are each due an eighth" {
   expect account_for(wives + twins, "2026-04-30").months[1].people.map(each => each.due)
     == [2250, 2250, 2250, 1125, 1125]
 }
+
+fn whole_rupee_scheme() -> Scheme { Scheme { ..sample_scheme(), whole_rupees: true } }
+
+fn whole_account(relatives: List<Relative>, through: Str, monthly: Rupees = 9000) -> Account {
+  family = family_at([rate("2026-03-16", monthly)], relatives)
+  account_of(whole_rupee_scheme(), family, date(through))
+}
+
+fn from_april(scheme: Scheme, percent: Size, monthly: Rupees, sita: Relative, to: Str) -> Account {
+  rates: List<Rate> = [rate("2026-04-01", monthly)]
+  family = Family(Pensioner { name: "Ram", death: certified("2026-03-31"), rates }, [sita])
+  relief: List<Relief> = [Relief { from: date("2026-01-01"), percent }]
+  account_of(Scheme { ..scheme, relief }, family, date(to))
+}
+
+test "a widow who was rightly paid in whole rupees has nothing to repay" {
+  sita = Relative { ..wife(), payments: [payment(171_672, "2027-03-31")] }
+  whole = from_april(whole_rupee_scheme(), 53, 9350, sita, "2027-03-31")
+  expect whole.months.map(month => (month.pension, month.people[0].due))
+    == List.filled(12, (Rupees(14_306), Rupees(14_306)))
+  expect balances(whole)
+    == ["Sita 171672.00+0.00, got 171672.00, pay 0.00, recover 0.00, doubt 0.00"]
+
+  in_paise = from_april(sample_scheme(), 53, 9350, sita, "2027-03-31")
+  expect in_paise.months.size == 12
+  expect in_paise.months.all(month => month.pension == 14_305.50 == month.people[0].due)
+  expect balances(in_paise)
+    == ["Sita 171666.00+0.00, got 171672.00, pay 0.00, recover 6.00, doubt 0.00"]
+}
+
+test "the rupee is the one that's nearest to the exact amount" {
+  expect months(from_april(whole_rupee_scheme(), 50, 9000.33, wife(), "2026-04-30"))
+    == ["2026-04 13500.00: Sita 13500.00+0.00, 0.00 left"]
+  expect months(from_april(whole_rupee_scheme(), 50, 9000.34, wife(), "2026-04-30"))
+    == ["2026-04 13501.00: Sita 13501.00+0.00, 0.00 left"]
+}
+
+test "in whole rupees, each month is rounded once, and a payment keeps its paise" {
+  var scheme = whole_rupee_scheme()
+  scheme.relief = [
+    Relief { from: date("2026-01-01"), percent: 50 },
+    Relief { from: date("2026-04-21"), percent: 110 },
+  ]
+  is_short = each(true, false)
+  amount: SignedRupees = if is_short { 36_009.67 } else { 36_010.25 }
+  sita = Relative { ..wife(), payments: [payment(amount, "2026-05-10")] }
+  family = family_at([rate("2026-03-16", 15_000), rate("2026-04-11", 9000)], [sita])
+  account = account_of(scheme, family, date("2026-05-10"))
+  expect account.months.map(month => month.people[0].due) == [11_613, 18_300, 6097]
+  expect balances(account)
+    == if is_short {
+      ["Sita 36010.00+0.00, got 36009.67, pay 0.33, recover 0.00, doubt 0.00"]
+    } else {
+      ["Sita 36010.00+0.00, got 36010.25, pay 0.00, recover 0.25, doubt 0.00"]
+    }
+}
+
+test "in whole rupees, a widow's last month is split with her son" {
+  sita = Relative { ..wife(), death: certified("2026-05-10") }
+  lav = Relative { ..child("Lav", :son, "2009-06-10"), other_parent: "Sita" }
+  account = whole_account([sita, lav], "2026-05-31")
+  expect months(account)[2] == "2026-05 9000.00: Sita 2903.00+0.00, Lav 6097.00+0.00, 0.00 left"
+  expect balances(account) == [
+    "Sita 16548.00+0.00, got 0.00, pay 16548.00 to heirs, recover 0.00, doubt 0.00",
+    "Lav 6097.00+0.00, got 0.00, pay 6097.00, recover 0.00, doubt 0.00",
+  ]
+}
+
+test "in whole rupees, what's held and the most that could be due are rounded monthly" {
+  var son = Relative { ..son_with_a_gap(), payments: [payment(32_000, "2026-06-30")] }
+  son.income_certificates[1].valid.from = date("2026-05-22")
+  account = whole_account([son], "2026-06-30")
+  expect months(account)[..3] == [
+    "2026-03 4645.00: Amit 4645.00+0.00, 0.00 left",
+    "2026-04 9000.00: Amit 3000.00+6000.00, 0.00 left",
+    "2026-05 9000.00: Amit 2903.00+6097.00, 0.00 left",
+  ]
+  expect balances(account)
+    == ["Amit 19548.00+12097.00, got 32000.00, pay 0.00, recover 355.00, doubt 12097.00"]
+}
+
+test "a rupee that's left by rounding is unallotted" {
+  triplets = ["A", "B", "C"].map(name => child(name, :son, "2001-05-01"))
+  expect months(whole_account(triplets, "2026-05-31", 10_000)) == [
+    "2026-03 5161.00: A 1720.00+0.00, B 1720.00+0.00, C 1720.00+0.00, 1.00 left",
+    "2026-04 10000.00: A 3333.00+0.00, B 3333.00+0.00, C 3333.00+0.00, 1.00 left",
+    "2026-05 10000.00: 10000.00 left",
+  ]
+}
+
+test "two halves aren't both rounded up, whether they're due or held" {
+  expect months(whole_account(sample_family().relatives, "2026-03-31"))
+    == ["2026-03 4645.00: Uma 2322.00+0.00, Sita 2322.00+0.00, 1.00 left"]
+
+  gita = Relative { name: "Gita", relation: :wife }
+  expect months(whole_account([wife(), gita], "2026-04-30", 9001))[1]
+    == "2026-04 9001.00: Sita 4500.00+0.00, Gita 0.00+4500.00, 1.00 left"
+}
+
+test "with nothing pending, a rupee that the month couldn't cover is to recover, and not in doubt" {
+  sita = Relative { ..wife(), payments: [payment(2323, "2026-03-31")] }
+  expect balances(whole_account([sita, Relative { ..wife(), name: "Gita" }], "2026-03-31"))[0]
+    == "Sita 2322.00+0.00, got 2323.00, pay 0.00, recover 1.00, doubt 0.00"
+}

@@ -149,6 +149,25 @@ test "the account is printed as text or JSON" with scenarios {
   })
 }
 
+test "an account in whole rupees keeps its two decimals, and is the library's" with scenarios {
+  with_samples(() => {
+    set_whole_rupees("true")
+    expect run_command(account_sample).stdout.ends_with("""
+        2026-08: pension 9000.00
+          Mohan: due 0.00, held 2613.00
+          Uma: due 1887.00, held 0.00
+          Sita: due 4500.00, held 0.00
+
+      """)
+
+    printed = run_command("{account_sample} --json").stdout
+    expect printed.contains(`"to_pay": 22209.00,`)
+    scheme = Scheme { ..sample_scheme(), whole_rupees: true }
+    expect json.decode_strict<Account>(printed)
+      == account_of(scheme, sample_family(), date("2026-08-31"))
+  })
+}
+
 test "an overpayment is printed, and so is money for someone's heirs" with scenarios {
   with_samples(() => {
     edit_file("family", `"name": "Uma"`, uma_paid + `, "death": {"on": "2026-09-01"}`)

@@ -7,6 +7,7 @@ import ./money {
   larger_shares_are_worth_more, units_in,
 }
 import ./priority { Place, is_due }
+import ./rounding { in_whole_rupees, nearest_rupee }
 import ./share { Share }
 import ./spell { Spell }
 
@@ -54,6 +55,13 @@ pub fn divide(spells: [Spell], people: Size, length: MonthLength) -> Division {
 
   proof month_is_not_overspent(entitlements, pension.units, spells, length)
   Division { pension, entitlements }
+}
+
+pub fn divide_in_rupees(spells: [Spell], people: Size, length: MonthLength) -> Division {
+  proved require spells.all(spell => spell.decision.findings.size == people)
+
+  Division { pension, entitlements } = divide(spells, people, length)
+  Division { pension: nearest_rupee(pension), entitlements: in_whole_rupees(entitlements, pension) }
 }
 
 // What's held isn't rounded by itself, so that due and held make up what's due if the claim
