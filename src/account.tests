@@ -391,3 +391,29 @@ test "with nothing pending, a rupee that the month couldn't cover is to recover,
   expect balances(whole_account([sita, Relative { ..wife(), name: "Gita" }], "2026-03-31"))[0]
     == "Sita 2322.00+0.00, got 2323.00, pay 0.00, recover 1.00, doubt 0.00"
 }
+
+test "a rupee isn't offered if settling another's claim could take it back" {
+  lav = Relative { ..child("Lav", :son, "2009-06-10"), other_parent: "Ram" }
+  var kush = Relative { ..lav, name: "Kush", income_certificates: [] }
+  expect months(whole_account([wife(), lav, kush], "2026-04-30", 9001))[1]
+    == "2026-04 9001.00: Sita 4500.00+0.00, Lav 2250.00+0.00, Kush 0.00+2250.00, 1.00 left"
+
+  kush.rejection = certified("2026-06-01")
+  expect months(whole_account([wife(), lav, kush], "2026-04-30", 9001))[1]
+    == "2026-04 9001.00: Sita 4500.00+0.00, Lav 4500.00+0.00, 1.00 left"
+
+  kush = Relative { ..lav, name: "Kush" }
+  expect months(whole_account([wife(), lav, kush], "2026-04-30", 9001))[1]
+    == "2026-04 9001.00: Sita 4501.00+0.00, Lav 2250.00+0.00, Kush 2250.00+0.00, 0.00 left"
+}
+
+test "a pending claim delays no rupee that's safe" {
+  expect months(whole_account([son_with_a_gap()], "2026-05-31"))[2]
+    == "2026-05 9000.00: Amit 3194.00+5806.00, 0.00 left"
+
+  // Nobody has a claim from the 11th, so those days' pension covers both halves.
+  lav = child("Lav", :son, "2001-04-11")
+  kush = Relative { ..lav, name: "Kush", income_certificates: [] }
+  expect months(whole_account([lav, kush], "2026-04-30", 9003))[1]
+    == "2026-04 9003.00: Lav 1501.00+0.00, Kush 0.00+1501.00, 6001.00 left"
+}

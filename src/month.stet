@@ -7,7 +7,7 @@ import ./money {
   larger_shares_are_worth_more, units_in,
 }
 import ./priority { Place, is_due }
-import ./rounding { in_whole_rupees, nearest_rupee }
+import ./rounding { PaiseMonth, nearest_rupee }
 import ./share { Share }
 import ./spell { Spell }
 
@@ -61,7 +61,14 @@ pub fn divide_in_rupees(spells: [Spell], people: Size, length: MonthLength) -> D
   proved require spells.all(spell => spell.decision.findings.size == people)
 
   Division { pension, entitlements } = divide(spells, people, length)
-  Division { pension: nearest_rupee(pension), entitlements: in_whole_rupees(entitlements, pension) }
+  claimed = amount_of(spells.map(spell => accrual(spell, claimed_share(spell))), length)
+  in_paise = PaiseMonth { pension, claimed, entitlements }
+  Division { pension: nearest_rupee(pension), entitlements: in_paise.in_whole_rupees() }
+}
+
+fn claimed_share(spell: Spell) -> Share {
+  is_claimed = spell.decision.findings.any(finding => finding.standing.claimed is not none)
+  if is_claimed { Share.one_in(1) } else { Share.nothing() }
 }
 
 // What's held isn't rounded by itself, so that due and held make up what's due if the claim

@@ -18,25 +18,45 @@ fn rounded(amount: Rupees, reach: Reach) -> Rupees {
 
 pub fn nearest_rupee(amount: Rupees) -> Rupees { rounded(amount, nearest) }
 
-pub fn in_whole_rupees(entitlements: [Entitlement], pension: Rupees) -> List<Entitlement> {
-  awarded_reach = widest_fit(entitlements.map(each => each.due + each.held), pension)
+// `claimed` is the pension for the days on which anyone has a claim, so no settlement exceeds it.
+pub data PaiseMonth { pension: Rupees, claimed: Rupees, entitlements: List<Entitlement> }
+
+pub fn PaiseMonth.in_whole_rupees(self) -> List<Entitlement> {
+  due_reach = widest(reach => @always_fits(reach))
+  awarded_reach = widest(reach => @fits(each => each.due + each.held, reach))
 
   // No settlement gives anyone less than their due, so none has room for a wider reach.
-  most_reach = widest_fit(entitlements.map(each => each.due), pension)
-  entitlements.map(each => {
-    due = rounded(each.due, awarded_reach)
-    held = rounded(each.due + each.held, awarded_reach) - due
-    Entitlement { due, held, most: rounded(each.most, most_reach) }
+  most_reach = widest(reach => @fits(each => each.due, reach))
+  @entitlements.map(each => {
+    due = rounded(each.due, due_reach)
+    awarded = if each.held > 0 { rounded(each.due + each.held, awarded_reach) } else { due }
+    Entitlement { due, held: awarded - due, most: rounded(each.most, most_reach) }
   })
 }
 
 // A reach of 0 rounds everything down, so it always fits.
-fn widest_fit(amounts: [Rupees], pension: Rupees) -> Reach {
+fn widest(fits: fn(Reach) -> Bool) -> Reach {
   var reach: Reach = nearest
-  while reach > 0 and not fits(amounts, reach, pension) { reach -= 1 }
+  while reach > 0 and not fits(reach) { reach -= 1 }
   reach
 }
 
-fn fits(amounts: [Rupees], reach: Reach, pension: Rupees) -> Bool {
-  amounts.sum(amount => i128(rounded(amount, reach).units)) <= nearest_rupee(pension).units
+fn PaiseMonth.fits(self, amount: fn(Entitlement) -> Rupees, reach: Reach) -> Bool {
+  @entitlements.sum(each => i128(rounded(amount(each), reach).units))
+    <= nearest_rupee(@pension).units
+}
+
+// Says whether the month is sure to fit however the pending claims are settled, so that no rupee
+// that's offered is taken back. Either there's room for everyone's most at once, or all that
+// rounding could add to what's claimed stays short of a rupee too many.
+fn PaiseMonth.always_fits(self, reach: Reach) -> Bool {
+  @fits(each => each.most, reach)
+    or i128(@claimed.units) + @entitlements.sum(each => most_gained(each, reach))
+      < i128(nearest_rupee(@pension).units) + 100
+}
+
+// In paise. It's negative for an amount that's certain, and is rounded down.
+fn most_gained(entitlement: Entitlement, reach: Reach) -> Int {
+  Entitlement { due, most, .. } = entitlement
+  if due == most { rounded(due, reach).units - due.units } else { reach }
 }

@@ -1,7 +1,11 @@
 fn settled(amount: Rupees) -> Entitlement { Entitlement { due: amount, most: amount } }
 
+fn in_rupees(entitlements: List<Entitlement>, pension: Rupees) -> List<Entitlement> {
+  PaiseMonth { pension, claimed: pension, entitlements }.in_whole_rupees()
+}
+
 fn dues(amounts: [Rupees], pension: Rupees) -> List<Rupees> {
-  in_whole_rupees(amounts.map(settled), pension).map(each => each.due)
+  in_rupees(amounts.map(settled), pension).map(each => each.due)
 }
 
 test "exactly 50 paise goes up, and anything less goes down" {
@@ -23,4 +27,20 @@ test "if it doesn't, those furthest from the next rupee go without" {
 test "those with the same paise go without together" {
   expect dues([4500.50, 4500.50], 9001) == [4500, 4500]
   expect dues([4.70, 3.65, 1.65], 10) == [5, 3, 1]
+}
+
+test "a rupee that must wait is held only for someone with a held share" {
+  // If the held days are split with the rival, this could end as 1.67, 3.65 and 4.68.
+  holder = Entitlement { due: 1.60, held: 4.75, most: 6.35 }
+  expect in_rupees([holder, settled(3.65), Entitlement { most: 4.75 }], 10) == [
+    Entitlement { due: 1, held: 5, most: 6 },
+    Entitlement { due: 3, most: 4 },
+    Entitlement { most: 5 },
+  ]
+}
+
+test "a rupee doesn't wait if others would always go without first" {
+  holder = Entitlement { due: 1.60, held: 4.73, most: 6.33 }
+  expect in_rupees([holder, settled(3.67), Entitlement { most: 4.73 }], 10).map(each => each.due)
+    == [1, 4, 0]
 }
