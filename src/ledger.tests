@@ -131,8 +131,8 @@ fn settlements(findings: [Finding]) -> List<List<Place?>> {
 // These are in units of a month's length, times 100, times `whole`, to the paisa.
 data Sums { paid: Int = 0, held: Int = 0, most: Int = 0 }
 
-// Returns the month, and the most that each person could be due for it.
-fn model_month(scheme: Scheme, family: Family, days: [Date]) -> (Month, List<Rupees>) {
+// Returns the exact pension for some days of one month, and each person's exact sums.
+fn add_up(scheme: Scheme, family: Family, days: [Date]) -> (Int, List<Sums>) {
   var pension = 0, sums = List.filled(family.relatives.size, Sums {})
   for day in days {
     rate = family.pensioner.rates.filter(each => each.from <= day).max_by(each => each.from)
@@ -151,6 +151,12 @@ fn model_month(scheme: Scheme, family: Family, days: [Date]) -> (Month, List<Rup
     }
   }
 
+  (pension, sums)
+}
+
+// Returns the month, and the most that each person could be due for it.
+fn model_month(scheme: Scheme, family: Family, days: [Date]) -> (Month, List<Rupees>) {
+  (pension, sums) = add_up(scheme, family, days)
   paisa = days_in_month(days[0].year, days[0].month) * 100 * whole
   people = List.filled_by(sums.size, i => Allotment {
     name: family.relatives[i].name,
@@ -196,6 +202,72 @@ test "an account's figures are what its days add up to" (case: Case) {
     ..month,
     people: month.people.filter(each => each.due + each.held > 0),
   })
+}
+
+// Checks one month against its exact sums, and returns the least and the most that each person's
+// `most` may be. The nearest rupee is required wherever the month plainly has room for it.
+fn check_whole_month(month: Month, pension: Int, sums: [Sums]) -> List<(Int, Int)> {
+  rupee = days_in_month(month.month.year, month.month.month) * 100 * whole * 100
+  limit = nearest(pension, rupee)
+  expect month.pension.units == limit
+  expect month.people.sum(each => each.due + each.held) + month.unallotted == month.pension
+
+  dues_fit = sums.sum(each => nearest(each.paid, rupee)) <= limit
+  awards_fit = sums.sum(each => nearest(each.paid + each.held, rupee)) <= limit
+  all_fits = sums.sum(each => nearest(each.most, rupee)) <= limit
+  is_settled = sums.all(each => each.paid == each.most)
+  List.filled_by(sums.size, i => {
+    Sums { paid, held, most } = sums[i]
+    listed = month.people.first_where(each => each.name == "P{i}")
+    due = listed?.due.units else 0
+    awarded = due + (listed?.held.units else 0)
+    expect due == nearest(paid, rupee) or (not all_fits and due == down(paid, rupee))
+    if held == 0 {
+      expect awarded == due
+    } else {
+      expect awarded == nearest(paid + held, rupee)
+        or (not awards_fit and awarded == down(paid + held, rupee))
+        or (held < rupee / 100 and awarded == due)  // Less than a paisa isn't held.
+    }
+
+    if is_settled { return (due, due) }
+    (if dues_fit { nearest(most, rupee) } else { down(most, rupee) }, nearest(most, rupee))
+  })
+}
+
+// These return paise. `rupee` is how many of the exact amount's units make one.
+fn down(exact: Int, rupee: Int) -> Int { exact / rupee * 100 }
+fn nearest(exact: Int, rupee: Int) -> Int { down(exact + rupee / 2, rupee) }
+
+test "in whole rupees, figures are the nearest to their exact sums, unless they can't fit" (
+  case: Case,
+) {
+  (scheme, family) = (Scheme { ..case.scheme(), whole_rupees: true }, case.family())
+  account = account_of(scheme, family, case.through())
+  bounds = account.months.map(month => {
+    days = day_at(0).through(case.through()).filter(day => day.year_month() == month.month)
+    (pension, sums) = add_up(scheme, family, days)
+    check_whole_month(month, pension, sums)
+  })
+
+  for i, claimant in case.claimants {
+    entries = account.months.flat_map(month => month.people.filter(each => each.name == "P{i}"))
+    balance = account.people.first_where(each => each.name == "P{i}")
+    expect (balance?.due else 0) == entries.sum(each => each.due)
+    expect (balance?.held else 0) == entries.sum(each => each.held)
+    expect max(claimant.received - bounds.sum(month => month[i].1), 0)
+      <= (balance?.to_recover.units else 0)
+      <= max(claimant.received - bounds.sum(month => month[i].0), 0)
+  }
+
+  expect account.holdups == account_of(case.scheme(), family, case.through()).holdups
+}
+
+test "in whole rupees, the order of entry changes nobody's figures" (case: Case) {
+  (scheme, family) = (Scheme { ..case.scheme(), whole_rupees: true }, case.family())
+  reversed = Family(family.pensioner, family.relatives.reversed())
+  expect account_of(scheme, reversed, case.through()).people.reversed()
+    == account_of(scheme, family, case.through()).people
 }
 
 test "an account's holdups are the runs of days on which a report names them" (case: Case) {
@@ -261,15 +333,17 @@ test "once documents or orders arrive, nobody was offered or asked to repay too 
   case: Case,
   settlements: [Settlement; 5],
 ) {
+  scheme = Scheme { ..case.scheme(), whole_rupees: each(false, true) }
   var family = case.family(), relatives = family.relatives
   for i, claimant in case.claimants { settle(edit relatives[i], claimant, settlements[i]) }
-  after = account_of(case.scheme(), Family(family.pensioner, relatives), case.through())
+  after = account_of(scheme, Family(family.pensioner, relatives), case.through())
 
   // The pensioner's death certificate may be one of the documents that arrive.
   death = Event { ..family.pensioner.death, certified: each(true, false) }
   family = Family(Pensioner { ..family.pensioner, death }, family.relatives)
-  for told in account_of(case.scheme(), family, case.through()).people {
+  for told in account_of(scheme, family, case.through()).people {
     due = after.people.first_where(each => each.name == told.name)?.due else 0
+    expect told.due <= due
     expect told.to_pay <= max(due - told.received, 0)
     expect told.to_recover <= max(told.received - due, 0)
   }
