@@ -47,6 +47,12 @@ pub fn account_of(scheme: Scheme, family: Family, through: Date) -> Account {
     every month in result.months { adds_up(month) }
   }
 
+  claim if succeeds and scheme.whole_rupees {
+    every month in result.months { is_in_whole_rupees(month) }
+  }
+
+  claim if not scheme.whole_rupees { divide_in_rupees never called }
+
   // No account leaves a payment out.
   claim if succeeds {
     every relative in family.relatives { relative.payments.all(each => each.through <= through) }
@@ -62,6 +68,10 @@ pub fn account_of(scheme: Scheme, family: Family, through: Date) -> Account {
   var months = List<Month>(), totals = List.filled(family.relatives.size, Entitlement {})
   var delays = Delays(family.relatives.size)
   for month in from.year_month().through(through.year_month()) {
+    invariant if scheme.whole_rupees {
+      every done in months { is_in_whole_rupees(done) }
+    }
+
     days = month.first_day().through(month.last_day()).filter(day => from <= day <= through)
     spells = schedule.spells(scheme, family, days)
     for spell in spells { delays.add(spell) }
@@ -108,6 +118,7 @@ fn latest_payment(family: Family) -> PaidLater? {
 
 fn month_entry(month: YearMonth, division: Division, family: Family) -> Month {
   claim adds_up(result)
+  claim if division.has_no_paise() { is_in_whole_rupees(result) }
 
   var people = List<Allotment>()
   for person, each in division.entitlements {
@@ -125,4 +136,9 @@ fn month_entry(month: YearMonth, division: Division, family: Family) -> Month {
 pub spec fn adds_up(month: Month) -> Bool {
   month.people.sum(each => each.due.units + each.held.units) + month.unallotted.units
     == month.pension.units
+}
+
+pub spec fn is_in_whole_rupees(month: Month) -> Bool {
+  month.pension.units % 100 == 0
+    and every each in month.people { each.due.units % 100 == 0 and each.held.units % 100 == 0 }
 }

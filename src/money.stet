@@ -61,6 +61,28 @@ pub spec fn is_amount_of(paise: Int, accruals: [Accrual], month_length: Int) -> 
   }
 }
 
+// `paise` is a whole number of rupees, and less than one rupee from the exact total.
+pub spec fn is_a_rupee_beside(paise: Int, accruals: [Accrual], month_length: Int) -> Bool {
+  opaque
+  paise % 100 == 0 and every whole: Units {
+    if are_exact_in(accruals, whole.count) {
+      paisa = whole.count * 100 * month_length
+      (paise - 100) * paisa < units_in(accruals, whole.count) < (paise + 100) * paisa
+    }
+  }
+}
+
+// `paise` is the rupee that's nearest to the exact total, with exactly 50 paise going up.
+pub spec fn is_nearest_rupee_to(paise: Int, accruals: [Accrual], month_length: Int) -> Bool {
+  opaque
+  paise % 100 == 0 and every whole: Units {
+    if are_exact_in(accruals, whole.count) {
+      paisa = whole.count * 100 * month_length
+      (paise - 50) * paisa <= units_in(accruals, whole.count) < (paise + 50) * paisa
+    }
+  }
+}
+
 pub spec fn are_exact_in(accruals: [Accrual], whole: Int) -> Bool {
   whole > 0 and every accrual in accruals { whole % accrual.share.denominator == 0 }
 }

@@ -1,13 +1,14 @@
 // Divides one month's pension into what's due, what's held and what's left.
-import ./allotment { Units, could_settle_as }
+import ./allotment { Award, Units, claimed_places, could_settle_as, is_one_in }
 import ./decision { awards_in, standings_in }
 import ./facts { Rupees }
 import ./money {
   Accrual, MonthLength, TooLarge, amount_in_units, amount_of, finest_whole, is_amount_of,
-  larger_shares_are_worth_more, units_in,
+  is_a_rupee_beside, is_nearest_rupee_to, larger_shares_are_worth_more,
+  larger_shares_have_more_units, rupee_is_near_the_exact, units_in,
 }
-import ./priority { Place, is_due }
-import ./rounding { PaiseMonth, nearest_rupee }
+import ./priority { Place, is_due, is_first, parts_for }
+import ./rounding { PaiseMonth, is_rounded_from, nearest_rupee }
 import ./share { Share }
 import ./spell { Spell }
 
@@ -30,6 +31,11 @@ pub type Division { pub readonly pension: Rupees, pub readonly entitlements: Lis
 
 pub fn Division.unallotted(self) -> Rupees {
   @pension - @entitlements.sum(each => each.due + each.held)
+}
+
+pub spec fn Division.has_no_paise(self) -> Bool {
+  @pension.units % 100 == 0
+    and every each in @entitlements { each.due.units % 100 == 0 and each.held.units % 100 == 0 }
 }
 
 pub fn divide(spells: [Spell], people: Size, length: MonthLength) -> Division {
@@ -59,11 +65,30 @@ pub fn divide(spells: [Spell], people: Size, length: MonthLength) -> Division {
 
 pub fn divide_in_rupees(spells: [Spell], people: Size, length: MonthLength) -> Division {
   proved require spells.all(spell => spell.decision.findings.size == people)
+  claim if succeeds { result.has_no_paise() }
+  claim if succeeds {
+    is_nearest_rupee_to(result.pension.units, pension_in(spells), length)
+  }
+
+  claim if succeeds {
+    result.entitlements.size == people and every person, each in result.entitlements {
+      is_a_rupee_beside(each.due.units, paid_in(spells, person), length)
+        and is_a_rupee_beside(
+          each.due.units + each.held.units,
+          paid_in(spells, person) + held_in(spells, person),
+          length,
+        )
+    }
+  }
 
   Division { pension, entitlements } = divide(spells, people, length)
   claimed = amount_of(spells.map(spell => accrual(spell, claimed_share(spell))), length)
+  proof claims_are_consistent(entitlements, claimed.units, pension.units, spells, length)
   in_paise = PaiseMonth { pension, claimed, entitlements }
-  Division { pension: nearest_rupee(pension), entitlements: in_paise.in_whole_rupees() }
+  whole = in_paise.in_whole_rupees()
+  proof rupees_are_beside_the_exact(whole, in_paise.entitlements, spells, length)
+  proof rupee_is_near_the_exact(pension.units, pension_in(spells), length)
+  Division { pension: nearest_rupee(pension), entitlements: whole }
 }
 
 fn claimed_share(spell: Spell) -> Share {
@@ -117,6 +142,10 @@ pub spec fn share_of(spell: Spell, share: Share) -> Accrual {
 
 pub spec fn pension_in(spells: [Spell]) -> [Accrual] {
   spells.map(spell => share_of(spell, Share.one_in(1)))
+}
+
+spec fn claimed_in(spells: [Spell]) -> [Accrual] {
+  spells.map(spell => share_of(spell, claimed_share(spell)))
 }
 
 pub spec fn paid_in(spells: [Spell], person: Int) -> [Accrual] {

@@ -129,7 +129,7 @@ proof fn larger_share_has_more_units(a: Accrual, b: Accrual, whole: Int) {
   prove a.share.units_of(whole) <= b.share.units_of(whole)
 }
 
-proof fn larger_shares_have_more_units(a: [Accrual], b: [Accrual]) {
+pub proof fn larger_shares_have_more_units(a: [Accrual], b: [Accrual]) {
   require a.size == b.size, every at, each in a { each.is_at_most(b[at]) }
   claim units_in(a, finest_whole()) <= units_in(b, finest_whole())
 
@@ -154,4 +154,12 @@ pub proof fn larger_shares_are_worth_more(
   amount_in_units(less, a, month_length)
   amount_in_units(more, b, month_length)
   larger_shares_have_more_units(a, b)
+}
+
+// Rounding down to the paisa first makes no difference to either rupee.
+pub proof fn rupee_is_near_the_exact(paise: Int, accruals: [Accrual], month_length: MonthLength) {
+  require paise >= 0, is_amount_of(paise, accruals, month_length)
+  claim is_nearest_rupee_to((paise + 50) / 100 * 100, accruals, month_length)
+  claim is_a_rupee_beside((paise + 50) / 100 * 100, accruals, month_length)
+  claim is_a_rupee_beside(paise / 100 * 100, accruals, month_length)
 }
