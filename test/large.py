@@ -65,3 +65,22 @@ for name, share in {**paid, **held}.items():
         expected[name] = (amount, 0) if name in paid else (0, amount)
 assert {each["name"]: (each["due"], each["held"]) for each in january["people"]} == expected
 assert january["unallotted"] == 9000 - sum(sum(each) for each in expected.values())
+
+# In whole rupees no month is overspent, and each award is the nearest rupee or the one below.
+with open(scheme) as file:
+    whole_scheme = {**json.load(file), "whole_rupees": True}
+scheme = "scheme.json"
+with open(scheme, "w") as file:
+    json.dump(whole_scheme, file)
+
+months = run("account", "--through", "2035-01-31")["months"]
+for month in months:
+    figures = [each[kind] for each in month["people"] for kind in ("due", "held")]
+    assert all(figure % 1 == 0 and figure >= 0 for figure in figures + [month["unallotted"]])
+    assert sum(figures) + month["unallotted"] == month["pension"]
+
+awards = {each["name"]: each["due"] + each["held"] for each in months[-1]["people"]}
+assert set(awards) <= set(expected)
+for name, (due, held) in expected.items():
+    amount = due + held
+    assert awards.get(name, 0) in (amount // 1, (amount + Fraction(1, 2)) // 1)

@@ -64,3 +64,18 @@ assert len(account["months"]) == 720
 assert [(each["name"], each["from"], each["through"]) for each in account["holdups"]] == [
     (wives[n], str(lapse(year, n)), str(lapse(year, n))) for n in range(20) for year in years
 ]
+
+# In whole rupees, the twenty equal awards all go up, or else all go down so that the month fits.
+with open("scheme.json", "w") as file:
+    json.dump({**scheme, "whole_rupees": True}, file)
+whole = json.loads(subprocess.check_output(command, timeout=10), parse_float=Fraction)
+
+assert whole["holdups"] == account["holdups"] and len(whole["months"]) == 720
+for at, entry in enumerate(whole["months"]):
+    year, month = 2026 + at // 12, 1 + at % 12
+    exact = Fraction(rates[year] * (100 + relief[year, 1 if month < 7 else 7]), 100)
+    pension, award = (exact + Fraction(1, 2)) // 1, (exact / 20 + Fraction(1, 2)) // 1
+    if 20 * award > pension:
+        award = exact // 20
+    assert (entry["pension"], entry["unallotted"]) == (pension, pension - 20 * award)
+    assert [each["due"] + each["held"] for each in entry["people"]] == [award] * 20
