@@ -73,12 +73,7 @@ fn PaiseMonth.most_reach(self) -> Reach {
 // A reach of 0 rounds everything down, so it always fits.
 fn widest(fits: fn(Reach) -> Bool) -> Reach {
   var reach: Reach = nearest
-  while reach > 0 and not fits(reach) {
-    invariant every wider in reach + 1..nearest + 1 { not fits(wider) }
-
-    reach -= 1
-  }
-
+  while reach > 0 and not fits(reach) { reach -= 1 }
   reach
 }
 
@@ -167,5 +162,7 @@ pub proof fn no_rupee_is_taken_back(now: PaiseMonth, later: PaiseMonth, person: 
   safe_reach_stays_safe(now, later, now.due_reach())
   safe_reach_fits_the_awards(later, later.due_reach())
   smaller_dues_fit(now, later, later.due_reach())
+
+  // The later amount lies between the two earlier ones, and so does the reach that rounds it.
   prove now.due_reach() <= later.due_reach() <= now.most_reach()
 }

@@ -85,7 +85,6 @@ proof fn month_is_not_overspent(
 
   awards_are_within_the_claims(entitlements, spells, length)
   larger_shares_have_more_units(claimed_in(spells), pension_in(spells))
-  amount_in_units(pension, pension_in(spells), length)
 }
 
 proof fn awards_are_within_the_claims(
@@ -107,12 +106,6 @@ proof fn awards_are_within_the_claims(
     entitlement_in_units(entitlements[person], spells, person, length)
   }
 
-  sum_scaled(
-    people,
-    paisa,
-    person => paise_allotted(entitlements, person),
-    person => paisa * paise_allotted(entitlements, person),
-  )
   sum_le(
     people,
     person => paisa * paise_allotted(entitlements, person),
@@ -169,15 +162,9 @@ proof fn sum_is_at_most(award: Award, parts: Int, best: Share, whole: Int) {
 
   Award { paid, held } = award
   both = paid.denominator * held.denominator
-  sum = paid.numerator * held.denominator + held.numerator * paid.denominator
-  prove paid.units_of(whole) * both == paid.numerator * held.denominator * whole
-  prove held.units_of(whole) * both == held.numerator * paid.denominator * whole
-  prove award.units_of(whole) * both == sum * whole
   prove award.units_of(whole) * parts * both == whole * both
   prove award.units_of(whole) * parts == whole
-  prove best.units_of(whole) * best.denominator == best.numerator * whole
   prove best.units_of(whole) * parts * best.denominator >= whole * best.denominator
-  prove best.units_of(whole) * parts >= whole
 }
 
 // An award is the share that's due if every claim succeeds, which is one of the settlements.
@@ -238,7 +225,6 @@ proof fn claims_are_consistent(
   }
 
   awards_are_within_the_claims(entitlements, spells, length)
-  amount_in_units(claimed, claimed_in(spells), length)
   larger_shares_are_worth_more(claimed, claimed_in(spells), pension, pension_in(spells), length)
 }
 

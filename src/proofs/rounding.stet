@@ -56,16 +56,6 @@ proof fn safe_reach_fits_the_awards(month: PaiseMonth, reach: Reach) {
 
   gains_cover_the_awards(month.entitlements, reach)
   total_is_whole(month.entitlements, reach)
-  sum_le(
-    month.entitlements,
-    each => rounded_at(each.due.units + each.held.units, reach),
-    each => rounded_at(each.most.units, reach),
-  )
-  sum_le(
-    month.entitlements,
-    each => rounded_at(each.due.units + each.held.units, 0),
-    each => each.due.units + each.held.units,
-  )
 }
 
 proof fn pairwise_sum_le(
@@ -91,24 +81,12 @@ proof fn awards_fit(month: PaiseMonth, whole: [Entitlement], reach: Reach) {
   claim whole.sum(each => each.due.units + each.held.units) <= half_up(month.pension.units)
 
   safe_reach_fits_the_awards(month, 0)
-  pairwise_sum_le(
-    whole,
-    each => each.due.units + each.held.units,
-    month.entitlements,
-    each => rounded_at(each.due.units + each.held.units, reach),
-  )
 }
 
 proof fn safe_reach_stays_safe(now: PaiseMonth, later: PaiseMonth, reach: Reach) {
   require now.could_become(later)
   claim if now.is_safe_at(reach) { later.is_safe_at(reach) }
 
-  pairwise_sum_le(
-    later.entitlements,
-    each => rounded_at(each.most.units, reach),
-    now.entitlements,
-    each => rounded_at(each.most.units, reach),
-  )
   pairwise_sum_le(
     later.entitlements,
     each => gain_at(each, reach),
@@ -120,13 +98,6 @@ proof fn safe_reach_stays_safe(now: PaiseMonth, later: PaiseMonth, reach: Reach)
 proof fn smaller_dues_fit(now: PaiseMonth, later: PaiseMonth, reach: Reach) {
   require now.could_become(later), later.awards_fit_at(reach)
   claim now.dues_fit_at(reach)
-
-  pairwise_sum_le(
-    now.entitlements,
-    each => rounded_at(each.due.units, reach),
-    later.entitlements,
-    each => rounded_at(each.due.units + each.held.units, reach),
-  )
 }
 
 proof fn nearest_is_half_up(month: PaiseMonth) {
