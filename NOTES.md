@@ -78,7 +78,7 @@
 - In whole rupees, the most that could be due is rounded down where the dues alone already force that. So
   with nothing pending, a rupee that was paid but isn't due is to recover, and not in doubt.
 - In whole rupees, an account that ends within a month rounds that month as it stands. Its later days can
-  move a rupee.
+  move a rupee, and so can an event that's entered for one of them.
 - Only what was received beyond the most that could be due is recovered. Each day's pending claims are
   settled separately for that, in the person's favor.
 - An account lists a person if their due, held or received isn't zero, so not for payments that cancel out.

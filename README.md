@@ -79,6 +79,9 @@ to the first of the `classes` in which anyone qualifies.
 The scheme may list its dearness `relief`, each with `from` and a whole `percent`, which may exceed 100.
 Each lasts until the next starts, and before the first there is none.
 
+With `"whole_rupees": true`, its accounts are kept [in whole rupees](#in-whole-rupees). Every command refuses
+anything there but `true` or `false`.
+
 ## The family
 [examples/family.json](examples/family.json) has a `pensioner`, with a `name` and a `death`, and the
 `relatives`. An *event* is `{"on": "2026-03-15", "certified": true}`, and is uncertified if that's left
@@ -124,6 +127,16 @@ held is *unallotted*: days with no claimant, and paise left by rounding.
 on the first day, and a figure above Rs 92233720368547758.07, which is the most that it can write.
 In JSON, amounts are exact numbers with two decimals.
 
+### In whole rupees
+A month's pension, and each person's due, due and held together, and most, go to the nearest rupee instead,
+with exactly 50 paise going up. Totals are still the sums of the months. Rates and payments aren't rounded,
+so `received`, `to_pay`, `to_recover` and `in_doubt` may have paise. Amounts still print with two decimals.
+
+There are two exceptions, in which a person's 50 paise or more go down. NOTES.md has the details.
+- The nearest rupees would come to more than the pension. Those furthest from the next rupee then go without,
+  and equal paise are treated alike. Two widows on Rs 9,001 are due Rs 4,500 each, and Rs 1 is unallotted.
+- That might happen once a pending claim is settled. The rupee then waits, so that it's never taken back.
+
 ## What's proved
 These hold for every scheme and family that's accepted, on every day after the pensioner's death.
 
@@ -163,14 +176,25 @@ Of the data that `report_on` returns:
   that, each named once. Everyone with a held share has at least one.
 
 Of the money, given the rate, the relief and the decision that were found for each day:
-- A month's pension, each person's due, and their due and held together are the exact totals, rounded down.
-- In no month do everyone's due and held total more than the pension. With what's unallotted, they make
-  up exactly the pension.
-- However each day's pending claims are upheld or rejected, a person's month then comes to at least their
-  due, and to no more than the most that's used to work out what to recover.
+- To the paisa, a month's pension, each person's due, and their due and held together are the exact totals,
+  rounded down. A scheme that doesn't ask for whole rupees never has its months put into them.
+- In no month do everyone's due and held total more than the pension, in paise or in whole rupees. With
+  what's unallotted, they make up exactly the pension.
+- However each day's pending claims are upheld or rejected, a person's month then comes, to the paisa, to at
+  least their due, and to no more than the most that's used to work out what to recover.
 - Whatever their total turns out to be between those two, what's to pay takes them no higher, and what's
   to recover takes them no lower. All that's owed beyond doubt is asked for, and the rest is in doubt.
 - No account ends before a payment's `through`.
+
+Of whole rupees, given the same:
+- A month's pension is the rupee that's nearest to the exact amount. Each person's due, and their due and
+  held together, is a whole number of rupees that's less than one rupee from the exact amount.
+- Each due is the nearest rupee if the pension covers the nearest rupee to everyone's most at once. For
+  someone with paise held, due and held together are the nearest rupee if it covers everyone's. Nothing is
+  held for someone who'd have nothing held to the paisa.
+- If settling claims lowers nobody's due to the paisa, and raises neither anyone's most nor the pension for the
+  days that are claimed, then a person's due in whole rupees ends between their earlier due and most. That
+  entering a document or an order does no more than that is only tested.
 
 The proofs cover calls that return, and rely on the standard library to compare dates. Which spellings
 count as one name is only tested.
@@ -189,6 +213,10 @@ afresh. That also checks that the most someone could be due isn't set too high. 
 missing documents and rejections, and checks that nobody had been offered or asked to repay too much. That
 includes a rejected claim that the pensioner's death certificate revives (see NOTES.md), which no proof covers.
 
+That test runs in whole rupees too. There, other generated tests check each figure against the model's exact
+sums, that nothing is in doubt when nothing is pending, and that the order of entry makes no difference.
+Who goes without when a month doesn't fit, and which rupees needn't wait for a pending claim, have example tests.
+
 Reading the files, which entries are refused or accepted, and printing text and JSON have example tests.
 It's proved, though, that no accepted family has the dates out of order that NOTES.md lists, a child who
 is born past the 300 days, two income or disability certificates whose dates don't show which is later,
@@ -203,4 +231,5 @@ There's no limit on a family's size. A thousand relatives take a second or two, 
 a minute if they all share at once, since it works out who is next in line to each.
 
 An account of sixty years for twenty relatives takes about a tenth of a second with yearly certificates, and
-about a second if each relative has two for every month. For a thousand relatives it takes about four seconds.
+about a second if each relative has two for every month. For a thousand relatives it takes about four seconds,
+in paise or in whole rupees.
