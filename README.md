@@ -135,7 +135,7 @@ so `received`, `to_pay`, `to_recover` and `in_doubt` may have paise. Amounts sti
 There are two exceptions, in which a person's 50 paise or more go down. NOTES.md has the details.
 - The nearest rupees would come to more than the pension. Those furthest from the next rupee then go without,
   and equal paise are treated alike. Two widows on Rs 9,001 are due Rs 4,500 each, and Rs 1 is unallotted.
-- That might happen once a pending claim is settled. The rupee then waits, so that it's never taken back.
+- That might happen once a pending claim is settled. The rupee then waits, so that settling never takes it back.
 
 ## What's proved
 These hold for every scheme and family that's accepted, on every day after the pensioner's death.
@@ -175,41 +175,50 @@ Of the data that `report_on` returns:
 - Its holdups are just the missing documents that could gain their owner something, as NOTES.md defines
   that, each named once. Everyone with a held share has at least one.
 
-Of the money, given the rate, the relief and the decision that were found for each day:
-- To the paisa, a month's pension, each person's due, and their due and held together are the exact totals,
-  rounded down. A scheme that doesn't ask for whole rupees never has its months put into them.
-- In no month do everyone's due and held total more than the pension, in paise or in whole rupees. With
-  what's unallotted, they make up exactly the pension.
+Of one month's money, given its length, and each day's rate, relief and decision:
+- To the paisa, the pension, each person's due, and their due and held together are the exact totals,
+  rounded down.
 - However each day's pending claims are upheld or rejected, a person's month then comes, to the paisa, to at
-  least their due, and to no more than the most that's used to work out what to recover.
-- Whatever their total turns out to be between those two, what's to pay takes them no higher, and what's
-  to recover takes them no lower. All that's owed beyond doubt is asked for, and the rest is in doubt.
-- No account ends before a payment's `through`.
+  least their due, and to no more than their *most*, the figure that's used to work out what to recover.
+- In whole rupees, the pension is the rupee that's nearest to the exact amount. Each person's due, and their
+  due and held together, is a whole number of rupees that's less than one rupee from the exact amount.
 
-Of whole rupees, given the same:
-- A month's pension is the rupee that's nearest to the exact amount. Each person's due, and their due and
-  held together, is a whole number of rupees that's less than one rupee from the exact amount.
-- Each due is the nearest rupee if the pension covers the nearest rupee to everyone's most at once. For
-  someone with paise held, due and held together are the nearest rupee if it covers everyone's. Nothing is
-  held for someone who'd have nothing held to the paisa.
-- If settling claims lowers nobody's due to the paisa, and raises neither anyone's most nor the pension for the
-  days that are claimed, then a person's due in whole rupees ends between their earlier due and most. That
-  entering a document or an order does no more than that is only tested.
+Of the step that puts a month into whole rupees, given its figures in paise:
+- Each due goes to the nearest rupee, if the pension could pay everyone their most, rounded that way.
+- If someone has anything held, their due and held together go to the nearest rupee, if the pension could pay
+  everyone their due and held, rounded that way. If they have nothing held, rounding holds nothing for them.
+- Settling claims takes back no rupee that was offered, and leaves nobody due more than their earlier most.
+  This assumes that, in paise, no due falls, no most rises, and no more of the pension is claimed. It compares
+  accounts that end on the same day: if one ends within a month, the later days can take a rupee back.
 
-The proofs cover calls that return, and rely on the standard library to compare dates. Which spellings
-count as one name is only tested.
+Of each account:
+- In no month do everyone's due and held total more than the pension. With what's unallotted, they make up
+  exactly the pension.
+- With `whole_rupees`, no month's pension, due or held has paise. Without it, no month is put into whole rupees.
+- Given a person's total due and most, paying them never takes them above their due, and recovering never takes
+  them below their most. Any shortfall is to pay, all above the most is to recover, and what's between is in doubt.
+- It never ends before a payment's `through`.
+
+These parts of the rules above are only tested:
+- That entering a missing document or an order does no more than uphold or reject a pending claim.
+- That the account prints the figures that were proved, under the right names and headings. That includes
+  finding each month's length and each day's rate, relief and decision, passing a month through the rounding
+  step, and adding the months into each person's totals.
+- That a person's most isn't too high. If it were, money that should be recovered would be left in doubt.
+- That a good file or account isn't refused, and which spellings count as one name.
+
+The proofs cover calls that return, and rely on the standard library to compare dates.
 
 ## What's only tested
 Generated families, with every relation, are compared with a model that tries every way of settling the
 pending claims, under the sample scheme and generated ones. That's the check on who is next in line, the
-lists of who is behind whom, and that no document but a holdup can change a share. Other generated tests
-check that a wrong, uncertified date of birth overpays nobody (where no claim is rejected), that a
+lists of who is behind whom, and that settling the holdups is enough to settle every share. Other generated
+tests check that a wrong, uncertified date of birth overpays nobody (where no claim is rejected), that a
 rejection reduces no payment before its date, that neither the order of entry nor stray spaces and joiners
 in names make a difference, and that the timeline agrees with each day's decision.
 
-For accounts, finding each day's rate and relief, the days on which a decision changes, adding the months
-into each person's totals, and the runs of holdups are only tested, against a model that decides every day
-afresh. That also checks that the most someone could be due isn't set too high. Another generated test enters
+An account's figures and its runs of holdups are compared with a model that decides every day afresh.
+That also checks that the most someone could be due isn't set too high. Another generated test enters
 missing documents and rejections, and checks that nobody had been offered or asked to repay too much. That
 includes a rejected claim that the pensioner's death certificate revives (see NOTES.md), which no proof covers.
 
