@@ -1,5 +1,5 @@
-import ./facts { Disability, DisabilityCertificate, IncomeCertificate }
-import ./samples { certified, child, date, family_of, family_with }
+import ./facts { Disability, DisabilityCertificate, IncomeCertificate, MaritalChange, Relation }
+import ./samples { became, certified, child, date, family_of, family_with }
 
 const sita = `{"name": "Sita", "relation": "wife"}, `
 
@@ -104,6 +104,29 @@ test "a child who was born more than 300 days after a parent's death is refused"
 
   amit.birth = certified("2005-10-28")
   expect family_with([amit, gita]).relatives.size == 2
+}
+
+fn with_history(relation: Relation, marital_changes: List<MaritalChange>) -> Family {
+  family_with([Relative { name: "X", relation, marital_changes }])
+}
+
+test "a former wife can be widowed only if she remarried" {
+  history: List<MaritalChange> = [became(:divorced, "2010-01-01"), became(:widowed, "2020-01-01")]
+  expect with_history(:wife, history) fails InvalidFamily { name: "X", .. }
+  expect with_history(:wife, history + [became(:married, "2015-01-01")]).relatives.size == 1
+}
+
+test "one wedding doesn't account for both a divorce and a widowhood" {
+  history: List<MaritalChange> = [
+    became(:married, "2005-01-01"),
+    became(:divorced, "2010-01-01"),
+    became(:widowed, "2026-12-01"),
+  ]
+  expect with_history(:daughter, history) fails InvalidFamily { name: "X", .. }
+}
+
+test "a parent's wedding needn't be entered" {
+  expect with_history(each(:mother, :father), [became(:widowed, "2026-12-01")]).relatives.size == 1
 }
 
 test "nobody is entered twice" {

@@ -1,6 +1,9 @@
 // Helpers that the other tests share.
 import time { Date }
-import ./facts { Event, IncomeCertificate, Name, Pensioner, Period, Relation, Relative }
+import ./facts {
+  Event, IncomeCertificate, MaritalChange, MaritalEvent, Name, Pensioner, Period, Relation,
+  Relative,
+}
 import ./family { Family }
 import ./scheme { Scheme }
 
@@ -42,3 +45,7 @@ pub fn sample_family_with(change: fn(edit Relative)) -> Family {
 }
 
 pub fn certified(day: Str) -> Event { Event { on: date(day), certified: true } }
+
+pub fn became(event: MaritalEvent, day: Str, certified: Bool = true) -> MaritalChange {
+  MaritalChange { became: event, on: date(day), certified }
+}
