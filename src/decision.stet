@@ -64,6 +64,9 @@ pub fn decide(scheme: Scheme, family: Family, on: Date) -> Decision {
   }
 
   claim if succeeds { holds_nothing_for_the_rejected(result.findings, family) }
+  claim if succeeds {
+    pays_nobody_married_as_single(result.findings, scheme, family, on)
+  }
 
   died = family.pensioner.death.on
   if on <= died { fail TooEarly { died } }
@@ -230,6 +233,24 @@ pub spec fn holds_nothing_for_the_rejected(findings: [Finding], family: Family) 
   findings.size == family.relatives.size and every person, relative in family.relatives {
     if relative.rejection is some(order) and order.certified {
       findings[person].award.held.numerator == 0
+    }
+  }
+}
+
+// Someone whose next change shows that they're married is paid only in a class that's open to the
+// married.
+pub spec fn pays_nobody_married_as_single(
+  findings: [Finding],
+  scheme: Scheme,
+  family: Family,
+  on: Date,
+) -> Bool {
+  opaque
+  findings.size == family.relatives.size and every person, relative in family.relatives {
+    if findings[person].award.paid.numerator > 0 and relative.is_shown_married(on) {
+      findings[person].standing.proven is some(place)
+        and class_at(scheme, place) is some(class)
+        and (if class.marital_statuses is some(allowed) { allowed.has(:married) })
     }
   }
 }
