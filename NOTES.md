@@ -1,6 +1,9 @@
 # Notes
 
 ## Open questions
+- **Must a spouse's second remarriage be entered?** A divorce or widowhood is refused unless the person counts as
+  married just before it. A spouse's remarriage is final, so here they count as married from then on, and a wife
+  who is entered as married, widowed and widowed again is accepted. The missing marriage could change no share.
 - **In whole rupees, who goes without when the nearest rupees come to more than the pension?** Two widows
   on Rs 9,001 would get Rs 4,501 each, which breaks rule 13. Here those furthest from the next rupee are
   rounded down until the month fits, and those with the same paise are treated alike. So each gets Rs 4,500,
@@ -34,6 +37,7 @@
 15. With whole rupees, each month's pension, and each person's due for it, is a whole number of rupees
     that's less than one rupee from the exact amount.
 16. A scheme that doesn't ask for whole rupees gets every figure to the paisa, untouched by their rounding.
+17. Nobody is paid for a day as unmarried, divorced or widowed if their next change shows that they were married.
 
 ## Other rules
 - The pension starts on the day after the pensioner's death, and every claim is pending until that

@@ -103,6 +103,10 @@ The pensioner may have `rates`, each with `from` and `monthly` rupees, which las
 A file is refused if a son or daughter is born more than 300 days after the death of the pensioner or of
 their `other_parent`, whether or not the dates are certified.
 
+A divorce or widowhood is refused, certified or not, unless the person counts as married just before it, so enter
+the marriage too. None is needed for a parent's first change or a spouse's divorce from the pensioner, or, for
+anyone but a spouse, for a change on or before the pensioner's death.
+
 Among a person's income certificates, or their disability certificates, one may leave out `from` only if
 it's the only one, or its `until` is earlier than every other's `from`.
 
@@ -167,6 +171,7 @@ Of each decision:
 - Each person is paid exactly their share if their own pending claims fail and all the others succeed.
   Whatever more they'd get if theirs succeeded too is held for them.
 - Nothing is held for someone whose claim is rejected by a certified order, whatever its date.
+- Someone whose next marital change is a divorce or a widowhood is paid only in a class that's open to the married.
 - What's paid and what's held add up to exactly the whole pension, or to nothing if nobody has a claim.
 
 Of the data that `report_on` returns:

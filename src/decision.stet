@@ -4,9 +4,9 @@ import ./allotment {
   Award, Standing, allot, holds_the_rest, pays_the_worst_outcome, is_as_good, keeps_the_order,
   never_overpays, totals_the_pension,
 }
-import ./eligibility { Verdict, is_documented, is_right_verdict, is_ruled_out, judge }
-import ./facts { Name, Relative }
-import ./family { Family }
+import ./eligibility { Verdict, is_documented, is_right_verdict, is_ruled_out, judge, would_give }
+import ./facts { Name, Pensioner, Relative }
+import ./family { Family, has_every_marriage }
 import ./names { is_same_name }
 import ./precedence { Bid, goes_before, is_elder, is_first_in_line, is_live, is_proven, must_wait }
 import ./priority { Place }
@@ -92,6 +92,7 @@ pub fn decide(scheme: Scheme, family: Family, on: Date) -> Decision {
   proof only_the_documented_are_paid(findings, scheme, family, on)
   proof the_first_in_line_are_paid(findings, scheme, family, on)
   proof nothing_is_held_for_the_rejected(findings, scheme, family, on)
+  proof nobody_married_is_paid_as_single(findings, scheme, family, on)
   Decision { on, findings }
 }
 

@@ -218,7 +218,11 @@ fn certain_bars(relative: Relative, allowed: [MaritalStatus], on: Date) -> List<
     .filter(status => not allowed.has(status))
 }
 
-fn statuses_after(changes: [MaritalChange], relation: Relation, on: Date) -> List<MaritalStatus> {
+pub fn statuses_after(
+  changes: [MaritalChange],
+  relation: Relation,
+  on: Date,
+) -> List<MaritalStatus> {
   claim result.size > 0
   claim every status in result { would_give(changes, status, relation, on) }
   claim every status: MaritalStatus {

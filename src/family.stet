@@ -1,7 +1,8 @@
 // A family whose entries agree with each other, and the branch that each relative is in.
 import json { Json }
-import time { days_between }
-import ./facts { Event, Name, Pensioner, Period, Relative, are_in_a_known_order }
+import time { Date, days_between }
+import ./eligibility { statuses_after, would_give }
+import ./facts { Event, MaritalChange, Name, Pensioner, Period, Relative, are_in_a_known_order }
 import ./names { is_same_name, name_key }
 
 pub type Family {
@@ -13,6 +14,7 @@ pub type Family {
   claim every relative in @relatives { relative.has_certificates_in_order() }
   claim every relative in @relatives { has_known_parent(relative, @pensioner, @relatives) }
   claim every relative in @relatives { is_born_in_time(relative, @pensioner, @relatives) }
+  claim every relative in @relatives { has_every_marriage(relative, @pensioner) }
   claim every relative in @relatives { relative.payments.sum(each => each.amount.units) >= 0 }
   claim @pensioner.rates.all_distinct(rate => rate.from)
   claim indexes_the_names(@by_name, @relatives)
@@ -45,6 +47,17 @@ spec fn is_born_in_time(relative: Relative, pensioner: Pensioner, relatives: [Re
   }
 }
 
+// Everyone counts as married just before each divorce or widowhood since the pensioner's death.
+pub spec fn has_every_marriage(relative: Relative, pensioner: Pensioner) -> Bool {
+  opaque
+  every ending in relative.marital_changes {
+    if ending.became is :divorced | :widowed and pensioner.death.on < ending.on {
+      earlier = relative.marital_changes.filter(change => change.on < ending.on)
+      would_give(earlier, :married, relative.relation, ending.on)
+    }
+  }
+}
+
 spec fn indexes_the_names(by_name: Map<Text, Size>, relatives: [Relative]) -> Bool {
   (every index, relative in relatives { by_name.get(name_key(relative.name)) == index })
     and every key, index in by_name {
@@ -66,6 +79,7 @@ pub table Mistake             | advice: Str {
   certificate_before_since    | "a disability certificate has a date before the disability's since"
   changes_on_one_day          | "two marital changes have the same date"
   not_a_spouses_change        | "a spouse's first marital change must be a divorce from the pensioner, or a marriage after the pensioner's death"
+  no_marriage_to_end          | "a divorce or widowhood has no marriage before it, so enter that marriage in marital_changes, or correct the change"
   certificate_without_from    | "a certificate with no from may be later than another of its kind, so give its from, or an until that's before the others start"
   certificates_start_together | "two certificates of one kind start on the same day"
   rates_start_together        | "two rates have the same from, so remove one or correct its date"
@@ -205,6 +219,7 @@ fn is_too_late(birth: Event, parents_death: Event) -> Bool {
 fn date_mistake(relative: Relative, pensioner: Pensioner) -> Mistake? {
   claim if result is none { relative.has_no_ties() and relative.has_dates_in_order() }
   claim if result is none { relative.has_certificates_in_order() }
+  claim if result is none { has_every_marriage(relative, pensioner) }
 
   if relative.birth is some(birth) and relative.death is some(death) and death.on < birth.on {
     return :death_before_birth
@@ -233,8 +248,26 @@ fn date_mistake(relative: Relative, pensioner: Pensioner) -> Mistake? {
     }
   }
 
+  if changes.any(change => lacks_its_marriage(change, relative, pensioner)) {
+    return :no_marriage_to_end
+  }
+
   order_mistake(relative.income_certificates.map(each => each.valid))
     else order_mistake((try relative.disability).certificates.map(each => each.valid))
+}
+
+// A divorce or a widowhood ends a marriage, whose days would be paid as single if it's left out.
+fn lacks_its_marriage(change: MaritalChange, relative: Relative, pensioner: Pensioner) -> Bool {
+  if change.became == :married { return false }
+  earlier = relative.marital_changes.filter(other => other.on < change.on)
+
+  // A marriage that ended before the pension began affects none of its days, unless it's a spouse's
+  // remarriage, which is final. A spouse's first change ends their marriage to the pensioner.
+  if change.on <= pensioner.death.on and (relative.relation.role != :spouse or earlier.is_empty()) {
+    return false
+  }
+
+  not statuses_after(earlier, relative.relation, change.on).has(:married)
 }
 
 // A later certificate replaces an earlier one of its kind, so the dates have to say which that is.

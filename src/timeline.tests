@@ -229,7 +229,7 @@ test "on every day, the stage in force is that day's decision" (facts: List<(Who
     // A fact that contradicts an earlier one can't be entered.
     family = Family(pensioner, relatives) catch e {
       expect e.mistake is :change_before_birth | :certificate_before_since | :changes_on_one_day
-        | :not_a_spouses_change | :certificates_start_together
+        | :not_a_spouses_change | :no_marriage_to_end | :certificates_start_together
       continue
     }
   }

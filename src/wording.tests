@@ -62,7 +62,8 @@ test "each reason for a refusal is put into words" {
      "rejection": {"on": "2026-05-01", "certified": true},
      "disability": {"certificates": [{"percent": 39}]}},
     {"name": "Asha", "relation": "sister",
-     "marital_changes": [{"became": "divorced", "on": "2026-04-01", "certified": true}]}
+     "marital_changes": [{"became": "married", "on": "2020-01-01", "certified": true},
+                         {"became": "divorced", "on": "2026-04-01", "certified": true}]}
     `
   expect printed(sisters).ends_with("""
       Uma, sister: ineligible

@@ -85,6 +85,36 @@ proof fn only_the_documented_are_paid(
   claim pays_only_the_documented(findings, scheme, family, on)
 }
 
+proof fn nobody_married_is_paid_as_single(
+  findings: [Finding],
+  scheme: Scheme,
+  family: Family,
+  on: Date,
+) {
+  require family.pensioner.death.on < on, are_findings_for(findings, scheme, family, on)
+  require keeps_the_order(standings_in(findings), awards_in(findings))
+  claim pays_nobody_married_as_single(findings, scheme, family, on)
+
+  prove every relative in family.relatives {
+    every class: Class {
+      if relative.is_shown_married(on)
+          and is_documented(relative, class, family.pensioner, on)
+          and class.marital_statuses is some(allowed) {
+        allowed.has(:married)
+      }
+    }
+  } by {
+    counts_as_married(relative, family.pensioner, on)
+  }
+}
+
+// Nothing changes between this day and the next change, so the status just before that is today's.
+proof fn counts_as_married(relative: Relative, pensioner: Pensioner, on: Date) {
+  require pensioner.death.on < on, has_every_marriage(relative, pensioner)
+  require relative.is_shown_married(on)
+  claim would_give(relative.marital_changes, :married, relative.relation, on)
+}
+
 // Someone who is rejected is pending in no class, so their claimed place is their proven one.
 proof fn nothing_is_held_for_the_rejected(
   findings: [Finding],
