@@ -1,7 +1,9 @@
 import ./facts {
   Disability, DisabilityCertificate, IncomeCertificate, MaritalChange, MaritalEvent, Relation,
 }
-import ./samples { became, certified, child, date, family_of, family_with }
+import ./samples {
+  became, certified, child, date, family_of, family_with, sample_family, sample_family_with,
+}
 
 const sita = `{"name": "Sita", "relation": "wife"}, `
 
@@ -155,6 +157,50 @@ test "a history is refused exactly when a divorce or widowhood that matters has 
   }
 
   expect expected is none
+}
+
+fn sample_with_birth(name: Str, birth: Event) -> Family {
+  sample_family_with(relative => if relative.name == name { relative.birth = birth })
+}
+
+test "a widow or a mother can't be born after the pensioner's death" {
+  (name, day) = each(("Sita", "2072-01-01"), ("Kamla", "2026-03-16"))
+  _ = sample_with_birth(name, Event {
+    on: date(day),
+    certified: each(true, false),
+  }) catch InvalidFamily(e) {
+    expect e.name == name
+    return
+  }
+
+  expect false
+}
+
+test "a mother can't be born on the same day as her sons" {
+  birth = Event { on: date("2009-06-10"), certified: each(true, false) }
+  expect sample_with_birth("Sita", birth) fails InvalidFamily { name: "Lav", .. }
+}
+
+fn sita_married_and_dead_on(day: Str, certified: Bool) -> Family {
+  sample_family_with(relative => if relative.name == "Sita" {
+    relative.death = Event { on: date(day), certified }
+    relative.marital_changes = [became(:married, "2026-12-01", certified)]
+  })
+}
+
+test "nobody marries after their own death" {
+  day = each("2017-05-01", "2026-11-30")
+  expect sita_married_and_dead_on(day, each(true, false)) fails InvalidFamily { name: "Sita", .. }
+}
+
+test "dates that could all be right are accepted" {
+  expect sample_with_birth("Sita", certified(each("1972-01-01", "2009-06-09"))).relatives.size == 8
+  expect sample_with_birth("Kamla", certified("2026-03-15")).relatives.size == 8
+  expect sita_married_and_dead_on("2026-12-01", true).relatives.size == 8
+
+  family = sample_family()
+  dev = Relative { name: "Dev", relation: :brother, birth: certified("2026-06-01") }
+  expect Family(family.pensioner, family.relatives + [dev]).relatives.size == 9
 }
 
 test "nobody is entered twice" {
