@@ -104,13 +104,16 @@ pub spec fn Relative.has_no_ties(self) -> Bool {
     })
 }
 
-// Nobody dies or changes their marital status before they're born, and no certificate is dated
-// before the disability that it certifies.
+// Nobody dies before they're born, each marital change is within their life, and no certificate is
+// dated before the disability that it certifies.
 pub spec fn Relative.has_dates_in_order(self) -> Bool {
   (if @birth is some(birth) {
     (if @death is some(death) { birth.on <= death.on })
       and every change in @marital_changes { birth.on <= change.on }
   })
+    and (if @death is some(death) {
+      every change in @marital_changes { change.on <= death.on }
+    })
     and (if @disability is some(disability) and disability.since is some(since) {
       every each in disability.certificates {
         (if each.valid.from is some(first) { since <= first })

@@ -14,6 +14,8 @@ pub type Family {
   claim every relative in @relatives { relative.has_certificates_in_order() }
   claim every relative in @relatives { has_known_parent(relative, @pensioner, @relatives) }
   claim every relative in @relatives { is_born_in_time(relative, @pensioner, @relatives) }
+  claim every relative in @relatives { could_have_met(relative, @pensioner) }
+  claim every relative in @relatives { is_younger_than_parent(relative, @relatives) }
   claim every relative in @relatives { has_every_marriage(relative, @pensioner) }
   claim every relative in @relatives { relative.payments.sum(each => each.amount.units) >= 0 }
   claim @pensioner.rates.all_distinct(rate => rate.from)
@@ -43,6 +45,22 @@ spec fn is_born_in_time(relative: Relative, pensioner: Pensioner, relatives: [Re
           and other.death is some(death) {
         birth.on.day_number() <= death.on.day_number() + 300
       }
+    }
+  }
+}
+
+// Only a child or a sibling can be unborn on a day of the pension.
+spec fn could_have_met(relative: Relative, pensioner: Pensioner) -> Bool {
+  if relative.birth is some(birth) and pensioner.death.on < birth.on {
+    relative.relation is :son | :daughter | :brother | :sister
+  }
+}
+
+spec fn is_younger_than_parent(relative: Relative, relatives: [Relative]) -> Bool {
+  opaque
+  if relative.birth is some(birth) and relative.other_parent is some(parent) {
+    every other in relatives {
+      if is_same_name(parent, other.name) and other.birth is some(parents) { parents.on < birth.on }
     }
   }
 }
