@@ -101,7 +101,9 @@ The pensioner may have `rates`, each with `from` and `monthly` rupees, which las
 | `payments` | Each has an `amount` in rupees, and `through`, the last day that it was for. A negative amount is money returned |
 
 A file is refused if a son or daughter is born more than 300 days after the death of the pensioner or of
-their `other_parent`, whether or not the dates are certified.
+their `other_parent`, whether or not the dates are certified. So it is if a spouse, partner or parent is born
+after the pensioner's death, a child isn't born later than their `other_parent`, or a marital change is after
+the person's own death.
 
 A divorce or widowhood is refused, certified or not, unless the person counts as married just before it, so enter
 the marriage too. None is needed for a parent's first change or a spouse's divorce from the pensioner, or, for
@@ -232,9 +234,10 @@ sums, that nothing is in doubt when nothing is pending, and that the order of en
 Who goes without when a month doesn't fit, and which rupees needn't wait for a pending claim, have example tests.
 
 Reading the files, which entries are refused or accepted, and printing text and JSON have example tests.
-It's proved, though, that no accepted family has the dates out of order that NOTES.md lists, a child who
-is born past the 300 days, two income or disability certificates whose dates don't show which is later,
-two rates with one `from`, or payments that total less than zero.
+It's proved, though, that no accepted family has the dates out of order that NOTES.md and
+[The family](#the-family) list, a divorce or widowhood since the pensioner's death with no marriage to end, two
+income or disability certificates whose dates don't show which is later, two rates with one `from`, or payments
+that total less than zero.
 
 ## What's checked at run time
 That a person's proven place is never ahead of their claimed one, that no amount in an account is negative,

@@ -14,7 +14,7 @@ pub type Family {
   claim every relative in @relatives { relative.has_certificates_in_order() }
   claim every relative in @relatives { has_known_parent(relative, @pensioner, @relatives) }
   claim every relative in @relatives { is_born_in_time(relative, @pensioner, @relatives) }
-  claim every relative in @relatives { could_have_met(relative, @pensioner) }
+  claim every relative in @relatives { is_born_by_the_death(relative, @pensioner) }
   claim every relative in @relatives { is_younger_than_parent(relative, @relatives) }
   claim every relative in @relatives { has_every_marriage(relative, @pensioner) }
   claim every relative in @relatives { relative.payments.sum(each => each.amount.units) >= 0 }
@@ -50,7 +50,7 @@ spec fn is_born_in_time(relative: Relative, pensioner: Pensioner, relatives: [Re
 }
 
 // Only a child or a sibling can be unborn on a day of the pension.
-spec fn could_have_met(relative: Relative, pensioner: Pensioner) -> Bool {
+spec fn is_born_by_the_death(relative: Relative, pensioner: Pensioner) -> Bool {
   if relative.birth is some(birth) and pensioner.death.on < birth.on {
     relative.relation is :son | :daughter | :brother | :sister
   }
@@ -93,6 +93,9 @@ pub table Mistake             | advice: Str {
   death_before_birth          | "the death is before the birth"
   born_after_pensioner        | "the birth is more than {max_days_to_birth} days after the pensioner's death, so correct one of the dates, or the relation"
   born_after_other_parent     | "the birth is more than {max_days_to_birth} days after other_parent's death, so correct one of the dates, or other_parent"
+  born_after_the_death        | "a spouse, partner or parent can't be born after the pensioner's death, so correct one of the dates, or the relation"
+  no_younger_than_parent      | "the child isn't born later than their other_parent, so correct one of the births, or other_parent"
+  change_after_death          | "a marital change is after this person's own death, so correct one of the dates"
   change_before_birth         | "a marital change is before the birth"
   certificate_before_since    | "a disability certificate has a date before the disability's since"
   changes_on_one_day          | "two marital changes have the same date"
@@ -104,10 +107,14 @@ pub table Mistake             | advice: Str {
   returned_too_much           | "the payments total less than zero, so correct an amount, or enter the payment that was returned"
 }
 
-pub data InvalidFamily { name: Name, mistake: Mistake }
+// `parent` is given where the slip is as likely to be in their entry.
+pub data InvalidFamily { name: Name, mistake: Mistake, parent: Name? = none }
 
 pub InvalidFamily is Shown {
-  fn text(self) -> Text { "{@name}: {@mistake.advice}" }
+  fn text(self) -> Text {
+    also = if @parent is some(parent) { " and {parent}" } else { "" }
+    "{@name}{also}: {@mistake.advice}"
+  }
 }
 
 pub fn Family.new(take pensioner: Pensioner, take relatives: List<Relative>) -> Family {
@@ -139,6 +146,15 @@ pub fn Family.new(take pensioner: Pensioner, take relatives: List<Relative>) -> 
           else birth_mistake(relative, pensioner, relatives, by_name))
         is some(mistake) {
       fail InvalidFamily { name: relative.name, mistake }
+    }
+  }
+
+  // This comes last, so that a parent whose own dates show the slip is named alone.
+  for index, child in relatives {
+    invariant every done in relatives[..index] { is_younger_than_parent(done, relatives) }
+
+    if parent_who_is_no_older(child, relatives, by_name) is some(parent) {
+      fail InvalidFamily { name: child.name, mistake: :no_younger_than_parent, parent }
     }
   }
 
@@ -234,18 +250,41 @@ fn is_too_late(birth: Event, parents_death: Event) -> Bool {
   days_between(parents_death.on, birth.on) > max_days_to_birth
 }
 
+fn parent_who_is_no_older(
+  child: Relative,
+  relatives: [Relative],
+  by_name: Map<Text, Size>,
+) -> Name? {
+  proved require indexes_the_names(by_name, relatives)
+  claim (result is none) == is_younger_than_parent(child, relatives)
+
+  parent = relatives[try by_name.get(name_key(try child.other_parent))]
+  if (try child.birth).on <= (try parent.birth).on { parent.name } else { none }
+}
+
 fn date_mistake(relative: Relative, pensioner: Pensioner) -> Mistake? {
   claim if result is none { relative.has_no_ties() and relative.has_dates_in_order() }
   claim if result is none { relative.has_certificates_in_order() }
+  claim if result is none { is_born_by_the_death(relative, pensioner) }
   claim if result is none { has_every_marriage(relative, pensioner) }
 
   if relative.birth is some(birth) and relative.death is some(death) and death.on < birth.on {
     return :death_before_birth
   }
 
+  if relative.relation is :wife | :husband | :partner | :mother | :father
+      and relative.birth is some(birth)
+      and pensioner.death.on < birth.on {
+    return :born_after_the_death
+  }
+
   changes = relative.marital_changes
   if relative.birth is some(birth) and changes.any(change => change.on < birth.on) {
     return :change_before_birth
+  }
+
+  if relative.death is some(death) and changes.any(change => death.on < change.on) {
+    return :change_after_death
   }
 
   // Until `since`, this person would be ruled out as not disabled, whatever the certificate says.

@@ -25,7 +25,7 @@ test "other_parent can be left out only if there's no branch to choose" {
   expect family_of(arun).relatives.size == 1
 
   head = sita.replace("wife", each("wife", "husband", "partner"))
-  expect family_of(head + arun) fails InvalidFamily { name: "Arun", mistake: :no_other_parent }
+  expect family_of(head + arun) fails InvalidFamily { name: "Arun", mistake: :no_other_parent, .. }
 }
 
 table Refused        | fields: Str                                    | mistake: Mistake {
@@ -78,7 +78,11 @@ test "a certificate with no from is refused if it might be the later one" {
   var son = child("Amit", :son, "2003-01-01")
   valid = Period { from: none, until: date(each("2027-12-31", "2026-03-01")) }
   son.income_certificates.push(IncomeCertificate { monthly: 20_000, valid })
-  expect family_with([son]) fails InvalidFamily { name: "Amit", mistake: :certificate_without_from }
+  expect family_with([son]) fails InvalidFamily {
+    name: "Amit",
+    mistake: :certificate_without_from,
+    ..,
+  }
 }
 
 test "an undated certificate is refused beside one that has expired" {
@@ -89,13 +93,21 @@ test "an undated certificate is refused beside one that has expired" {
 
   var son = child("Amit", :son, "1990-01-01")
   son.disability = Disability { certificates: [expired, DisabilityCertificate { percent: 60 }] }
-  expect family_with([son]) fails InvalidFamily { name: "Amit", mistake: :certificate_without_from }
+  expect family_with([son]) fails InvalidFamily {
+    name: "Amit",
+    mistake: :certificate_without_from,
+    ..,
+  }
 }
 
 test "a child who was born more than 300 days after a parent's death is refused" {
   var amit = child("Amit", each(:son, :daughter), "2027-01-10")
   if each(false, true) { amit.birth = Event { on: date("2027-01-10") } }
-  expect family_with([amit]) fails InvalidFamily { name: "Amit", mistake: :born_after_pensioner }
+  expect family_with([amit]) fails InvalidFamily {
+    name: "Amit",
+    mistake: :born_after_pensioner,
+    ..,
+  }
 
   death = Event { on: date("2005-01-01"), certified: each(true, false) }
   gita = Relative { name: "Gita", relation: :wife, death }
@@ -104,6 +116,7 @@ test "a child who was born more than 300 days after a parent's death is refused"
   expect family_with([amit, gita]) fails InvalidFamily {
     name: "Amit",
     mistake: :born_after_other_parent,
+    ..,
   }
 
   amit.birth = certified("2005-10-28")
@@ -181,6 +194,21 @@ test "a mother can't be born on the same day as her sons" {
   expect sample_with_birth("Sita", birth) fails InvalidFamily { name: "Lav", .. }
 }
 
+test "a parent who is born after the death is the one named, even if listed after their child" {
+  parent = Relative {
+    name: "X",
+    relation: each(:wife, :husband, :partner),
+    birth: certified("2072-01-01"),
+  }
+
+  lav = Relative { ..child("Lav", :son, "2009-06-10"), other_parent: "X" }
+  expect family_with([lav, parent]) fails InvalidFamily {
+    name: "X",
+    mistake: :born_after_the_death,
+    ..,
+  }
+}
+
 fn sita_married_and_dead_on(day: Str, certified: Bool) -> Family {
   sample_family_with(relative => if relative.name == "Sita" {
     relative.death = Event { on: date(day), certified }
@@ -216,6 +244,7 @@ test "a doubled space doesn't make one widow two" {
   expect family_of(widow + ", " + widow.replace("Sita ", "Sita  ")) fails InvalidFamily {
     name: "Sita  Devi",
     mistake: :repeated_name,
+    ..,
   }
 }
 
@@ -244,7 +273,12 @@ fn father_paid(amounts: [Str]) -> Family {
 test "money can be returned, in any order, but no more than was paid" {
   expect father_paid(["-9000", "22645.16"]).relatives[0].paise_received() == 1_364_516
   expect father_paid(["-0.01", "0.01"]).relatives[0].paise_received() == 0
-  expect father_paid(["5", "-5.01"]) fails InvalidFamily { name: "X", mistake: :returned_too_much }
+  expect father_paid(["5", "-5.01"]) fails InvalidFamily {
+    name: "X",
+    mistake: :returned_too_much,
+    ..,
+  }
+
   expect father_paid(["0.001"]) fails json.Error { path: "relatives[0].payments[0].amount", .. }
 }
 

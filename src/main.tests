@@ -113,6 +113,23 @@ test "every command refuses a slip in the rates, the relief or the payments" wit
   })
 }
 
+table SitasSlip        | fields: Str                     | message: Str {
+  unborn               | `"birth": {"on": "2072-01-01"}` | "Sita: a spouse, partner or parent can't be born after the pensioner's death, so correct one of the dates, or the relation"
+  as_young_as_her_sons | `"birth": {"on": "2009-06-10"}` | "Lav and Sita: the child isn't born later than their other_parent, so correct one of the births, or other_parent"
+  married_when_dead    | `"death": {"on": "2017-05-01"}, "marital_changes": [{"became": "married", "on": "2026-12-01"}]` | "Sita: a marital change is after this person's own death, so correct one of the dates"
+  never_remarried      | `"marital_changes": [{"became": "divorced", "on": "2010-01-01"}, {"became": "widowed", "on": "2020-01-01"}]` | "Sita: a divorce or widowhood has no marriage before it, so enter that marriage in marital_changes, or correct the change"
+}
+
+test "every command refuses a life that can't have happened, and says whose it is" with scenarios {
+  slip = each(SitasSlip.all)
+  with_samples(() => {
+    edit_file("family", `"name": "Sita"`, `"name": "Sita", ` + slip.fields)
+    for command in [decide_sample, "timeline scheme family", account_sample] {
+      expect run_command(command) == refused(1, "family: {slip.message}")
+    }
+  })
+}
+
 fn set_whole_rupees(value: Str) {
   edit_file("scheme", `"groups"`, `"whole_rupees": ` + value + `, "groups"`)
 }

@@ -8,6 +8,7 @@ import ./facts {
   Disability, DisabilityCertificate, Event, IncomeCertificate, MaritalChange, MaritalStatus, Name,
   Paper, Relation, Relative, always,
 }
+import ./family { InvalidFamily }
 import ./report { Report, report_on }
 import ./samples { certified, date, family_with, sample_scheme }
 import ./scheme { Branches, Class, Group, Order, Scheme }
@@ -68,11 +69,16 @@ fn people_in(draft: Draft) -> List<Person> {
     }
   })
 
-  heads + draft.dependants.map(each => Person {
-    relation: Relation.from_name(each.kin.name) else panic("every kin is a relation"),
-    branch: if each.kin is :son | :daughter { each.branch } else { own_branch },
-    age: each.decades * 10,
-    papers: each.papers,
+  // A child is younger than their own parent, but may be older than another branch's head.
+  heads + draft.dependants.map(each => {
+    branch = if each.kin is :son | :daughter { each.branch } else { own_branch }
+    age = each.decades * 10
+    Person {
+      relation: Relation.from_name(each.kin.name) else panic("every kin is a relation"),
+      branch,
+      age: if branch == own_branch { age } else { min(age, heads[branch].age - 10) },
+      papers: each.papers,
+    }
   })
 }
 
@@ -455,6 +461,17 @@ test "losing someone's certificates never raises anyone's payment" (draft: Draft
   }
 }
 
+fn has_a_child_as_old_as_their_parent(relatives: [Relative]) -> Bool {
+  relatives.any(
+    child => relatives.any(
+      parent => child.other_parent == parent.name
+        and child.birth is some(born)
+        and parent.birth is some(parents)
+        and born.on <= parents.on
+    )
+  )
+}
+
 test "whatever date of birth is given without a certificate, nobody is overpaid" (draft: Draft) {
   scheme = either_scheme(draft)
   relatives = entries_for(people_in(draft))
@@ -464,6 +481,11 @@ test "whatever date of birth is given without a certificate, nobody is overpaid"
     for year in [1950, 2006, 2011, 2020] {
       var guessed = copy relatives
       guessed[person].birth = Event { on: date("{year}-06-01") }
+      if has_a_child_as_old_as_their_parent(guessed) {
+        expect family_with(guessed) fails InvalidFamily { mistake: :no_younger_than_parent, .. }
+        continue
+      }
+
       for i, finding in decided(scheme, guessed).findings {
         expect units(finding.award.paid) <= units(due.findings[i].award.paid)
       }
