@@ -6,6 +6,7 @@ import ./family { InvalidFamily }
 import ./money { TooLarge }
 import ./samples { became, certified, child, date, sample_family, sample_scheme }
 import ./scheme { Relief }
+import ./wording { account_text }
 
 fn rate(from: Str, monthly: Rupees) -> Rate { Rate { from: date(from), monthly } }
 
@@ -254,6 +255,65 @@ test "a run isn't broken when another class asks for the document in another spe
   expect holdups(
     account_of(scheme, family_at([rate("2026-03-16", 9000)], [uma]), date("2026-12-31"))
   ) == ["Uma, Ration Card: 2026-03-16 2026-09-30", "Uma, Ration Card: 2026-11-01 2026-12-31"]
+}
+
+// The lines that are printed under this heading, or none if it's left out.
+fn lacking(account: Account) -> List<Text>? {
+  text = account_text(account)
+  rest = try text.cut_text("\nDocuments lacking before a rejection\n").1
+  rest.cut_text("\n\n").0.lines().map(line => copy line.trim())
+}
+
+fn amit_and_bala(rejection: Event, through: Str) -> Account {
+  var amit = Relative {
+    ..child("Amit", :son, "2003-01-01"),
+    rejection,
+    payments: [payment(85_645.16, "2026-12-31")],
+  }
+
+  amit.income_certificates[0].valid.until = date("2026-03-31")
+  account_for([amit, child("Bala", :son, "2008-01-01")], through)
+}
+
+test "a debt that arises from a lapsed certificate and a rejection names the certificate" {
+  account = amit_and_bala(certified("2027-01-01"), each("2026-12-31", "2027-03-31"))
+  expect account.people[0].to_recover == 81_000
+  expect account.holdups.is_empty()
+  expect lacking(account) == ["Amit: income certificate, from 2026-04-01 to 2026-12-31"]
+}
+
+test "nothing is listed as lacking before an order that isn't certified" {
+  expect lacking(amit_and_bala(Event { on: date("2027-01-01") }, "2026-12-31")) is none
+}
+
+test "a reported marriage's certificate is lacking before a rejection" {
+  amit = Relative {
+    ..child("Amit", :son, "2003-01-01"),
+    marital_changes: [became(:married, "2026-04-01", certified: false)],
+    rejection: certified("2026-08-01"),
+  }
+
+  expect lacking(account_for([amit], "2026-08-31"))
+    == ["Amit: marriage certificate, from 2026-04-01 to 2026-07-31"]
+}
+
+test "the pensioner's death certificate can be what's lacking before a rejection" {
+  pensioner = Pensioner {
+    name: "Ram",
+    death: Event { on: date("2026-03-15") },
+    rates: [rate("2026-03-16", 9000)],
+  }
+
+  family = Family(pensioner, [Relative { ..wife(), rejection: certified("2026-08-01") }])
+  expect lacking(account_of(sample_scheme(), family, date("2026-08-31")))
+    == ["Sita: pensioner's death certificate, from 2026-03-16 to 2026-07-31"]
+}
+
+test "a document is lacking before a rejection even while someone else is ahead" {
+  var relatives = sample_family().relatives
+  relatives[1].rejection = certified("2027-06-01")
+  expect lacking(account_for(relatives, "2026-08-31"))
+    == ["Mohan: disability certificate, from 2026-03-16 to 2026-08-31"]
 }
 
 // Bala has had the whole pension for 2026, which is right only if his elder sister has no claim.
