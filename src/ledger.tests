@@ -15,6 +15,7 @@ import ./report { report_on }
 import ./samples { certified, date, sample_scheme }
 import ./scheme { Relief, Scheme }
 import ./share { Share }
+import ./wording { account_text }
 
 // The pension starts on 2028-01-25, so these days reach through a leap February into March.
 type Offset = Int where 0 <= it <= 40
@@ -295,6 +296,51 @@ test "an account's holdups are the runs of days on which a report names them" (c
       expected.find_where(each => each.name == run.name and each.document == run.document) else 0,
     )
   )
+}
+
+// The case's family, with a certified order for some of its claimants, whatever else is reported.
+fn Case.family_with_orders(self, orders: [Offset?; 5]) -> Family {
+  family = @family()
+  var pensioner = family.pensioner, relatives = family.relatives
+  pensioner.death.certified = each(true, false)
+  for i in 0..relatives.size {
+    if orders[i] is some(at) {
+      relatives[i].rejection = Event { on: day_at(at + 1), certified: true }
+    }
+  }
+
+  Family(pensioner, relatives)
+}
+
+fn without_orders(family: Family) -> Family {
+  Family(family.pensioner, family.relatives.map(each => Relative { ..each, rejection: none }))
+}
+
+fn names_on(day: Date, name: Str, document: Str, printed: Str) -> Bool {
+  printed.lines().any(
+    line => line.strip_prefix("  {name}: {document}, from ") is some(days)
+      and date(days[..10]) <= day <= date(days[14..])
+  )
+}
+
+test "whoever an order rules out before its date is told of a document that they lacked that day" (
+  case: Case,
+  orders: [Offset?; 5],
+) {
+  (scheme, family) = (case.scheme(), case.family_with_orders(orders))
+  printed = account_text(account_of(scheme, family, case.through()))
+  for day in day_at(0).through(case.through()) {
+    otherwise = decide(scheme, without_orders(family), day).findings
+    for i, finding in decide(scheme, family, day).findings {
+      for class, each in finding.assessments {
+        if each.verdict is :ineligible(reasons)
+            and reasons.any(reason => reason is :rejected(on) and day < on) {
+          expect otherwise[i].assessments[class].verdict is :pending(missing)
+            and missing.any(document => names_on(day, finding.name, document, printed))
+        }
+      }
+    }
+  }
 }
 
 // What a clerk later enters for one relative. A document can go either way.
