@@ -38,6 +38,8 @@
     that's less than one rupee from the exact amount.
 16. A scheme that doesn't ask for whole rupees gets every figure to the paisa, untouched by their rounding.
 17. Nobody is paid for a day as unmarried, divorced or widowed if their next change shows that they were married.
+18. Whenever a rejection rules someone out of a class before its date, the account names a document that they
+    lacked that day.
 
 ## Other rules
 - The pension starts on the day after the pensioner's death, and every claim is pending until that

@@ -33,7 +33,7 @@ and overpayments.
     from 2026-08-14: Mohan 1/2 held, Sita 1/2
 
 `account` gives each person's figures from the pension's first day, then each run of days on which a
-document was a holdup, and then every month ([in full](examples/account.txt)):
+document was a holdup or was lacking before a rejection, and then every month ([in full](examples/account.txt)):
 
     Uma: due 22209.67, held 0.00, received 0.00
       to pay 22209.67, to recover 0.00, in doubt 0.00
@@ -129,6 +129,11 @@ held is *unallotted*: days with no claimant, and paise left by rounding.
 | `to_recover` | Whatever they've received beyond the most that they could be due, however each day's pending claims are settled |
 | `in_doubt` | The rest of what they've received beyond their due |
 
+After the holdups come the *documents lacking before a rejection*, which explain a debt that an order causes. For each
+person with a certified rejection, they're the runs of days before its date on which that person lacks a document
+for a class in which they'd be pending but for the order, whoever is ahead of them. The runs have the form and order
+of the holdups'. Text leaves out the heading if there are none, and JSON always has `lacking_before_rejection`.
+
 `account` refuses a day before the pension starts or before any payment's `through`, a family with no rate
 on the first day, and a figure above Rs 92233720368547758.07, which is the most that it can write.
 In JSON, amounts are exact numbers with two decimals.
@@ -182,6 +187,10 @@ Of the data that `report_on` returns:
 - Its holdups are just the missing documents that could gain their owner something, as NOTES.md defines
   that, each named once. Everyone with a held share has at least one.
 
+Of what one person lacks before a rejection, on one day:
+- It's just the missing documents of the classes that a later order alone rules them out of, each named once.
+  If there's such a class, there's at least one.
+
 Of one month's money, given its length, and each day's rate, relief and decision:
 - To the paisa, the pension, each person's due, and their due and held together are the exact totals,
   rounded down.
@@ -211,6 +220,7 @@ These parts of the rules above are only tested:
 - That the account prints the figures that were proved, under the right names and headings. That includes
   finding each month's length and each day's rate, relief and decision, passing a month through the rounding
   step, and adding the months into each person's totals.
+- That the account joins each day's holdups, and what's lacking before a rejection, into the right runs of days.
 - That a person's most isn't too high. If it were, money that should be recovered would be left in doubt.
 - That a good file or account isn't refused, and which spellings count as one name.
 
@@ -224,7 +234,7 @@ tests check that a wrong, uncertified date of birth overpays nobody (where no cl
 rejection reduces no payment before its date, that neither the order of entry nor stray spaces and joiners
 in names make a difference, and that the timeline agrees with each day's decision.
 
-An account's figures and its runs of holdups are compared with a model that decides every day afresh.
+An account's figures and both its lists of documents are compared with a model that decides every day afresh.
 That also checks that the most someone could be due isn't set too high. Another generated test enters
 missing documents and rejections, and checks that nobody had been offered or asked to repay too much. That
 includes a rejected claim that the pensioner's death certificate revives (see NOTES.md), which no proof covers.

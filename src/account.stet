@@ -6,9 +6,11 @@ import ./decision { TooEarly }
 import ./delays { Delay, Delays }
 import ./facts { Name, Rupees }
 import ./family { Family }
+import ./lacking { lacking_before_rejection }
 import ./month { Division, Entitlement, divide, divide_in_rupees }
 import ./scheme { Scheme }
 import ./spell { Schedule }
+import ./succession { holdups_of }
 
 pub data Account {
   pensioner: Name,
@@ -17,6 +19,7 @@ pub data Account {
   through: Date,
   people: List<Balance>,  // those with anything due, held or received
   holdups: List<Delay>,
+  lacking_before_rejection: List<Delay>,
   months: List<Month>,
 }
 
@@ -66,7 +69,7 @@ pub fn account_of(scheme: Scheme, family: Family, through: Date) -> Account {
   if latest_payment(family) is some(latest) and through < latest.through { fail latest }
 
   var months = List<Month>(), totals = List.filled(family.relatives.size, Entitlement {})
-  var delays = Delays(family.relatives.size)
+  var holdups = Delays(family.relatives.size), lacking = Delays(family.relatives.size)
   for month in from.year_month().through(through.year_month()) {
     invariant if scheme.whole_rupees {
       every done in months { is_in_whole_rupees(done) }
@@ -74,7 +77,15 @@ pub fn account_of(scheme: Scheme, family: Family, through: Date) -> Account {
 
     days = month.first_day().through(month.last_day()).filter(day => from <= day <= through)
     spells = schedule.spells(scheme, family, days)
-    for spell in spells { delays.add(spell) }
+    for spell in spells {
+      on = spell.decision.on
+      holdups.add(spell, person => holdups_of(spell.decision, person))
+      lacking.add(
+        spell,
+        person => lacking_before_rejection(family.relatives[person], scheme, family.pensioner, on),
+      )
+    }
+
     length = days_in_month(month.year, month.month)
     division = if scheme.whole_rupees {
       divide_in_rupees(spells, family.relatives.size, length)
@@ -95,7 +106,8 @@ pub fn account_of(scheme: Scheme, family: Family, through: Date) -> Account {
     from,
     through,
     people,
-    holdups: delays.list(),
+    holdups: holdups.list(),
+    lacking_before_rejection: lacking.list(),
     months,
   }
 }

@@ -316,6 +316,16 @@ test "a document is lacking before a rejection even while someone else is ahead"
     == ["Mohan: disability certificate, from 2026-03-16 to 2026-08-31"]
 }
 
+test "a document that two classes spell differently is lacking once" {
+  var scheme = sample_scheme()
+  scheme.groups[0].classes[1].papers = ["Ration Card"]
+  scheme.groups[0].classes[3].papers = ["ration  card"]
+  uma = Relative { ..child("Uma", :daughter, "2001-08-14"), rejection: certified("2026-10-01") }
+  family = family_at([rate("2026-03-16", 9000)], [uma])
+  expect lacking(account_of(scheme, family, date("2026-12-31")))
+    == ["Uma: Ration Card, from 2026-03-16 to 2026-09-30"]
+}
+
 // Bala has had the whole pension for 2026, which is right only if his elder sister has no claim.
 fn anu_and_bala(marital_changes: List<MaritalChange>) -> Account {
   anu = Relative { ..child("Anu", :daughter, "2003-01-01"), marital_changes }

@@ -1,11 +1,10 @@
-// Joins each spell's holdups into unbroken runs of days.
+// Joins the documents that each spell lacks into unbroken runs of days.
 import time { Date, days_between }
 import ./facts { Name }
 import ./names { name_key }
 import ./spell { Spell }
-import ./succession { holdups_of }
 
-// The first and last days of a run on which a document is a holdup.
+// The first and last days of a run on which a document is lacking.
 pub data Delay { name: Name, document: Text, from: Date, through: Date }
 
 // A document is found by its key, since two classes may spell it differently.
@@ -13,12 +12,12 @@ pub type Delays { by_person: List<Map<Text, List<Delay>>> }
 
 pub fn Delays.new(people: Size) -> Delays { Delays { by_person: List.filled(people, Map()) } }
 
-// Spells have to be added in order.
-pub fn Delays.add(edit self, spell: Spell) {
+// Spells have to be added in order, and no person's documents may have repeats.
+pub fn Delays.add(edit self, spell: Spell, documents_of: fn(Size) -> List<Text>) {
   from = spell.decision.on
   through = from.plus_days(spell.days - 1) else panic("a spell ends within its month")
   for person, finding in spell.decision.findings {
-    for spelling in holdups_of(spell.decision, person) {
+    for spelling in documents_of(person) {
       edit runs = @by_person[person].get_or_insert(name_key(spelling), [])
       if runs.last() is some(last) and days_between(last.through, from) == 1 {
         runs[runs.size - 1].through = through

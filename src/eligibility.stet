@@ -31,7 +31,6 @@ pub Verdict is Json
 
 type Outcome = met | unmet(Reason) | needs(Text)
 
-// One condition that's known to be unmet settles a claim, whatever documents are missing.
 pub fn judge(relative: Relative, class: Class, pensioner: Pensioner, on: Date) -> Verdict {
   claim if result is :eligible { is_documented(relative, class, pensioner, on) }
   claim if result is :eligible { not is_barred_by_marriage(relative, class, on) }
@@ -46,18 +45,45 @@ pub fn judge(relative: Relative, class: Class, pensioner: Pensioner, on: Date) -
   // In a Family, nobody has ties.
   claim if relative.has_no_ties() { is_right_verdict(result, relative, class, pensioner, on) }
 
+  verdict = judge_the_facts(relative, class, pensioner, on)
+
+  // The documents will never come, so the order settles the days before its date too.
+  if verdict is :pending(_) and relative.rejection is some(order) and order.certified {
+    return :ineligible([:rejected(order.on)])
+  }
+
+  verdict
+}
+
+// Returns the documents that the class would be waiting for, but for an order with a later date.
+pub fn lacking_in_class(
+  relative: Relative,
+  class: Class,
+  pensioner: Pensioner,
+  on: Date,
+) -> List<Text> {
+  claim if relative.has_no_ties() {
+    (result.size > 0) == is_settled_by_order(relative, class, pensioner, on)
+      and (every document in result { is_missing(document, relative, class, pensioner, on) })
+      and every document: Text {
+        if result.size > 0 and is_missing(document, relative, class, pensioner, on) {
+          is_listed(document, result)
+        }
+      }
+  }
+
+  some(Event { certified: true, .. }) = relative.rejection else return []
+  if judge_the_facts(relative, class, pensioner, on) is :pending(missing) { missing } else { [] }
+}
+
+// One condition that's known to be unmet settles a claim, whatever documents are missing. Here an
+// order counts only from its date.
+fn judge_the_facts(relative: Relative, class: Class, pensioner: Pensioner, on: Date) -> Verdict {
   outcomes = test_conditions(relative, class, pensioner, on)
   reasons = outcomes.filter_map(outcome => if outcome is :unmet(reason) { reason } else { none })
   if not reasons.is_empty() { return :ineligible(reasons) }
   missing = outcomes.filter_map(outcome => if outcome is :needs(name) { copy name } else { none })
-  if missing.is_empty() { return :eligible }
-
-  // The documents will never come, so the order settles the days before its date too.
-  if relative.rejection is some(order) and order.certified {
-    return :ineligible([:rejected(order.on)])
-  }
-
-  :pending(without_repeats(missing))
+  if missing.is_empty() { :eligible } else { :pending(without_repeats(missing)) }
 }
 
 fn test_conditions(
@@ -377,6 +403,16 @@ pub spec fn is_ruled_out(relative: Relative, class: Class, pensioner: Pensioner,
     or (relative.rejection is some(order)
       and order.certified
       and not is_documented(relative, class, pensioner, on))
+}
+
+// An order with a later date is all that rules this person out.
+pub spec fn is_settled_by_order(
+  relative: Relative,
+  class: Class,
+  pensioner: Pensioner,
+  on: Date,
+) -> Bool {
+  is_ruled_out(relative, class, pensioner, on) and not is_barred(relative, class, on)
 }
 
 pub spec fn is_barred(relative: Relative, class: Class, on: Date) -> Bool {

@@ -11,7 +11,7 @@ import ./facts {
 }
 import ./family { Family }
 import ./priority { Place, share_due }
-import ./report { report_on }
+import ./report { Holdup, report_on }
 import ./samples { certified, date, sample_scheme }
 import ./scheme { Relief, Scheme }
 import ./share { Share }
@@ -271,31 +271,37 @@ test "in whole rupees, the order of entry changes nobody's figures" (case: Case)
     == account_of(scheme, family, case.through()).people
 }
 
-test "an account's holdups are the runs of days on which a report names them" (case: Case) {
-  (scheme, family) = (case.scheme(), case.family())
-  var expected = List<Delay>()
+// Joins the people and documents that are named on each day into runs, in the account's order.
+fn model_runs(case: Case, named_on: fn(Date) -> List<Holdup>) -> List<Delay> {
+  var runs = List<Delay>()
   for day in day_at(0).through(case.through()) {
-    for holdup in report_on(scheme, family, day).holdups {
+    for holdup in named_on(day) {
       for document in holdup.documents {
-        if expected.find_where(
+        if runs.find_where(
           run => run.name == holdup.name
             and run.document == document
             and run.through.plus_days(1) == day
         ) is some(at) {
-          expected[at].through = day
+          runs[at].through = day
         } else {
-          expected.push(Delay { name: holdup.name, document, from: day, through: day })
+          runs.push(Delay { name: holdup.name, document, from: day, through: day })
         }
       }
     }
   }
 
-  expect account_of(scheme, family, case.through()).holdups == expected.sorted_by(
+  runs.sorted_by(
     run => (
       run.name[..],
-      expected.find_where(each => each.name == run.name and each.document == run.document) else 0,
+      runs.find_where(each => each.name == run.name and each.document == run.document) else 0,
     )
   )
+}
+
+test "an account's holdups are the runs of days on which a report names them" (case: Case) {
+  (scheme, family) = (case.scheme(), case.family())
+  expect account_of(scheme, family, case.through()).holdups
+    == model_runs(case, day => report_on(scheme, family, day).holdups)
 }
 
 // The case's family, with a certified order for some of its claimants, whatever else is reported.
@@ -341,6 +347,33 @@ test "whoever an order rules out before its date is told of a document that they
       }
     }
   }
+}
+
+test "what's lacking before a rejection is what would be pending without the order" (
+  case: Case,
+  orders: [Offset?; 5],
+) {
+  (scheme, family) = (case.scheme(), case.family_with_orders(orders))
+  expected = model_runs(case, day => {
+    var named = List<Holdup>()
+    for i, finding in decide(scheme, without_orders(family), day).findings {
+      if not (family.relatives[i].rejection is some(order) and order.certified and day < order.on) {
+        continue
+      }
+
+      var documents = List<Text>()
+      for each in finding.assessments {
+        :pending(missing) = each.verdict else continue
+        for document in missing { documents.push_unique(document) }
+      }
+
+      named.push(Holdup { name: finding.name, documents })
+    }
+
+    named
+  })
+
+  expect account_of(scheme, family, case.through()).lacking_before_rejection == expected
 }
 
 // What a clerk later enters for one relative. A document can go either way.

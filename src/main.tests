@@ -161,6 +161,7 @@ test "the account is printed as text or JSON" with scenarios {
 
     printed = run_command("{account_sample} --json").stdout
     expect printed.contains(`"to_pay": 22209.67,`)
+    expect printed.contains(`"lacking_before_rejection": [],`)
     expect json.decode_strict<Account>(printed)
       == account_of(sample_scheme(), sample_family(), date("2026-08-31"))
   })
@@ -182,6 +183,26 @@ test "an account in whole rupees keeps its two decimals, and is the library's" w
     scheme = Scheme { ..sample_scheme(), whole_rupees: true }
     expect json.decode_strict<Account>(printed)
       == account_of(scheme, sample_family(), date("2026-08-31"))
+  })
+}
+
+test "what was lacking before a rejection is printed after the holdups" with scenarios {
+  with_samples(() => {
+    edit_file(
+      "family",
+      `"name": "Mohan"`,
+      `"name": "Mohan", "rejection": {"on": "2027-06-01", "certified": true}`,
+    )
+    edit_file("family", `"name": "Sita"`, `"name": "Sita", "death": {"on": "2026-07-31"}`)
+    expect run_command(account_sample).stdout.contains("""
+      Documents holding up the decision
+        Sita: death certificate, from 2026-08-01 to 2026-08-31
+
+      Documents lacking before a rejection
+        Mohan: disability certificate, from 2026-03-16 to 2026-08-31
+
+      Each month
+      """)
   })
 }
 

@@ -1,6 +1,7 @@
 // Puts a report, a timeline or an account into words.
 import ./account { Account, Month }
 import ./balance { Balance }
+import ./delays { Delay }
 import ./eligibility { Reason, Verdict }
 import ./report { Entry, Portion, Report }
 import ./succession { Payee }
@@ -32,9 +33,10 @@ pub fn account_text(account: Account) -> Text {
   text += ", in rupees\nUnder: {account.scheme}\n"
   people = account.people.flat_map(balance_lines)
   text += section("Each person", if people.is_empty() { ["nobody"] } else { people })
+  text += section("Documents holding up the decision", account.holdups.map(delay_text))
   text += section(
-    "Documents holding up the decision",
-    account.holdups.map(each => "{each.name}: {each.document}, from {each.from} to {each.through}"),
+    "Documents lacking before a rejection",
+    account.lacking_before_rejection.map(delay_text),
   )
   text + section("Each month", account.months.flat_map(month_lines))
 }
@@ -45,6 +47,10 @@ fn balance_lines(balance: Balance) -> List<Text> {
     "{balance.name}: due {balance.due}, held {balance.held}, received {balance.received}",
     "  to pay {balance.to_pay}{heirs}, to recover {balance.to_recover}, in doubt {balance.in_doubt}",
   ]
+}
+
+fn delay_text(delay: Delay) -> Text {
+  "{delay.name}: {delay.document}, from {delay.from} to {delay.through}"
 }
 
 fn month_lines(month: Month) -> List<Text> {
