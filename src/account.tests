@@ -183,9 +183,24 @@ test "a widow's arrears go to her heirs, and her overpayment costs her sons noth
     == ["Sita 10645.16+0.00, got 13645.16, pay 0.00 to heirs, recover 3000.00, doubt 0.00"] + sons
 }
 
-test "any death that's entered sends the arrears to the heirs" {
+test "only a certified death sends the arrears to the heirs, whatever its date" {
   death = Event { on: date(each("2026-04-20", "2027-01-01")), certified: each(true, false) }
   expect account_for([Relative { ..wife(), death }], "2026-05-31").people[0].for_heirs
+    == death.certified
+}
+
+test "a death that's only reported is printed as that" {
+  sita = Relative { ..wife(), death: Event { on: date("2026-07-31") } }
+  expect account_text(account_for([sita], "2026-08-31")).contains("""
+      Sita: due 40645.16, held 9000.00, received 0.00
+        to pay 40645.16 (death reported, not certified), to recover 0.00, in doubt 0.00
+    """)
+
+  certain = Relative { ..sita, death: certified("2026-07-31") }
+  expect account_text(account_for([certain], "2026-08-31")).contains("""
+      Sita: due 40645.16, held 0.00, received 0.00
+        to pay 40645.16 for their heirs, to recover 0.00, in doubt 0.00
+    """)
 }
 
 test "someone with no claim is listed until they've returned all that they were paid" {
