@@ -56,6 +56,17 @@ pub fn account_of(scheme: Scheme, family: Family, through: Date) -> Account {
 
   claim if not scheme.whole_rupees { divide_in_rupees never called }
 
+  // Nothing is marked for the heirs of someone who may be alive.
+  claim if succeeds {
+    every balance in result.people {
+      if balance.for_heirs {
+        family.relatives.any(
+          each => each.name == balance.name and each.death is some(death) and death.certified
+        )
+      }
+    }
+  }
+
   // No account leaves a payment out.
   claim if succeeds {
     every relative in family.relatives { relative.payments.all(each => each.through <= through) }
