@@ -40,6 +40,7 @@
 17. Nobody is paid for a day as unmarried, divorced or widowed if their next change shows that they were married.
 18. Whenever a rejection rules someone out of a class before its date, the account names a document that they
     lacked that day.
+19. Nothing is marked for the heirs without a certified death.
 
 ## Other rules
 - The pension starts on the day after the pensioner's death, and every claim is pending until that
@@ -89,7 +90,7 @@
   settled separately for that, in the person's favor.
 - An account lists a person if their due, held or received isn't zero, so not for payments that cancel out.
   Their holdups are listed either way.
-- What's to pay is for the heirs once a death is entered, even one after the account's last day.
+- A death is marked beside what's to pay, as certified or only reported, even if it's after the account's last day.
 - A payment counts in full, even if its `through` is before the pension's first day.
 - A run of a holdup isn't broken by a change of spelling, and ends on the account's last day at the latest.
   A person's documents are listed in the order, and under the spelling, in which they're first named.

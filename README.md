@@ -125,7 +125,7 @@ held is *unallotted*: days with no claimant, and paise left by rounding.
 | `due` | Their paid shares, month by month |
 | `held` | Their paid and held shares together, month by month, less their due |
 | `received` | The sum of their payments |
-| `to_pay` | Whatever of their due they haven't received. It's `for_heirs` if their death is entered, certified or not |
+| `to_pay` | Whatever of their due they haven't received. It's `for_heirs` if their death is certified. If that's only reported, `death_uncertified` is true instead, and the text says "(death reported, not certified)" |
 | `to_recover` | Whatever they've received beyond the most that they could be due, however each day's pending claims are settled |
 | `in_doubt` | The rest of what they've received beyond their due |
 
@@ -214,6 +214,7 @@ Of each account:
 - Given a person's total due and most, paying them never takes them above their due, and recovering never takes
   them below their most. Any shortfall is to pay, all above the most is to recover, and what's between is in doubt.
 - It never ends before a payment's `through`.
+- Nothing is marked `for_heirs` unless that person's death is certified.
 
 These parts of the rules above are only tested:
 - That entering a missing document or an order does no more than uphold or reject a pending claim.

@@ -115,7 +115,7 @@ fn with_uma_paid() -> List<Relative> {
 // Writes each person as due+held, and then received, to pay, to recover and in doubt.
 fn balances(account: Account) -> List<Text> {
   account.people.map(each => {
-    Balance { name, due, held, received, to_pay, for_heirs, to_recover, in_doubt } = each
+    Balance { name, due, held, received, to_pay, for_heirs, to_recover, in_doubt, .. } = each
     heirs = if for_heirs { " to heirs" } else { "" }
     "{name} {due}+{held}, got {received}, pay {to_pay}{heirs}, recover {to_recover}, doubt {in_doubt}"
   })
@@ -185,8 +185,11 @@ test "a widow's arrears go to her heirs, and her overpayment costs her sons noth
 
 test "only a certified death sends the arrears to the heirs, whatever its date" {
   death = Event { on: date(each("2026-04-20", "2027-01-01")), certified: each(true, false) }
-  expect account_for([Relative { ..wife(), death }], "2026-05-31").people[0].for_heirs
-    == death.certified
+  sita = account_for([Relative { ..wife(), death }], "2026-05-31").people[0]
+  expect (sita.for_heirs, sita.death_uncertified) == (death.certified, not death.certified)
+
+  alive = account_for([wife()], "2026-05-31").people[0]
+  expect not alive.for_heirs and not alive.death_uncertified
 }
 
 test "a death that's only reported is printed as that" {

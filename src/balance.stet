@@ -9,17 +9,20 @@ pub data Balance {
   held: Rupees,
   received: Rupees,
   to_pay: Rupees,
-  for_heirs: Bool,  // what's to pay goes to this person's heirs
+  for_heirs: Bool,          // what's to pay goes to this person's heirs
+  death_uncertified: Bool,  // their death is only reported, so they may be alive
   to_recover: Rupees,
   in_doubt: Rupees,  // overpaid or not, depending on how the pending claims are settled
 }
 
 pub fn balance_of(relative: Relative, total: Entitlement) -> Balance {
   claim if succeeds {
-    result.due == total.due
+    result.name == relative.name
+      and result.due == total.due
       and result.held == total.held
       and result.received.units == relative.payments.sum(each => each.amount.units)
-      and result.for_heirs == (relative.death is not none)
+      and result.for_heirs == (relative.death is some(death) and death.certified)
+      and result.death_uncertified == (relative.death is not none and not result.for_heirs)
   }
 
   claim if succeeds { is_safe(result, total) and is_complete(result, total) }
@@ -32,7 +35,8 @@ pub fn balance_of(relative: Relative, total: Entitlement) -> Balance {
     held: total.held,
     received,
     to_pay: excess(total.due, received),
-    for_heirs: relative.death is not none,
+    for_heirs: relative.death?.certified == true,
+    death_uncertified: relative.death?.certified == false,
     to_recover,
     in_doubt: excess(received, total.due) - to_recover,
   }

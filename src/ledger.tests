@@ -191,7 +191,8 @@ test "an account's figures are what its days add up to" (case: Case) {
       held: modeled.sum(((month, _)) => month.people[i].held),
       received,
       to_pay: max(due - received, 0),
-      for_heirs: case.claimants[i].end is some(:dies(_)),
+      for_heirs: case.claimants[i].end is some(:dies(Reported { certified: true, .. })),
+      death_uncertified: case.claimants[i].end is some(:dies(Reported { certified: false, .. })),
       to_recover,
       in_doubt: max(received - due - to_recover, 0),
     }

@@ -208,11 +208,27 @@ test "what was lacking before a rejection is printed after the holdups" with sce
 
 test "an overpayment is printed, and so is money for someone's heirs" with scenarios {
   with_samples(() => {
-    edit_file("family", `"name": "Uma"`, uma_paid + `, "death": {"on": "2026-09-01"}`)
+    edit_file(
+      "family",
+      `"name": "Uma"`,
+      uma_paid + `, "death": {"on": "2026-09-01", "certified": true}`,
+    )
     expect run_command(account_sample).stdout.contains("""
         Uma: due 22209.67, held 0.00, received 25000.00
           to pay 0.00 for their heirs, to recover 177.42, in doubt 2612.91
       """)
+  })
+}
+
+test "a death that's only reported is flagged in the JSON" with scenarios {
+  with_samples(() => {
+    edit_file("family", `"name": "Sita"`, `"name": "Sita", "death": {"on": "2026-07-31"}`)
+    printed = run_command(
+      "account scheme family --json --through {each("2026-06-30", "2026-08-31")}"
+    ).stdout
+    expect printed.count(`"death_uncertified": true,`) == 1
+    expect printed.contains(`"death_uncertified": false,`)
+      and not printed.contains(`"for_heirs": true`)
   })
 }
 

@@ -42,10 +42,17 @@ pub fn account_text(account: Account) -> Text {
 }
 
 fn balance_lines(balance: Balance) -> List<Text> {
-  heirs = if balance.for_heirs { " for their heirs" } else { "" }
+  remark = if balance.for_heirs {
+    " for their heirs"
+  } else if balance.death_uncertified {
+    " (death reported, not certified)"
+  } else {
+    ""
+  }
+
   [
     "{balance.name}: due {balance.due}, held {balance.held}, received {balance.received}",
-    "  to pay {balance.to_pay}{heirs}, to recover {balance.to_recover}, in doubt {balance.in_doubt}",
+    "  to pay {balance.to_pay}{remark}, to recover {balance.to_recover}, in doubt {balance.in_doubt}",
   ]
 }
 
