@@ -1,7 +1,12 @@
+import json
 import ./facts { Name, Paper, Pensioner, Relative }
 import ./family { Family, InvalidFamily }
 import ./report { report_on }
-import ./samples { certified, child, date, family_with, sample_scheme }
+import ./samples {
+  certified, child, date, family_with, sample_family_json, sample_scheme, sample_scheme_json,
+}
+import ./scheme { Scheme }
+import ./wording { report_text }
 
 type Position = Int where 0 <= it <= 20
 type Slip = extra_space | no_break_space | joiner | non_joiner | capitals
@@ -75,4 +80,50 @@ test "how names are typed changes no decision, and they're reported as typed" (
 test "names that a reader can tell apart are different" {
   other = each("SitaDevi", "Sita De vi", "Sita\u{200d}Devi", "Sita Dévi")
   expect family_with([wife("Sita Devi"), wife(other)]).relatives.size == 2
+}
+
+test "a name that shows nothing is refused, in a family or a scheme" {
+  blank = each("\u{200d}", "\u{200b} \u{ad}")
+  if each(true, false) {
+    name = each("Kamla", "Ram Prasad", "proof of marriage")
+    expect Family.from_json(sample_family_json.replace(name, blank)) fails json.Error { .. }
+  } else {
+    name = each("Sample family pension scheme", "child under 25", "proof of marriage")
+    expect Scheme.from_json(sample_scheme_json.replace(name, blank)) fails json.Error { .. }
+  }
+}
+
+test "no default-ignorable character is a name, with or without spaces" {
+  // These are the ranges in Unicode's DerivedCoreProperties.txt.
+  ranges: List<(u32, u32)> = [
+    (0xad, 0xad),
+    (0x34f, 0x34f),
+    (0x61c, 0x61c),
+    (0x115f, 0x1160),
+    (0x17b4, 0x17b5),
+    (0x180b, 0x180f),
+    (0x200b, 0x200f),
+    (0x202a, 0x202e),
+    (0x2060, 0x206f),
+    (0x3164, 0x3164),
+    (0xfe00, 0xfe0f),
+    (0xfeff, 0xfeff),
+    (0xffa0, 0xffa0),
+    (0xfff0, 0xfff8),
+    (0x1bca0, 0x1bca3),
+    (0x1d173, 0x1d17a),
+    (0xe0000, 0xe0fff),
+  ]
+  for (first, last) in ranges {
+    for code in first..=last {
+      c = Char.of(code) else panic("each is a character")
+      expect Name.of("{c}") is none and Name.of(" {c}\u{a0}{c}\u{3000}") is none
+    }
+  }
+}
+
+test "a name with something to see in it is accepted, and printed as entered" {
+  family = Family.from_json(sample_family_json.replace(`"name": "Sita"`, `"name": "Sita\u200d"`))
+  expect report_text(report_on(sample_scheme(), family, date("2027-01-08")))
+    .contains("Paid now\n  Sita\u{200d}: 1/2")
 }
