@@ -112,6 +112,9 @@ anyone but a spouse, for a change on or before the pensioner's death.
 Among a person's income certificates, or their disability certificates, one may leave out `from` only if
 it's the only one, or its `until` is earlier than every other's `from`.
 
+A name in either file is refused if it has nothing but spaces and Unicode's default-ignorable characters, such as
+the zero-width joiner.
+
 Every command refuses a negative rate or percent, a fraction of a paisa, two rates or two reliefs with
 the same `from`, and a person whose payments total less than zero.
 

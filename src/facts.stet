@@ -5,8 +5,10 @@ import unicode
 
 // Names are printed in reports, where a line break or an escape could forge a line.
 pub type Name = Text
-  where not unicode.trim(it).is_empty() and not it.chars.any(c => c.is_unsafe_to_print()),
+  where it.chars.any(c => is_visible(c)) and not it.chars.any(c => c.is_unsafe_to_print()),
     "must be one line of text, and not blank"
+
+fn is_visible(c: Char) -> Bool { not c.is_space() and not unicode.is_default_ignorable(c) }
 
 pub type SignedRupees = Decimal(2)
 pub type Rupees = SignedRupees where it >= 0

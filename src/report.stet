@@ -116,6 +116,11 @@ fn class_name(scheme: Scheme, awarded: Place?) -> Name {
 }
 
 fn status_of(finding: Finding) -> Status {
+  claim if sums_up(finding.standing, finding.assessments) {
+    (result == :eligible) == finding.assessments.any(each => each.verdict is :eligible)
+      and (result == :ineligible) == finding.assessments.all(each => each.verdict is :ineligible(_))
+  }
+
   if finding.standing.proven is not none { return :eligible }
   if finding.standing.claimed is none { :ineligible } else { :pending }
 }
