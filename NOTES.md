@@ -4,13 +4,6 @@
 - **Must a spouse's second remarriage be entered?** A divorce or widowhood is refused unless the person counts as
   married just before it. A spouse's remarriage is final, so here they count as married from then on, and a wife
   who is entered as married, widowed and widowed again is accepted. The missing marriage could change no share.
-- **In whole rupees, who goes without when the nearest rupees come to more than the pension?** Two widows
-  on Rs 9,001 would get Rs 4,501 each, which breaks rule 13. Here those furthest from the next rupee are
-  rounded down until the month fits, and those with the same paise are treated alike. So each gets Rs 4,500,
-  and Rs 1 is unallotted. The sample family's March is such a month.
-- **Should a rupee be offered if settling a pending claim could take it back?** Here it isn't, by rule 12,
-  so that due is rounded down until the claim is settled. There are too many settlements to try, so anyone
-  whose month is still open is taken to be able to end on any paise. That can delay a rupee that was safe.
 
 ## Rules that must always hold
 1. Nobody is paid while an eligible person stands ahead of them in the same branch.
@@ -19,7 +12,8 @@
    it never qualifies anyone or rules anyone out.
 4. A pending claim's share never passes to someone else: however the pending claims are settled,
    nobody turns out to have been paid too much. This doesn't cover a certificate that later corrects
-   the reported date of a death or a marriage.
+   the reported date of a death or a marriage, a corrected `since`, a certificate that overlaps an
+   earlier one, or a document that's entered after a rejection.
 5. An eligible person with nobody ahead of them is paid, and while anyone has a claim, all of the
    pension is either paid or held.
 6. Whenever a share is held, the decision names a document that's holding it up.
@@ -28,9 +22,10 @@
 9. A rejection never reduces what anyone is paid for a day before its date.
 10. Nobody is ruled out by marital status while certifying a reported change could satisfy the class.
 11. An uncertified fact never rules anyone out. A reported death, marriage or age leaves the claim pending,
-    unless something else rules it out.
+    unless something else rules it out. A disability's `since` is the first day claimed, so earlier days
+    aren't pending.
 12. However the pending claims are settled, nobody turns out to have been told to repay too much, or
-    offered more than their due. Like rule 4, this doesn't cover a correction to an entry.
+    offered more than their due. This doesn't cover a correction to an entry, or rule 4's other exceptions.
 13. In no month do everyone's due and held total more than the pension.
 14. One person's overpayment never reduces what another is to be paid, and what was due to someone who
     has died never passes to the next in line.
@@ -80,6 +75,10 @@
   a death or a marital change before the birth, and a disability certificate dated before its `since`.
 - A month's days are added exactly, and then rounded once: down to the paisa, or with `whole_rupees` to the
   nearest rupee, with 50 paise going up. Relief isn't rounded by itself, and rates and payments never are.
+- In whole rupees, if the nearest rupees come to more than the pension, those furthest from the next rupee are
+  rounded down until the month fits. Those with the same paise are treated alike, and what's left is unallotted.
+- In whole rupees, a rupee isn't offered while settling a pending claim could take it back. Anyone whose month is
+  still open is taken to be able to end on any paise, which can delay a rupee that was safe.
 - In whole rupees, due and held together are rounded down only if the month would be overspent should every
   pending claim succeed. A delayed rupee is held if its owner has a held share, and is otherwise unallotted.
 - In whole rupees, the most that could be due is rounded down where the dues alone already force that. So

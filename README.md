@@ -96,7 +96,7 @@ The pensioner may have `rates`, each with `from` and `monthly` rupees, which las
 | `rejection` | An event: an order that rejects the claim. It settles one whose documents never come, even for the days before its date |
 | `marital_changes` | Events that also have `became`: `married`, `divorced` or `widowed`. Leave out a spouse's marriage to the pensioner |
 | `income_certificates` | Each has `monthly`, and a period `valid` |
-| `disability` | `{}` claims one. It may have a date `since`, and `certificates`, each with `percent` and maybe `valid` |
+| `disability` | `{}` claims one. It may have a date `since`, the first day claimed, and `certificates`, each with `percent` and maybe `valid` |
 | `papers` | Each has a `name`, and maybe `valid` |
 | `payments` | Each has an `amount` in rupees, and `through`, the last day that it was for. A negative amount is money returned |
 
@@ -151,6 +151,12 @@ There are two exceptions, in which a person's 50 paise or more go down. NOTES.md
   and equal paise are treated alike. Two widows on Rs 9,001 are due Rs 4,500 each, and Rs 1 is unallotted.
 - That might happen once a pending claim is settled. The rupee then waits, so that settling never takes it back.
 
+## Limits
+- A slip that leaves the dates possible isn't caught, and names that only look alike may count as two people.
+- A rejection is for life, and for every class.
+- A child with the pensioner as `other_parent` is outside every spouse's branch.
+- A parent's widowhood must be among their own changes. Entering the other parent's death isn't enough.
+
 ## What's proved
 These hold for every scheme and family that's accepted, on every day after the pensioner's death.
 
@@ -177,7 +183,8 @@ Of each decision:
   theirs. [src/precedence.stet](src/precedence.stet) states this in terms of the two files' entries.
 - However the pending claims are upheld or rejected, nobody has been paid more than they're then due.
   This doesn't cover a correction to an entry, such as a certificate that shows an earlier date of death
-  or marriage, or a document that turns up for a claim that's been rejected.
+  or marriage, or a corrected `since`. Nor does it cover a certificate that overlaps an earlier one, or a
+  document that turns up for a claim that's been rejected.
 - Each person is paid exactly their share if their own pending claims fail and all the others succeed.
   Whatever more they'd get if theirs succeeded too is held for them.
 - Nothing is held for someone whose claim is rejected by a certified order, whatever its date.
