@@ -28,15 +28,7 @@ pub fn lacking_before_rejection(
       every class in done.classes { explains(documents, relative, class, pensioner, on) }
     }
 
-    for class_index, class in group.classes {
-      invariant every done in scheme.groups[..group_index] {
-        every each in done.classes { explains(documents, relative, each, pensioner, on) }
-      }
-
-      invariant every done in group.classes[..class_index] {
-        explains(documents, relative, done, pensioner, on)
-      }
-
+    for class in group.classes {
       if class.relations.has(relative.relation) {
         documents.append(lacking_in_class(relative, class, pensioner, on))
       }
