@@ -79,3 +79,14 @@ for at, entry in enumerate(whole["months"]):
         award = exact // 20
     assert (entry["pension"], entry["unallotted"]) == (pension, pension - 20 * award)
     assert [each["due"] + each["held"] for each in entry["people"]] == [award] * 20
+
+# Once every claim is rejected, the same lapses are no longer holdups, but are still named.
+order = {"on": "2086-01-01", "certified": True}
+with open("family.json") as file:
+    family = json.load(file)
+with open("family.json", "w") as file:
+    json.dump({**family, "relatives": [{**each, "rejection": order} for each in family["relatives"]]}, file)
+rejected = json.loads(subprocess.check_output(command, timeout=10), parse_float=Fraction)
+
+assert account["lacking_before_rejection"] == [] == rejected["holdups"]
+assert rejected["lacking_before_rejection"] == account["holdups"]
