@@ -3,7 +3,7 @@
 ## Open questions
 - **Must a spouse's second remarriage be entered?** A divorce or widowhood is refused unless the person counts as
   married just before it. A spouse's remarriage is final, so here they count as married from then on, and a wife
-  who is entered as married, widowed and widowed again is accepted. The missing marriage could change no share.
+  who is entered as married, widowed and widowed again is accepted. She's never paid as single for those days.
 
 ## Rules that must always hold
 1. Nobody is paid while an eligible person stands ahead of them in the same branch.

@@ -256,9 +256,9 @@ Who goes without when a month doesn't fit, and which rupees needn't wait for a p
 
 Reading the files, which entries are refused or accepted, and printing text and JSON have example tests.
 It's proved, though, that no accepted family has the dates out of order that NOTES.md and
-[The family](#the-family) list, a divorce or widowhood since the pensioner's death with no marriage to end, two
-income or disability certificates whose dates don't show which is later, two rates with one `from`, or payments
-that total less than zero.
+[The family](#the-family) list, a divorce or widowhood since the pensioner's death for someone who doesn't count
+as married, two income or disability certificates whose dates don't show which is later, two rates with one `from`,
+or payments that total less than zero.
 
 ## What's checked at run time
 That a person's proven place is never ahead of their claimed one, that no amount in an account is negative,
@@ -270,4 +270,4 @@ a minute if they all share at once, since it works out who is next in line to ea
 
 An account of sixty years for twenty relatives takes about a tenth of a second with yearly certificates, and
 about a second if each relative has two for every month. For a thousand relatives it takes about four seconds,
-in paise or in whole rupees.
+in paise or in whole rupees. Anyone with a certified rejection is judged twice, which can double the time.
