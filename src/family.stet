@@ -1,6 +1,6 @@
 // A family whose entries agree with each other, and the branch that each relative is in.
 import json { Json }
-import time { Date, days_between }
+import time { days_between }
 import ./eligibility { statuses_after, would_give }
 import ./facts { Event, MaritalChange, Name, Pensioner, Period, Relative, are_in_a_known_order }
 import ./names { is_same_name, name_key }
