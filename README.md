@@ -79,8 +79,7 @@ to the first of the `classes` in which anyone qualifies.
 The scheme may list its dearness `relief`, each with `from` and a whole `percent`, which may exceed 100.
 Each lasts until the next starts, and before the first there is none.
 
-With `"whole_rupees": true`, its accounts are kept [in whole rupees](#in-whole-rupees). Every command refuses
-anything there but `true` or `false`.
+With `"whole_rupees": true`, its accounts are kept [in whole rupees](#in-whole-rupees).
 
 ## The family
 [examples/family.json](examples/family.json) has a `pensioner`, with a `name` and a `death`, and the
@@ -100,28 +99,10 @@ The pensioner may have `rates`, each with `from` and `monthly` rupees, which las
 | `papers` | Each has a `name`, and maybe `valid` |
 | `payments` | Each has an `amount` in rupees, and `through`, the last day that it was for. A negative amount is money returned |
 
-A file is refused if a son or daughter is born more than 300 days after the death of the pensioner or of
-their `other_parent`, whether or not the dates are certified. So it is if a spouse, partner or parent is born
-after the pensioner's death, a child isn't born later than their `other_parent`, or a marital change is after
-the person's own death.
-
-A divorce or widowhood is refused, certified or not, unless the person counts as married just before it, so enter
-the marriage too. None is needed for a parent's first change or a spouse's divorce from the pensioner, or, for
-anyone but a spouse, for a change on or before the pensioner's death.
-
-Among a person's income certificates, or their disability certificates, one may leave out `from` only if
-it's the only one, or its `until` is earlier than every other's `from`.
-
-A name in either file is refused if it has nothing but spaces and Unicode's default-ignorable characters, such as
-the zero-width joiner.
-
-Every command refuses a negative rate or percent, a fraction of a paisa, two rates or two reliefs with
-the same `from`, and a person whose payments total less than zero.
-
 ## The account
 A day's pension is its rate plus its relief, divided by the days in that month, and is shared as `decide`
-shares it. Each month's days are added exactly, and then rounded down to the paisa. Whatever isn't due or
-held is *unallotted*: days with no claimant, and paise left by rounding.
+shares it. Each month's days are added exactly, relief and all, and then rounded once, down to the paisa.
+Whatever isn't due or held is *unallotted*: days with no claimant, and paise left by rounding.
 
 | A person's figure | Meaning |
 |-|-|
@@ -137,8 +118,6 @@ person with a certified rejection, they're the runs of days before its date on w
 for a class in which they'd be pending but for the order, whoever is ahead of them. The runs have the form and order
 of the holdups'. Text leaves out the heading if there are none, and JSON always has `lacking_before_rejection`.
 
-`account` refuses a day before the pension starts or before any payment's `through`, a family with no rate
-on the first day, and a figure above Rs 92233720368547758.07, which is the most that it can write.
 In JSON, amounts are exact numbers with two decimals.
 
 ### In whole rupees
@@ -147,9 +126,37 @@ with exactly 50 paise going up. Totals are still the sums of the months. Rates a
 so `received`, `to_pay`, `to_recover` and `in_doubt` may have paise. Amounts still print with two decimals.
 
 There are two exceptions, in which a person's 50 paise or more go down. NOTES.md has the details.
-- The nearest rupees would come to more than the pension. Those furthest from the next rupee then go without,
-  and equal paise are treated alike. Two widows on Rs 9,001 are due Rs 4,500 each, and Rs 1 is unallotted.
+- The nearest rupees would come to more than the pension. Those furthest from the next rupee then go without
+  until the month fits, and equal paise are treated alike. Two widows on Rs 9,001 are due Rs 4,500 each, and Rs 1 is unallotted.
 - That might happen once a pending claim is settled. The rupee then waits, so that settling never takes it back.
+
+## What's refused
+A refusal names the file and one mistake, and nothing is decided. Dates are checked whether or not they're certified.
+Every command refuses these:
+
+- **In either file:** an unknown field, or a value that its field can't have, such as a negative rate or percent,
+  a fraction of a paisa, a period that ends before it begins, or anything but `true` or `false` for `whole_rupees`.
+- **In the scheme:** a parent, brother or sister in a group whose branches are `separate`.
+- **Names:** two people with one name, or a name that isn't one line or has nothing but spaces and Unicode's
+  default-ignorable characters, such as the zero-width joiner.
+- **Parents:** an `other_parent` who isn't the pensioner or a listed spouse or partner, one for anyone but a son or
+  daughter, or none for a child when a spouse or partner is listed.
+- **Births:** a birth after the person's own death, a spouse, partner or parent who is born after the pensioner's
+  death, a son or daughter who is born more than 300 days after the death of the pensioner or of their
+  `other_parent`, or a child who isn't born later than their `other_parent`.
+- **Marital changes:** one before the person's birth or after their death, or two on one day. A spouse's first change
+  must be a divorce on or before the pensioner's death, or a marriage after it.
+- **A divorce or widowhood with no marriage before it.** The person must count as married just before it, so enter
+  the marriage too. None is needed for a parent's first change or a spouse's divorce from the pensioner, or, for
+  anyone but a spouse, for a change on or before the pensioner's death.
+- **Certificates:** a disability certificate that's dated before its `since`, or two income or two disability
+  certificates of one person with the same `from`. One may leave out `from` only if it's the only one of its kind,
+  or its `until` is earlier than every other's `from`.
+- **Money:** two rates or two reliefs with the same `from`, or a person whose payments total less than zero.
+
+`decide` and `account` refuse a day before the pension starts. `account` also refuses a day before any payment's
+`through`, a family with no rate on the first day, and a figure above Rs 92233720368547758.07, which is the most
+that it can write.
 
 ## Limits
 - A slip that leaves the dates possible isn't caught, and names that only look alike may count as two people.
