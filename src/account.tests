@@ -4,23 +4,16 @@ import ./facts {
 }
 import ./family { InvalidFamily }
 import ./money { TooLarge }
-import ./samples { became, certified, child, date, sample_family, sample_scheme }
-import ./scheme { Relief }
+import ./samples {
+  account_for, became, certified, child, date, ram, ram_without_death_certificate, sample_family,
+  sample_family_with, sample_scheme, wife,
+}
+import ./scheme { Relief, Reliefs }
 import ./wording { account_text }
 
 fn rate(from: Str, monthly: Rupees) -> Rate { Rate { from: date(from), monthly } }
 
-fn family_at(rates: List<Rate>, relatives: List<Relative>) -> Family {
-  Family(Pensioner { name: "Ram", death: certified("2026-03-15"), rates }, relatives)
-}
-
-fn account_for(relatives: List<Relative>, through: Str, monthly: Rupees = 9000) -> Account {
-  account_of(sample_scheme(), family_at([rate("2026-03-16", monthly)], relatives), date(through))
-}
-
-fn wife() -> Relative {
-  Relative { name: "Sita", relation: :wife, papers: [Paper { name: "proof of marriage" }] }
-}
+fn relief(from: Str, percent: Size) -> Relief { Relief { from: date(from), percent } }
 
 fn son_with_a_gap() -> Relative {
   var son = child("Amit", :son, "2003-01-01")
@@ -47,14 +40,14 @@ test "each month is shared as its days are decided" {
 }
 
 test "rates and relief change within a month, and are entered in any order" {
-  var scheme = sample_scheme()
-  scheme.relief = [
-    Relief { from: date("2026-04-21"), percent: 110 },
-    Relief { from: date("2026-01-01"), percent: 50 },
-  ]
+  scheme = Scheme {
+    ..sample_scheme(),
+    relief: [relief("2026-04-21", 110), relief("2026-01-01", 50)],
+  }
+
   var rates: List<Rate> = [rate("2026-03-16", 15_000), rate("2026-04-11", 9000)]
   if each(false, true) { rates.reverse() }
-  account = account_of(scheme, family_at(rates, [wife()]), date("2026-05-10"))
+  account = account_for([wife()], "2026-05-10", Pensioner { ..ram(), rates }, scheme)
   expect account.months.map(month => month.people[0].due) == [11_612.90, 18_300, 6096.77]
 }
 
@@ -67,7 +60,7 @@ test "a gap between certificates is held" {
 
 test "paise left by rounding, and days with no claimant, are unallotted" {
   triplets = ["A", "B", "C"].map(name => child(name, :son, "2001-05-01"))
-  expect months(account_for(triplets, "2026-05-31", 10_000)) == [
+  expect months(account_for(triplets, "2026-05-31", ram(10_000))) == [
     "2026-03 5161.29: A 1720.43+0.00, B 1720.43+0.00, C 1720.43+0.00, 0.00 left",
     "2026-04 10000.00: A 3333.33+0.00, B 3333.33+0.00, C 3333.33+0.00, 0.01 left",
     "2026-05 10000.00: 10000.00 left",
@@ -80,14 +73,9 @@ test "an account can cover a single day, and a leap year's February has 29" {
 }
 
 test "an account can run to the calendar's last day" {
-  pensioner = Pensioner {
-    name: "Ram",
-    death: certified("9999-11-30"),
-    rates: [rate("0000-01-01", 9000)],
-  }
-
-  account = account_of(sample_scheme(), Family(pensioner, [wife()]), date("9999-12-31"))
-  expect months(account) == ["9999-12 9000.00: Sita 9000.00+0.00, 0.00 left"]
+  pensioner = Pensioner { ..ram(died: "9999-11-30"), rates: [rate("0000-01-01", 9000)] }
+  expect months(account_for([wife()], "9999-12-31", pensioner))
+    == ["9999-12 9000.00: Sita 9000.00+0.00, 0.00 left"]
 }
 
 test "an account needs a day of pension, and a rate on the first" {
@@ -96,20 +84,23 @@ test "an account needs a day of pension, and a rate on the first" {
 
   var rates = List<Rate>()
   if each(false, true) { rates.push(rate("2026-03-17", 9000)) }
-  expect account_of(sample_scheme(), family_at(rates, relatives), date("2026-08-31")) fails NoRate {
-    ..,
-  }
+  expect account_for(relatives, "2026-08-31", Pensioner { ..ram(), rates }) fails NoRate { .. }
 }
 
 fn payment(amount: SignedRupees, through: Str) -> Payment {
   Payment { amount, through: date(through) }
 }
 
-// The sample family, in which Mohan is at 1 and Uma at 3.
-fn with_uma_paid() -> List<Relative> {
-  var relatives = sample_family().relatives
-  relatives[3].payments = [payment(25_000, "2026-08-31")]
-  relatives
+// The sample family's account through August, once Uma has had Rs 25,000 and Mohan's entry has
+// changed.
+fn with_uma_paid(change_mohan: fn(edit Relative)) -> Account {
+  family = sample_family_with(relative => match relative.name {
+    "Uma" => relative.payments = [payment(25_000, "2026-08-31")]
+    "Mohan" => change_mohan(edit relative)
+    else => {}
+  })
+
+  account_for(family.relatives, "2026-08-31")
 }
 
 // Writes each person as due+held, and then received, to pay, to recover and in doubt.
@@ -132,7 +123,7 @@ test "what's due and hasn't been received is to pay" {
 }
 
 test "an overpayment is in doubt as far as another's held share could cover it" {
-  expect balances(account_for(with_uma_paid(), "2026-08-31")) == [
+  expect balances(with_uma_paid(_ => {})) == [
     "Mohan 0.00+2612.90, got 0.00, pay 0.00, recover 0.00, doubt 0.00",
     "Uma 22209.67+0.00, got 25000.00, pay 0.00, recover 177.42, doubt 2612.91",
     sita_unpaid,
@@ -140,9 +131,8 @@ test "an overpayment is in doubt as far as another's held share could cover it" 
 }
 
 test "a certificate turns the doubt into money to recover" {
-  var relatives = with_uma_paid()
-  relatives[1].disability = Disability { certificates: [DisabilityCertificate { percent: 60 }] }
-  expect balances(account_for(relatives, "2026-08-31")) == [
+  disability = Disability { certificates: [DisabilityCertificate { percent: 60 }] }
+  expect balances(with_uma_paid(mohan => mohan.disability = disability)) == [
     "Mohan 2612.90+0.00, got 0.00, pay 2612.90, recover 0.00, doubt 0.00",
     "Uma 22209.67+0.00, got 25000.00, pay 0.00, recover 2790.33, doubt 0.00",
     sita_unpaid,
@@ -150,9 +140,7 @@ test "a certificate turns the doubt into money to recover" {
 }
 
 test "a rejection turns the doubt into money that's due" {
-  var relatives = with_uma_paid()
-  relatives[1].rejection = certified("2027-06-01")
-  expect balances(account_for(relatives, "2026-08-31"))
+  expect balances(with_uma_paid(mohan => mohan.rejection = certified("2027-06-01")))
     == ["Uma 24822.58+0.00, got 25000.00, pay 0.00, recover 177.42, doubt 0.00", sita_unpaid]
 }
 
@@ -216,20 +204,21 @@ test "someone with no claim is listed until they've returned all that they were 
 }
 
 test "an account can't end before a payment does, and the latest is named" {
-  var relatives = with_uma_paid()
-  relatives[1].payments = [payment(1, "2026-08-30")]
-  relatives[3].payments.push(payment(1, "2026-04-30"))
-  _ = account_for(relatives, each("2026-08-30", "2026-05-01")) catch PaidLater(latest) {
-    expect latest == PaidLater { name: "Uma", through: date("2026-08-31") }
-    return
-  }
+  family = sample_family_with(relative => match relative.name {
+    "Mohan" => relative.payments = [payment(1, "2026-08-30")]
+    "Uma" => relative.payments = [payment(25_000, "2026-08-31"), payment(1, "2026-04-30")]
+    else => {}
+  })
 
-  expect false
+  expect account_for(family.relatives, each("2026-08-30", "2026-05-01")) fails PaidLater {
+    name: "Uma",
+    through,
+  } and through == date("2026-08-31")
 }
 
 test "a total that's too large to write is refused" {
   largest = Rupees.units(Int.max_value())
-  expect account_for([wife()], "2026-04-30", largest) fails TooLarge {}
+  expect account_for([wife()], "2026-04-30", ram(largest)) fails TooLarge {}
 
   sita = Relative { ..wife(), payments: List.filled(2, payment(largest, "2026-03-31")) }
   expect account_for([sita], "2026-04-30") fails TooLarge {}
@@ -270,9 +259,8 @@ test "a run isn't broken when another class asks for the document in another spe
       valid: Period { from: date("2026-10-01"), until: date("2026-10-31") },
     },
   ]
-  expect holdups(
-    account_of(scheme, family_at([rate("2026-03-16", 9000)], [uma]), date("2026-12-31"))
-  ) == ["Uma, Ration Card: 2026-03-16 2026-09-30", "Uma, Ration Card: 2026-11-01 2026-12-31"]
+  expect holdups(account_for([uma], "2026-12-31", scheme: scheme))
+    == ["Uma, Ration Card: 2026-03-16 2026-09-30", "Uma, Ration Card: 2026-11-01 2026-12-31"]
 }
 
 // The lines that are printed under this heading, or none if it's left out.
@@ -316,21 +304,17 @@ test "a reported marriage's certificate is lacking before a rejection" {
 }
 
 test "the pensioner's death certificate can be what's lacking before a rejection" {
-  pensioner = Pensioner {
-    name: "Ram",
-    death: Event { on: date("2026-03-15") },
-    rates: [rate("2026-03-16", 9000)],
-  }
-
-  family = Family(pensioner, [Relative { ..wife(), rejection: certified("2026-08-01") }])
-  expect lacking(account_of(sample_scheme(), family, date("2026-08-31")))
+  sita = Relative { ..wife(), rejection: certified("2026-08-01") }
+  expect lacking(account_for([sita], "2026-08-31", ram_without_death_certificate()))
     == ["Sita: pensioner's death certificate, from 2026-03-16 to 2026-07-31"]
 }
 
 test "a document is lacking before a rejection even while someone else is ahead" {
-  var relatives = sample_family().relatives
-  relatives[1].rejection = certified("2027-06-01")
-  expect lacking(account_for(relatives, "2026-08-31"))
+  family = sample_family_with(relative => if relative.name == "Mohan" {
+    relative.rejection = certified("2027-06-01")
+  })
+
+  expect lacking(account_for(family.relatives, "2026-08-31"))
     == ["Mohan: disability certificate, from 2026-03-16 to 2026-08-31"]
 }
 
@@ -339,8 +323,7 @@ test "a document that two classes spell differently is lacking once" {
   scheme.groups[0].classes[1].papers = ["Ration Card"]
   scheme.groups[0].classes[3].papers = ["ration  card"]
   uma = Relative { ..child("Uma", :daughter, "2001-08-14"), rejection: certified("2026-10-01") }
-  family = family_at([rate("2026-03-16", 9000)], [uma])
-  expect lacking(account_of(scheme, family, date("2026-12-31")))
+  expect lacking(account_for([uma], "2026-12-31", scheme: scheme))
     == ["Uma: Ration Card, from 2026-03-16 to 2026-09-30"]
 }
 
@@ -385,52 +368,38 @@ test "nothing is recovered that the pensioner's death certificate would make due
   expect balances(account_for([sita], "2026-05-31"))
     == ["Sita 13645.16+0.00, got 20000.00, pay 0.00, recover 6354.84, doubt 0.00"]
 
-  pensioner = Pensioner {
-    name: "Ram",
-    death: Event { on: date("2026-03-15") },
-    rates: [rate("2026-03-16", 9000)],
-  }
-
-  expect balances(account_of(sample_scheme(), Family(pensioner, [sita]), date("2026-05-31")))
+  pensioner = ram_without_death_certificate()
+  expect balances(account_for([sita], "2026-05-31", pensioner))
     == ["Sita 0.00+0.00, got 20000.00, pay 0.00, recover 6354.84, doubt 13645.16"]
 
   // The rejection does settle a document of her own.
-  without_papers = Family(pensioner, [Relative { ..sita, papers: [] }])
-  expect balances(account_of(sample_scheme(), without_papers, date("2026-05-31")))
+  expect balances(account_for([Relative { ..sita, papers: [] }], "2026-05-31", pensioner))
     == ["Sita 0.00+0.00, got 20000.00, pay 0.00, recover 20000.00, doubt 0.00"]
 }
 
 test "twins in one of four branches are each due an eighth" {
-  wives = ["A", "B", "C"].map(name => Relative { ..wife(), name })
+  wives = ["A", "B", "C"].map(name => wife(name))
   twins =
     ["D", "E"].map(name => Relative { ..child(name, :son, "2009-06-10"), other_parent: "Ram" })
   expect account_for(wives + twins, "2026-04-30").months[1].people.map(each => each.due)
     == [2250, 2250, 2250, 1125, 1125]
 }
 
-fn whole_rupee_scheme() -> Scheme { Scheme { ..sample_scheme(), whole_rupees: true } }
-
-fn whole_account(relatives: List<Relative>, through: Str, monthly: Rupees = 9000) -> Account {
-  family = family_at([rate("2026-03-16", monthly)], relatives)
-  account_of(whole_rupee_scheme(), family, date(through))
-}
-
-fn from_april(scheme: Scheme, percent: Size, monthly: Rupees, sita: Relative, to: Str) -> Account {
-  rates: List<Rate> = [rate("2026-04-01", monthly)]
-  family = Family(Pensioner { name: "Ram", death: certified("2026-03-31"), rates }, [sita])
-  relief: List<Relief> = [Relief { from: date("2026-01-01"), percent }]
-  account_of(Scheme { ..scheme, relief }, family, date(to))
+fn whole_rupees(relief: Reliefs = []) -> Scheme {
+  Scheme { ..sample_scheme(), relief, whole_rupees: true }
 }
 
 test "a widow who was rightly paid in whole rupees has nothing to repay" {
   sita = Relative { ..wife(), payments: [payment(171_672, "2027-03-31")] }
-  whole = from_april(whole_rupee_scheme(), 53, 9350, sita, "2027-03-31")
+  pensioner = ram(9350, died: "2026-03-31")
+  scheme = whole_rupees([relief("2026-01-01", 53)])
+  whole = account_for([sita], "2027-03-31", pensioner, scheme)
   expect whole.months.map(month => (month.pension, month.people[0].due))
     == List.filled(12, (Rupees(14_306), Rupees(14_306)))
   expect balances(whole)
     == ["Sita 171672.00+0.00, got 171672.00, pay 0.00, recover 0.00, doubt 0.00"]
 
-  in_paise = from_april(sample_scheme(), 53, 9350, sita, "2027-03-31")
+  in_paise = account_for([sita], "2027-03-31", pensioner, Scheme { ..scheme, whole_rupees: false })
   expect in_paise.months.size == 12
   expect in_paise.months.all(month => month.pension == 14_305.50 == month.people[0].due)
   expect balances(in_paise)
@@ -438,23 +407,20 @@ test "a widow who was rightly paid in whole rupees has nothing to repay" {
 }
 
 test "the rupee is the one that's nearest to the exact amount" {
-  expect months(from_april(whole_rupee_scheme(), 50, 9000.33, wife(), "2026-04-30"))
+  scheme = whole_rupees([relief("2026-01-01", 50)])
+  expect months(account_for([wife()], "2026-04-30", ram(9000.33, died: "2026-03-31"), scheme))
     == ["2026-04 13500.00: Sita 13500.00+0.00, 0.00 left"]
-  expect months(from_april(whole_rupee_scheme(), 50, 9000.34, wife(), "2026-04-30"))
+  expect months(account_for([wife()], "2026-04-30", ram(9000.34, died: "2026-03-31"), scheme))
     == ["2026-04 13501.00: Sita 13501.00+0.00, 0.00 left"]
 }
 
 test "in whole rupees, each month is rounded once, and a payment keeps its paise" {
-  var scheme = whole_rupee_scheme()
-  scheme.relief = [
-    Relief { from: date("2026-01-01"), percent: 50 },
-    Relief { from: date("2026-04-21"), percent: 110 },
-  ]
+  scheme = whole_rupees([relief("2026-01-01", 50), relief("2026-04-21", 110)])
   is_short = each(true, false)
   amount: SignedRupees = if is_short { 36_009.67 } else { 36_010.25 }
   sita = Relative { ..wife(), payments: [payment(amount, "2026-05-10")] }
-  family = family_at([rate("2026-03-16", 15_000), rate("2026-04-11", 9000)], [sita])
-  account = account_of(scheme, family, date("2026-05-10"))
+  pensioner = Pensioner { ..ram(), rates: [rate("2026-03-16", 15_000), rate("2026-04-11", 9000)] }
+  account = account_for([sita], "2026-05-10", pensioner, scheme)
   expect account.months.map(month => month.people[0].due) == [11_613, 18_300, 6097]
   expect balances(account)
     == if is_short {
@@ -467,7 +433,7 @@ test "in whole rupees, each month is rounded once, and a payment keeps its paise
 test "in whole rupees, a widow's last month is split with her son" {
   sita = Relative { ..wife(), death: certified("2026-05-10") }
   lav = Relative { ..child("Lav", :son, "2009-06-10"), other_parent: "Sita" }
-  account = whole_account([sita, lav], "2026-05-31")
+  account = account_for([sita, lav], "2026-05-31", ram(), whole_rupees())
   expect months(account)[2] == "2026-05 9000.00: Sita 2903.00+0.00, Lav 6097.00+0.00, 0.00 left"
   expect balances(account) == [
     "Sita 16548.00+0.00, got 0.00, pay 16548.00 to heirs, recover 0.00, doubt 0.00",
@@ -478,7 +444,7 @@ test "in whole rupees, a widow's last month is split with her son" {
 test "in whole rupees, what's held and the most that could be due are rounded monthly" {
   var son = Relative { ..son_with_a_gap(), payments: [payment(32_000, "2026-06-30")] }
   son.income_certificates[1].valid.from = date("2026-05-22")
-  account = whole_account([son], "2026-06-30")
+  account = account_for([son], "2026-06-30", ram(), whole_rupees())
   expect months(account)[..3] == [
     "2026-03 4645.00: Amit 4645.00+0.00, 0.00 left",
     "2026-04 9000.00: Amit 3000.00+6000.00, 0.00 left",
@@ -490,7 +456,7 @@ test "in whole rupees, what's held and the most that could be due are rounded mo
 
 test "a rupee that's left by rounding is unallotted" {
   triplets = ["A", "B", "C"].map(name => child(name, :son, "2001-05-01"))
-  expect months(whole_account(triplets, "2026-05-31", 10_000)) == [
+  expect months(account_for(triplets, "2026-05-31", ram(10_000), whole_rupees())) == [
     "2026-03 5161.00: A 1720.00+0.00, B 1720.00+0.00, C 1720.00+0.00, 1.00 left",
     "2026-04 10000.00: A 3333.00+0.00, B 3333.00+0.00, C 3333.00+0.00, 1.00 left",
     "2026-05 10000.00: 10000.00 left",
@@ -498,42 +464,42 @@ test "a rupee that's left by rounding is unallotted" {
 }
 
 test "two halves aren't both rounded up, whether they're due or held" {
-  expect months(whole_account(sample_family().relatives, "2026-03-31"))
+  expect months(account_for(sample_family().relatives, "2026-03-31", ram(), whole_rupees()))
     == ["2026-03 4645.00: Uma 2322.00+0.00, Sita 2322.00+0.00, 1.00 left"]
 
   gita = Relative { name: "Gita", relation: :wife }
-  expect months(whole_account([wife(), gita], "2026-04-30", 9001))[1]
+  expect months(account_for([wife(), gita], "2026-04-30", ram(9001), whole_rupees()))[1]
     == "2026-04 9001.00: Sita 4500.00+0.00, Gita 0.00+4500.00, 1.00 left"
 }
 
 test "with nothing pending, a rupee that the month couldn't cover is to recover, and not in doubt" {
   sita = Relative { ..wife(), payments: [payment(2323, "2026-03-31")] }
-  expect balances(whole_account([sita, Relative { ..wife(), name: "Gita" }], "2026-03-31"))[0]
+  expect balances(account_for([sita, wife("Gita")], "2026-03-31", ram(), whole_rupees()))[0]
     == "Sita 2322.00+0.00, got 2323.00, pay 0.00, recover 1.00, doubt 0.00"
 }
 
 test "a rupee isn't offered if settling another's claim could take it back" {
   lav = Relative { ..child("Lav", :son, "2009-06-10"), other_parent: "Ram" }
   var kush = Relative { ..lav, name: "Kush", income_certificates: [] }
-  expect months(whole_account([wife(), lav, kush], "2026-04-30", 9001))[1]
+  expect months(account_for([wife(), lav, kush], "2026-04-30", ram(9001), whole_rupees()))[1]
     == "2026-04 9001.00: Sita 4500.00+0.00, Lav 2250.00+0.00, Kush 0.00+2250.00, 1.00 left"
 
   kush.rejection = certified("2026-06-01")
-  expect months(whole_account([wife(), lav, kush], "2026-04-30", 9001))[1]
+  expect months(account_for([wife(), lav, kush], "2026-04-30", ram(9001), whole_rupees()))[1]
     == "2026-04 9001.00: Sita 4500.00+0.00, Lav 4500.00+0.00, 1.00 left"
 
   kush = Relative { ..lav, name: "Kush" }
-  expect months(whole_account([wife(), lav, kush], "2026-04-30", 9001))[1]
+  expect months(account_for([wife(), lav, kush], "2026-04-30", ram(9001), whole_rupees()))[1]
     == "2026-04 9001.00: Sita 4501.00+0.00, Lav 2250.00+0.00, Kush 2250.00+0.00, 0.00 left"
 }
 
 test "a pending claim delays no rupee that's safe" {
-  expect months(whole_account([son_with_a_gap()], "2026-05-31"))[2]
+  expect months(account_for([son_with_a_gap()], "2026-05-31", ram(), whole_rupees()))[2]
     == "2026-05 9000.00: Amit 3194.00+5806.00, 0.00 left"
 
   // Nobody has a claim from the 11th, so those days' pension covers both halves.
   lav = child("Lav", :son, "2001-04-11")
   kush = Relative { ..lav, name: "Kush", income_certificates: [] }
-  expect months(whole_account([lav, kush], "2026-04-30", 9003))[1]
+  expect months(account_for([lav, kush], "2026-04-30", ram(9003), whole_rupees()))[1]
     == "2026-04 9003.00: Lav 1501.00+0.00, Kush 0.00+1501.00, 6001.00 left"
 }

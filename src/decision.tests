@@ -33,7 +33,8 @@ test "before its date, a rejection is the reason only where the claim would be p
     relative.rejection = certified("2027-06-01")
   })
 
-  mohan = decide(sample_scheme(), family, date("2027-01-08")).findings[1]
+  findings = decide(sample_scheme(), family, date("2027-01-08")).findings
+  mohan = try findings.first_where(finding => finding.name == "Mohan")
   expect mohan.assessments.map(each => each.verdict)
     == [:ineligible([:too_old]), :ineligible([:rejected(date("2027-06-01"))])]
   expect awards(family, "2027-01-08") == "Uma 1/2+0, Sita 1/2+0"

@@ -1,5 +1,5 @@
 import ./facts { MaritalEvent, Relation }
-import ./samples { date, family_of }
+import ./samples { date, family_of, ram, ram_without_death_certificate }
 import ./scheme { MaritalStatuses }
 
 const anyone = Class { name: "anyone", relations: [:wife, :daughter], order: :together }
@@ -117,7 +117,7 @@ test "marital status rules someone out exactly when it would however their repor
   history: [(MaritalEvent, Bool); 4],
 ) {
   class = Class { ..anyone, marital_statuses: allowed }
-  pensioner = family_of("").pensioner
+  pensioner = ram()
   changes = List.filled_by(4, i => MaritalChange {
     became: history[i].0,
     on: date("203{i}-01-01"),
@@ -207,7 +207,7 @@ test "an income or disability certificate meets a paper of that name while it's 
 }
 
 test "every claim waits for the pensioner's own death certificate" {
-  pensioner = Pensioner { name: "Ram", death: Event { on: date("2026-03-15") } }
+  pensioner = ram_without_death_certificate()
   expect judge(Relative { name: "Sita", relation: :wife }, anyone, pensioner, date("2027-01-01"))
     == :pending(["pensioner's death certificate"])
 }

@@ -49,12 +49,8 @@ table Refused        | fields: Str                                    | mistake:
 
 test "entries that contradict each other are refused" {
   case = each(Refused.all)
-  _ = family_of(sita + `{"name": "X", ` + case.fields + "}") catch InvalidFamily(invalid) {
-    expect invalid == InvalidFamily { name: "X", mistake: case.mistake }
-    return
-  }
-
-  expect false
+  expect family_of(sita + `{"name": "X", ` + case.fields + "}") fails InvalidFamily(refusal)
+    and refusal == InvalidFamily { name: "X", mistake: case.mistake }
 }
 
 test "entries that only come close to contradicting each other are accepted" {
@@ -178,15 +174,8 @@ fn sample_with_birth(name: Str, birth: Event) -> Family {
 
 test "a widow or a mother can't be born after the pensioner's death" {
   (name, day) = each(("Sita", "2072-01-01"), ("Kamla", "2026-03-16"))
-  _ = sample_with_birth(name, Event {
-    on: date(day),
-    certified: each(true, false),
-  }) catch InvalidFamily(e) {
-    expect e.name == name
-    return
-  }
-
-  expect false
+  birth = Event { on: date(day), certified: each(true, false) }
+  expect sample_with_birth(name, birth) fails InvalidFamily(refusal) and refusal.name == name
 }
 
 test "a mother can't be born on the same day as her sons" {

@@ -3,7 +3,7 @@ import ./facts { Name, Paper, Pensioner, Relative }
 import ./family { Family, InvalidFamily }
 import ./report { report_on }
 import ./samples {
-  certified, child, date, family_with, sample_family_json, sample_scheme, sample_scheme_json,
+  child, date, family_with, ram, sample_family_json, sample_scheme, sample_scheme_json, wife,
 }
 import ./scheme { Scheme }
 import ./wording { report_text }
@@ -30,23 +30,14 @@ fn typed(name: Str, slips: Typing) -> Name {
   letters.join("")
 }
 
-fn wife(name: Name) -> Relative { Relative { name, relation: :wife } }
-
 test "nobody can be entered twice, however their name is typed" (first: Typing, second: Typing) {
   name = each("Sita Devi", "लक्ष्मी देवी", "Rene\u{301}e D Souza")
   one = typed(name, first)
   other = typed(name, second)
-  refusal = InvalidFamily { name: other, mistake: :repeated_name }
-  _ = (if each(true, false) {
-    family_with([wife(one), wife(other)])
-  } else {
-    Family(Pensioner { name: one, death: certified("2026-03-15") }, [wife(other)])
-  }) catch e {
-    expect e == refusal
-    return
-  }
-
-  expect false
+  var pensioner = ram(), relatives: List<Relative> = [wife(other)]
+  if each(true, false) { relatives.insert(0, wife(one)) } else { pensioner.name = one }
+  expect Family(pensioner, relatives) fails refusal
+    and refusal == InvalidFamily { name: other, mistake: :repeated_name }
 }
 
 test "how names are typed changes no decision, and they're reported as typed" (
@@ -69,7 +60,7 @@ test "how names are typed changes no decision, and they're reported as typed" (
     other_parent: typed("Ram Prasad", slips[8]),
   }
 
-  pensioner = Pensioner { name: typed("Ram Prasad", slips[9]), death: certified("2026-03-15") }
+  pensioner = Pensioner { ..ram(), name: typed("Ram Prasad", slips[9]) }
   report = report_on(scheme, Family(pensioner, [sita, lav, uma]), date("2027-01-08"))
   expect report.recipients.map(each => "{each.name} {each.share}") == ["{sita.name} 1/2"]
   expect report.held.map(each => "{each.name} {each.share}") == ["{uma.name} 1/2"]

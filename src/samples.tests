@@ -1,8 +1,9 @@
 // Helpers that the other tests share.
 import time { Date }
+import ./account { Account, account_of }
 import ./facts {
-  Event, IncomeCertificate, MaritalChange, MaritalEvent, Name, Pensioner, Period, Relation,
-  Relative,
+  Event, IncomeCertificate, MaritalChange, MaritalEvent, Name, Paper, Pensioner, Period, Rate,
+  Relation, Relative, Rupees,
 }
 import ./family { Family }
 import ./scheme { Scheme }
@@ -16,8 +17,21 @@ pub fn family_of(relatives: Str) -> Family {
   Family.from_json(`{"pensioner": ` + pensioner + `, "relatives": [` + relatives + "]}")
 }
 
-pub fn family_with(relatives: List<Relative>) -> Family {
-  Family(Pensioner { name: "Ram", death: certified("2026-03-15") }, relatives)
+// Ram's death is certified, and his one rate starts on the next day.
+pub fn ram(monthly: Rupees = 9000, died: Str = "2026-03-15") -> Pensioner {
+  from = date(died).plus_days(1) else panic("the calendar goes on after {died}")
+  Pensioner { name: "Ram", death: certified(died), rates: [Rate { from, monthly }] }
+}
+
+pub fn ram_without_death_certificate() -> Pensioner {
+  Pensioner { ..ram(), death: Event { on: ram().death.on } }
+}
+
+pub fn family_with(relatives: List<Relative>) -> Family { Family(ram(), relatives) }
+
+// A wife with her proof of marriage.
+pub fn wife(name: Name = "Sita") -> Relative {
+  Relative { name, relation: :wife, papers: [Paper { name: "proof of marriage" }] }
 }
 
 // A child with a certified birth, and a certificate of no income from 2026-03-01.
@@ -48,4 +62,13 @@ pub fn certified(day: Str) -> Event { Event { on: date(day), certified: true } }
 
 pub fn became(event: MaritalEvent, day: Str, certified: Bool = true) -> MaritalChange {
   MaritalChange { became: event, on: date(day), certified }
+}
+
+pub fn account_for(
+  relatives: List<Relative>,
+  through: Str,
+  pensioner: Pensioner = ram(),
+  scheme: Scheme = sample_scheme(),
+) -> Account {
+  account_of(scheme, Family(pensioner, relatives), date(through))
 }

@@ -24,12 +24,8 @@ table Slip             | right: Str        | wrong: Str       | path: Str {
 
 test "a slip in a scheme is refused, with where it is" {
   slip = each(Slip.all)
-  _ = Scheme.from_json(sample_scheme_json.replace(slip.right, slip.wrong)) catch e {
-    expect e.path == slip.path
-    return
-  }
-
-  expect false
+  source = sample_scheme_json.replace(slip.right, slip.wrong)
+  expect Scheme.from_json(source) fails json.Error { path, .. } and path == slip.path
 }
 
 test "a parent, brother or sister can't be in a separate branch, even beside a child" {

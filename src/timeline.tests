@@ -5,7 +5,8 @@ import ./facts {
 }
 import ./report { report_on }
 import ./samples {
-  certified, child, date, family_of, family_with, sample_family, sample_family_with, sample_scheme,
+  certified, child, date, family_of, family_with, ram, sample_family, sample_family_with,
+  sample_scheme,
 }
 import ./wording { timeline_text }
 
@@ -40,13 +41,15 @@ test "the pension passes from a widow to her twins, and then to the mother" {
 }
 
 test "a rejection releases what was held before its date, once it's certified" {
-  var relatives = sample_family().relatives
-  relatives[1].rejection = certified("2027-06-01")
-  expect lines(family_with(relatives)) == ["from 2026-03-16: Uma 1/2, Sita 1/2"]
-
-  relatives[1].rejection = Event { on: date("2027-06-01") }
-  expect lines(family_with(relatives))
-    == ["from 2026-03-16: Uma 1/2, Sita 1/2", "from 2026-08-14: Mohan 1/2 held, Sita 1/2"]
+  order = Event { on: date("2027-06-01"), certified: each(true, false) }
+  family =
+    sample_family_with(relative => if relative.name == "Mohan" { relative.rejection = order })
+  expect lines(family)
+    == if order.certified {
+      ["from 2026-03-16: Uma 1/2, Sita 1/2"]
+    } else {
+      ["from 2026-03-16: Uma 1/2, Sita 1/2", "from 2026-08-14: Mohan 1/2 held, Sita 1/2"]
+    }
 }
 
 test "a rejection leaves the days on which its claimant was rightly paid" {
@@ -220,7 +223,7 @@ test "on every day, the stage in force is that day's decision" (facts: List<(Who
     papers: [Paper { name: "proof of marriage" }, Paper { name: "dependency certificate" }],
   })
 
-  pensioner = family_of("").pensioner
+  pensioner = ram()
   var family = Family(pensioner, relatives)
   for (who, fact) in facts {
     relatives = family.relatives
