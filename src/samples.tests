@@ -1,6 +1,5 @@
 // Helpers that the other tests share.
 import time { Date }
-import ./account { Account, account_of }
 import ./facts {
   Event, IncomeCertificate, MaritalChange, MaritalEvent, Name, Paper, Pensioner, Period, Rate,
   Relation, Relative, Rupees,
@@ -62,13 +61,4 @@ pub fn certified(day: Str) -> Event { Event { on: date(day), certified: true } }
 
 pub fn became(event: MaritalEvent, day: Str, certified: Bool = true) -> MaritalChange {
   MaritalChange { became: event, on: date(day), certified }
-}
-
-pub fn account_for(
-  relatives: List<Relative>,
-  through: Str,
-  pensioner: Pensioner = ram(),
-  scheme: Scheme = sample_scheme(),
-) -> Account {
-  account_of(scheme, Family(pensioner, relatives), date(through))
 }
