@@ -1,6 +1,7 @@
 import ./account_helpers { account_for, holdups, son_with_a_gap }
 import ./facts { Event, Paper, Period, Relative }
-import ./samples { child, date, sample_family, sample_scheme }
+import ./samples { child, date, sample_family, sample_scheme, wife }
+import ./wording { account_text }
 
 test "a holdup that's still open runs to the account's last day" {
   expect holdups(account_for(sample_family().relatives, "2026-08-31"))
@@ -35,4 +36,25 @@ test "a run isn't broken when another class asks for the document in another spe
   ]
   expect holdups(account_for([uma], "2026-12-31", scheme: scheme))
     == ["Uma, Ration Card: 2026-03-16 2026-09-30", "Uma, Ration Card: 2026-11-01 2026-12-31"]
+}
+
+test "someone with nothing due or held still has their holdups listed" {
+  sita = Relative { ..wife(), papers: [] }
+  lav = Relative {
+    ..child("Lav", :son, "2009-06-10"),
+    other_parent: "Sita",
+    income_certificates: [],
+  }
+
+  expect account_text(account_for([sita, lav], "2026-04-30")).contains("""
+    Each person
+      Sita: due 0.00, held 13645.16, received 0.00
+        to pay 0.00, to recover 0.00, in doubt 0.00
+
+    Documents holding up the decision
+      Sita: proof of marriage, from 2026-03-16 to 2026-04-30
+      Lav: income certificate, from 2026-03-16 to 2026-04-30
+
+    Each month
+    """)
 }

@@ -1,5 +1,5 @@
 import ./facts {
-  Disability, DisabilityCertificate, IncomeCertificate, MaritalChange, MaritalEvent, Relation,
+  Disability, DisabilityCertificate, IncomeCertificate, MaritalEvent, Payment, Relation,
 }
 import ./samples {
   became, certified, child, date, family_of, family_with, sample_family, sample_family_with,
@@ -218,6 +218,32 @@ test "dates that could all be right are accepted" {
   family = sample_family()
   dev = Relative { name: "Dev", relation: :brother, birth: certified("2026-06-01") }
   expect Family(family.pensioner, family.relatives + [dev]).relatives.size == 9
+}
+
+// The sample family, with Sita born on this day, and with one more slip.
+fn with_two_slips(sitas_birth: Str, slip: fn(edit Relative)) -> Family {
+  sample_family_with(relative => {
+    if relative.name == "Sita" { relative.birth = certified(sitas_birth) }
+    slip(edit relative)
+  })
+}
+
+test "a file with two mistakes is refused for just one" {
+  expect with_two_slips("2072-01-01", relative => if relative.name == "Sita" {
+    relative.death = certified("2030-01-01")
+  }) fails InvalidFamily { name: "Sita", mistake: :death_before_birth, .. }
+
+  expect with_two_slips("2072-01-01", relative => if relative.name == "Kamla" {
+    relative.payments = [Payment { amount: -1, through: date("2026-08-31") }]
+  }) fails InvalidFamily { name: "Kamla", mistake: :returned_too_much, .. }
+
+  expect with_two_slips("2072-01-01", relative => if relative.name == "Uma" {
+    relative.birth = certified("2011-08-14")
+  }) fails InvalidFamily { name: "Uma", mistake: :born_after_other_parent, .. }
+
+  expect with_two_slips("2009-06-10", relative => if relative.name == "Kamla" {
+    relative.birth = certified("2026-03-16")
+  }) fails InvalidFamily { name: "Kamla", mistake: :born_after_the_death, .. }
 }
 
 test "nobody is entered twice" {

@@ -39,6 +39,46 @@ test "the JSON holds the library's report" with scenarios {
   })
 }
 
+fn printed_json(command: Str) -> json.Doc { json.parse(run_command("{command} --json").stdout) }
+
+fn names_in(object: json.Node) -> Text {
+  object.entries().map(member => copy member.name).join(" ")
+}
+
+// Other programs rely on these names, and reading them back into the same types wouldn't notice a
+// change.
+test "a decision's JSON keeps its names" with scenarios {
+  with_samples(() => {
+    report = printed_json(decide_sample)
+    expect names_in(report.root())
+      == "pensioner scheme on recipients held holdups next_in_line relatives"
+    expect report.at("recipients").json()
+      == `[{"name":"Sita","share":{"numerator":1,"denominator":2},"class":"widow or widower"}]`
+    expect report.at("holdups").json()
+      == `[{"name":"Mohan","documents":["disability certificate"]}]`
+    expect report.at("next_in_line").item(0).json()
+      == `{"after":"Mohan","successors":[{"name":"Uma","award":{"paid":{"numerator":1,"denominator":2},"held":{"numerator":0,"denominator":1}}}]}`
+    expect report.at("relatives").item(1).json()
+      == `{"name":"Mohan","relation":"son","other_parent":"Gita","status":"pending","behind":[],"classes":[{"class":"child under 25","verdict":{"ineligible":["too_old"]}},{"class":"disabled child","verdict":{"pending":["disability certificate"]}}]}`
+  })
+}
+
+test "a timeline's JSON and an account's keep their names" with scenarios {
+  with_samples(() => {
+    expect names_in(printed_json("timeline scheme family").root().item(0)) == "from payees"
+
+    account = printed_json(account_sample)
+    expect names_in(account.root())
+      == "pensioner scheme from through people holdups lacking_before_rejection months"
+    expect names_in(account.at("people").item(0))
+      == "name due held received to_pay for_heirs death_uncertified to_recover in_doubt"
+    expect account.at("holdups").json()
+      == `[{"name":"Mohan","document":"disability certificate","from":"2026-08-14","through":"2026-08-31"}]`
+    expect names_in(account.at("months").item(0)) == "month pension unallotted people"
+    expect names_in(account.at("months").item(0).at("people").item(0)) == "name due held"
+  })
+}
+
 test "the timeline is printed as text or JSON" with scenarios {
   with_samples(() => {
     stages = timeline_of(sample_scheme(), sample_family())

@@ -2,7 +2,9 @@ import ./account { Account }
 import ./account_helpers { account_for, balances, holdups, payment }
 import ./facts { MaritalChange, Relative }
 import ./family { InvalidFamily }
-import ./samples { became, child }
+import ./samples { became, child, family_with, sample_scheme, wife }
+import ./timeline { timeline_of }
+import ./wording { timeline_text }
 
 // Bala has had the whole pension for 2026, which is right only if his elder sister has no claim.
 fn anu_and_bala(marital_changes: List<MaritalChange>) -> Account {
@@ -33,4 +35,19 @@ test "a daughter's wedding is needed only if she was still married when the pens
     "Anu 0.00+76645.16, got 0.00, pay 0.00, recover 0.00, doubt 0.00",
     "Bala 9000.00+0.00, got 85645.16, pay 0.00, recover 0.00, doubt 76645.16",
   ]
+}
+
+test "a spouse's second remarriage needn't be entered, though a partner's must" {
+  marital_changes: List<MaritalChange> = [
+    became(:married, "2026-06-01"),
+    became(:widowed, "2027-01-01"),
+    became(:widowed, "2028-01-01"),
+  ]
+  sita = Relative { ..wife(), marital_changes }
+  expect timeline_text(timeline_of(sample_scheme(), family_with([sita])))
+    == "from 2026-03-16: Sita 1\nfrom 2026-06-01: nobody\n"
+  expect family_with([Relative { ..sita, relation: :partner }]) fails InvalidFamily {
+    mistake: :no_marriage_to_end,
+    ..,
+  }
 }

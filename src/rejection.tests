@@ -89,3 +89,19 @@ test "nothing is recovered that the pensioner's death certificate would make due
   expect balances(account_for([Relative { ..sita, papers: [] }], "2026-05-31", pensioner))
     == ["Sita 0.00+0.00, got 20000.00, pay 0.00, recover 20000.00, doubt 0.00"]
 }
+
+test "until the pensioner's death is certified, one of two widows could be due the whole pension" {
+  sita = Relative {
+    ..wife(),
+    rejection: certified("2026-05-01"),
+    payments: [payment(20_000, "2026-05-31")],
+  }
+
+  expect balances(account_for([sita, wife("Gita")], "2026-05-31"))[0]
+    == "Sita 6822.58+0.00, got 20000.00, pay 0.00, recover 13177.42, doubt 0.00"
+  expect balances(account_for([sita, wife("Gita")], "2026-05-31", ram_without_death_certificate()))
+    == [
+      "Sita 0.00+0.00, got 20000.00, pay 0.00, recover 6354.84, doubt 13645.16",
+      "Gita 0.00+22645.16, got 0.00, pay 0.00, recover 0.00, doubt 0.00",
+    ]
+}

@@ -1,10 +1,11 @@
 import ./decision { decide }
-import ./facts { Disability, Event, MaritalChange }
+import ./facts { Disability, Event, MaritalChange, Paper, Relative }
 import ./family { Family }
-import ./scheme { Class, Group, Scheme }
 import ./samples {
   certified, child, date, family_of, family_with, sample_family, sample_family_with, sample_scheme,
+  wife,
 }
+import ./scheme { Class, Group, Scheme }
 
 fn position(decision: Decision, name: Str) -> Size {
   decision.findings.find_where(finding => finding.name == name)
@@ -126,4 +127,16 @@ test "a paper is asked for once, however often and in whatever case the scheme l
     decide(scheme, family_with([child("Uma", :daughter, "2008-01-01")]), date("2027-01-08"))
   expect decision.findings[0].assessments[0].verdict == :pending(["Affidavit"])
   expect holdups(decision) == "Uma: Affidavit, photo"
+}
+
+test "a class that lists the pensioner's death certificate needs it among the relative's papers" {
+  var scheme = sample_scheme()
+  scheme.groups[0].classes[0].papers = ["pensioner's death certificate"]
+  waiting = decide(scheme, family_with([wife()]), date("2027-01-08"))
+  expect "{waiting.findings[0].award.held}" == "1"
+  expect holdups(waiting) == "Sita: pensioner's death certificate"
+
+  sita = Relative { ..wife(), papers: [Paper { name: "pensioner's death certificate" }] }
+  documented = decide(scheme, family_with([sita]), date("2027-01-08"))
+  expect "{documented.findings[0].award.paid}" == "1"
 }

@@ -122,3 +122,12 @@ test "a pending claim delays no rupee that's safe" {
   expect months(account_for([lav, kush], "2026-04-30", ram(9003), whole_rupees()))[1]
     == "2026-04 9003.00: Lav 1501.00+0.00, Kush 0.00+1501.00, 6001.00 left"
 }
+
+test "a month's later days can take a rupee back" {
+  sita = Relative { ..wife(), death: certified("2026-03-17") }
+  lav = Relative { ..child("Lav", :son, "2009-06-10"), other_parent: "Sita" }
+  expect months(account_for([sita, lav], "2026-03-17", ram(), whole_rupees()))
+    == ["2026-03 581.00: Sita 581.00+0.00, 0.00 left"]
+  expect months(account_for([sita, lav], "2026-03-19", ram(), whole_rupees()))
+    == ["2026-03 1161.00: Sita 580.00+0.00, Lav 580.00+0.00, 1.00 left"]
+}

@@ -1,3 +1,4 @@
+import ./account_helpers { account_for }
 import ./report { report_on }
 import ./samples { date, family_of }
 import ./scheme { Scheme }
@@ -74,4 +75,18 @@ test "each reason for a refusal is put into words" {
         single: no (divorced)
 
     """)
+}
+
+test "an account with no relatives has only its people and its months" {
+  expect account_text(account_for([], "2026-03-31")) == """
+    Survivor's pension of Ram from 2026-03-16 through 2026-03-31, in rupees
+    Under: Sample family pension scheme
+
+    Each person
+      nobody
+
+    Each month
+      2026-03: pension 4645.16, unallotted 4645.16
+
+    """
 }
