@@ -1,86 +1,96 @@
 #!/usr/bin/env python3
-# Runs each command on a family of over 450. Its branches hold 2, 3, 5 ... 59 children who stand
-# level, so the shares' common denominator is beyond 64 bits. An argument of 100 makes it over 1,000.
-import json
-import os
-import subprocess
+# Runs decide, timeline and account on a family of over 450, and the account in whole rupees too.
+# Its branches hold 2, 3, 5 ... 59 children who stand level, so the shares' common denominator is
+# beyond 64 bits. An argument of 100 makes it over 1,000.
 import sys
 from fractions import Fraction
 
-limit = int(sys.argv[1]) if len(sys.argv) > 1 else 60
-sizes = [n for n in range(2, limit) if all(n % d for d in range(2, n))]
-scheme = os.path.join(os.path.dirname(__file__), "..", "examples", "scheme.json")
+from helpers import certified, nearest_rupee, run, sample_scheme
+
+LIMIT = int(sys.argv[1]) if len(sys.argv) > 1 else 60
+SIZES = [n for n in range(2, LIMIT) if all(n % d for d in range(2, n))]
+
+# Each son's branch and share. The first son of each branch has no income certificate.
+BRANCHES = {f"son {branch}.{n}": branch for branch, size in enumerate(SIZES) for n in range(size)}
+SHARES = {name: Fraction(1, len(SIZES) * SIZES[branch]) for name, branch in BRANCHES.items()}
+PENDING = [f"son {branch}.0" for branch in range(len(SIZES))]
 
 
-def certified(day):
-    return {"on": day, "certified": True}
+def son(name):
+    return {
+        "name": name,
+        "relation": "son",
+        "other_parent": f"wife {BRANCHES[name]}",
+        "birth": certified(f"2010-01-{BRANCHES[name] + 1:02}"),
+        "income_certificates": [] if name in PENDING else [{"monthly": 0, "valid": {}}],
+    }
 
 
-def run(command, *options):
-    arguments = [os.environ["PROGRAM"], command, scheme, "family.json", "--json", *options]
-    return json.loads(subprocess.check_output(arguments), parse_float=Fraction)
-
-
-rates = [{"from": "2026-03-16", "monthly": 9000}]
-relatives, paid, held = [], {}, {}
-for branch, size in enumerate(sizes):
-    mother = f"wife {branch}"
-    relatives.append({"name": mother, "relation": "wife", "death": certified("2025-01-01")})
-    for child in range(size):
-        name = f"son {branch}.{child}"
-        is_pending = child == 0
-        relatives.append({
-            "name": name,
-            "relation": "son",
-            "other_parent": mother,
-            "birth": certified(f"2010-01-{branch + 1:02}"),
-            "income_certificates": [] if is_pending else [{"monthly": 0, "valid": {}}],
-        })
-        (held if is_pending else paid)[name] = Fraction(1, len(sizes) * size)
-
-with open("family.json", "w") as file:
+def family():
+    relatives = []
+    for branch in range(len(SIZES)):
+        relatives.append({"name": f"wife {branch}", "relation": "wife", "death": certified("2025-01-01")})
+        relatives += [son(name) for name in BRANCHES if BRANCHES[name] == branch]
+    rates = [{"from": "2026-03-16", "monthly": 9000}]
     pensioner = {"name": "Ram", "death": certified("2026-03-15"), "rates": rates}
-    json.dump({"pensioner": pensioner, "relatives": relatives}, file)
+    return {"pensioner": pensioner, "relatives": relatives}
 
-report = run("decide", "--on", "2027-01-08")
-assert {each["name"]: Fraction(**each["share"]) for each in report["recipients"]} == paid
-assert {each["name"]: Fraction(**each["share"]) for each in report["held"]} == held
-assert [each["name"] for each in report["holdups"]] == list(held)
 
-# The branches reach 25 on consecutive days.
-totals = [
-    sum(Fraction(**share) for payee in stage["payees"] for share in payee["award"].values())
-    for stage in run("timeline")
-]
-assert totals == [1] * len(sizes) + [0]
+def january_amounts():
+    """In January 2035 a branch reaches 25 each day, so everyone's share keeps changing."""
+    amounts = {}
+    for name, branch in BRANCHES.items():
+        days = sum(SHARES[name] * len(SIZES) / (len(SIZES) - day) for day in range(1, branch + 1))
+        amount = Fraction(days * 900_000 // 31, 100)
+        if amount:
+            amounts[name] = amount
+    return amounts
 
-# In January 2035 a branch drops out each day, so everyone's share keeps changing.
-january = run("account", "--through", "2035-01-31")["months"][-1]
-expected = {}
-for name, share in {**paid, **held}.items():
-    branch = int(name.split()[1].split(".")[0])
-    days = sum(share * len(sizes) / (len(sizes) - day) for day in range(1, branch + 1))
-    amount = Fraction(days * 900_000 // 31, 100)
-    if amount:
-        expected[name] = (amount, 0) if name in paid else (0, amount)
-assert {each["name"]: (each["due"], each["held"]) for each in january["people"]} == expected
-assert january["unallotted"] == 9000 - sum(sum(each) for each in expected.values())
 
-# In whole rupees no month is overspent, and each award is the nearest rupee or the one below.
-with open(scheme) as file:
-    whole_scheme = {**json.load(file), "whole_rupees": True}
-scheme = "scheme.json"
-with open(scheme, "w") as file:
-    json.dump(whole_scheme, file)
+def check_decision():
+    report = run("decide", sample_scheme(), family(), "--on", "2027-01-08")
+    paid = {each["name"]: Fraction(**each["share"]) for each in report["recipients"]}
+    held = {each["name"]: Fraction(**each["share"]) for each in report["held"]}
+    assert paid == {name: share for name, share in SHARES.items() if name not in PENDING}
+    assert held == {name: SHARES[name] for name in PENDING}
+    assert [each["name"] for each in report["holdups"]] == PENDING
 
-months = run("account", "--through", "2035-01-31")["months"]
-for month in months:
-    figures = [each[kind] for each in month["people"] for kind in ("due", "held")]
-    assert all(figure % 1 == 0 and figure >= 0 for figure in figures + [month["unallotted"]])
-    assert sum(figures) + month["unallotted"] == month["pension"]
 
-awards = {each["name"]: each["due"] + each["held"] for each in months[-1]["people"]}
-assert set(awards) <= set(expected)
-for name, (due, held) in expected.items():
-    amount = due + held
-    assert awards.get(name, 0) in (amount // 1, (amount + Fraction(1, 2)) // 1)
+def check_timeline():
+    """The whole pension is awarded until the last branch reaches 25."""
+    totals = [
+        sum(Fraction(**share) for payee in stage["payees"] for share in payee["award"].values())
+        for stage in run("timeline", sample_scheme(), family())
+    ]
+    assert totals == [1] * len(SIZES) + [0]
+
+
+def check_account():
+    january = run("account", sample_scheme(), family(), "--through", "2035-01-31")["months"][-1]
+    amounts = january_amounts()
+    assert {each["name"]: (each["due"], each["held"]) for each in january["people"]} == {
+        name: (0, amount) if name in PENDING else (amount, 0) for name, amount in amounts.items()
+    }
+    assert january["unallotted"] == 9000 - sum(amounts.values())
+
+
+def check_whole_rupees():
+    """No month is overspent, and each award is the nearest rupee or the one below."""
+    scheme = {**sample_scheme(), "whole_rupees": True}
+    months = run("account", scheme, family(), "--through", "2035-01-31")["months"]
+    for month in months:
+        figures = [each[kind] for each in month["people"] for kind in ("due", "held")]
+        assert all(figure % 1 == 0 and figure >= 0 for figure in figures + [month["unallotted"]])
+        assert sum(figures) + month["unallotted"] == month["pension"]
+
+    awards = {each["name"]: each["due"] + each["held"] for each in months[-1]["people"]}
+    amounts = january_amounts()
+    assert set(awards) <= set(amounts)
+    for name, amount in amounts.items():
+        assert awards.get(name, 0) in (amount // 1, nearest_rupee(amount))
+
+
+check_decision()
+check_timeline()
+check_account()
+check_whole_rupees()

@@ -131,11 +131,11 @@ fn entry_for(index: Int, person: Person) -> Relative {
     certified: papers.birth != uncertified,
   }
 
-  if papers.alive is 3 | 4 {
+  if papers.alive == uncertified or papers.alive == against {
     relative.death = Event { on: recently, certified: papers.alive == against }
   }
 
-  if papers.single is 3 | 4 {
+  if papers.single == uncertified or papers.single == against {
     relative.marital_changes = [
       MaritalChange { became: :married, on: recently, certified: papers.single == against },
     ]

@@ -306,10 +306,11 @@ test "an account's holdups are the runs of days on which a report names them" (c
 }
 
 // The case's family, with a certified order for some of its claimants, whatever else is reported.
-fn Case.family_with_orders(self, orders: [Offset?; 5]) -> Family {
+// `has_death_certificate` says whether the pensioner's death is certified.
+fn Case.family_with_orders(self, orders: [Offset?; 5], has_death_certificate: Bool) -> Family {
   family = @family()
   var pensioner = family.pensioner, relatives = family.relatives
-  pensioner.death.certified = each(true, false)
+  pensioner.death.certified = has_death_certificate
   for i in 0..relatives.size {
     if orders[i] is some(at) {
       relatives[i].rejection = Event { on: day_at(at + 1), certified: true }
@@ -334,7 +335,8 @@ test "whoever an order rules out before its date is told of a document that they
   case: Case,
   orders: [Offset?; 5],
 ) {
-  (scheme, family) = (case.scheme(), case.family_with_orders(orders))
+  scheme = case.scheme()
+  family = case.family_with_orders(orders, has_death_certificate: each(true, false))
   printed = account_text(account_of(scheme, family, case.through()))
   for day in day_at(0).through(case.through()) {
     otherwise = decide(scheme, without_orders(family), day).findings
@@ -354,7 +356,8 @@ test "what's lacking before a rejection is what would be pending without the ord
   case: Case,
   orders: [Offset?; 5],
 ) {
-  (scheme, family) = (case.scheme(), case.family_with_orders(orders))
+  scheme = case.scheme()
+  family = case.family_with_orders(orders, has_death_certificate: each(true, false))
   expected = model_runs(case, day => {
     var named = List<Holdup>()
     for i, finding in decide(scheme, without_orders(family), day).findings {
