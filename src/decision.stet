@@ -1,12 +1,13 @@
 // The library's entry point: decides a family's pension for one day.
 import time { Date }
 import ./allotment {
-  Award, Standing, allot, holds_the_rest, pays_the_worst_outcome, is_as_good, keeps_the_order,
-  never_overpays, totals_the_pension,
+  Award, Standing, allot, holds_the_rest, is_as_good, keeps_the_order, never_overpays,
+  pays_the_worst_outcome, totals_the_pension,
 }
-import ./eligibility { Verdict, is_documented, is_right_verdict, is_ruled_out, judge, would_give }
-import ./facts { Name, Pensioner, Relative }
-import ./family { Family, has_every_marriage }
+import ./eligibility { Verdict, is_documented, is_right_verdict, is_ruled_out, judge }
+import ./facts { Name, Relative }
+import ./family { Family }
+import ./marital { counts_as_married, is_shown_married }
 import ./names { is_same_name }
 import ./precedence { Bid, goes_before, is_elder, is_first_in_line, is_live, is_proven, must_wait }
 import ./priority { Place }
@@ -248,7 +249,7 @@ pub spec fn pays_nobody_married_as_single(
 ) -> Bool {
   opaque
   findings.size == family.relatives.size and every person, relative in family.relatives {
-    if findings[person].award.paid.numerator > 0 and relative.is_shown_married(on) {
+    if findings[person].award.paid.numerator > 0 and is_shown_married(relative, on) {
       findings[person].standing.proven is some(place)
         and class_at(scheme, place) is some(class)
         and (if class.marital_statuses is some(allowed) { allowed.has(:married) })

@@ -4,13 +4,15 @@
 import json { Json }
 import time { Date }
 import ./facts {
-  Disability, DisabilityCertificate, Event, IncomeCertificate, MaritalChange, MaritalStatus, Name,
-  Pensioner, Percent, Period, Relation, Relative, Rupees, earliest_date,
+  Disability, DisabilityCertificate, Event, IncomeCertificate, MaritalStatus, Name, Pensioner,
+  Percent, Period, Relative, Rupees, earliest_date,
+}
+import ./marital {
+  certain_bars, could_prove_true, counts, deciding_changes, has_status, is_certain_bar,
+  lacks_marital_proof, leads_to, what_counts_is_certain, would_fail,
 }
 import ./names { has_no_repeats, is_listed, is_same_name, name_key, without_repeats }
 import ./scheme { Class }
-
-part proofs/eligibility
 
 pub type Verdict =
   | eligible
@@ -223,68 +225,6 @@ fn test_marital_status(relative: Relative, class: Class, on: Date) -> List<Outco
 
 fn test_status(status: MaritalStatus, allowed: [MaritalStatus]) -> Outcome {
   if allowed.has(status) { :met } else { :unmet(:marital_status(status)) }
-}
-
-// Returns the certified statuses that the class doesn't allow, unless a reported change could help.
-fn certain_bars(relative: Relative, allowed: [MaritalStatus], on: Date) -> List<MaritalStatus> {
-  claim every status in result { is_certain_bar(status, relative, allowed, on) }
-  claim every status: MaritalStatus {
-    if relative.has_no_ties() and is_certain_bar(status, relative, allowed, on) {
-      result.has(status)
-    }
-  }
-
-  // At best, each reported change to an allowed status proves true, and the others prove false.
-  changes = relative.marital_changes
-  at_best = changes.filter(change => change.certified or allowed.has(change.became.status))
-  if statuses_after(at_best, relative.relation, on).all(status => allowed.has(status)) { return [] }
-
-  proof nothing_beats_the_best(at_best, relative, allowed, on)
-  statuses_after(changes.filter(change => change.certified), relative.relation, on)
-    .filter(status => not allowed.has(status))
-}
-
-pub fn statuses_after(
-  changes: [MaritalChange],
-  relation: Relation,
-  on: Date,
-) -> List<MaritalStatus> {
-  claim result.size > 0
-  claim every status in result { would_give(changes, status, relation, on) }
-  claim every status: MaritalStatus {
-    if changes.all_distinct(change => change.on) and would_give(changes, status, relation, on) {
-      result.has(status)
-    }
-  }
-
-  deciding = deciding_changes(changes, relation, on)
-  if deciding.is_empty() {
-    [relation.usual_status]
-  } else {
-    deciding.map(each => each.became.status)
-  }
-}
-
-// A spouse's divorce from the pensioner and their remarriage are each final, so that losing a later
-// husband doesn't make someone the pensioner's widow again.
-fn deciding_changes(changes: [MaritalChange], relation: Relation, on: Date) -> List<MaritalChange> {
-  claim result.is_empty() == changes.all(change => on < change.on)
-  claim every change in result {
-    changes.has(change) and counts(change, changes, relation, on)
-  }
-
-  claim every change in changes {
-    if counts(change, changes, relation, on) { result.any(each => each.on == change.on) }
-  }
-
-  past = changes.filter(change => change.on <= on)
-  if relation.role != :spouse {
-    return if past.max_by(change => change.on) is some(latest) { [latest] } else { [] }
-  }
-
-  first = past.min_by(change => change.on) else return []
-  remarriage = past.filter(change => change.became == :married).min_by(change => change.on)
-  if remarriage is some(later) and later != first { [first, later] } else { [first] }
 }
 
 fn test_income(relative: Relative, class: Class, on: Date) -> Outcome {
@@ -555,18 +495,6 @@ pub spec fn lacks_birth_certificate(birth: Event?, class: Class, on: Date) -> Bo
   }
 }
 
-pub spec fn lacks_marital_proof(document: Str, relative: Relative, on: Date) -> Bool {
-  relative.marital_changes.any(
-    change => counts(change, relative.marital_changes, relative.relation, on)
-      and not change.certified
-      and match change.became {
-        :married => document == "marriage certificate"
-        :divorced => document == "divorce decree"
-        :widowed => document == "spouse's death certificate"
-      }
-  )
-}
-
 pub spec fn lacks_income_certificate(relative: Relative, class: Class, on: Date) -> Bool {
   class.income_below is not none
     and not relative.income_certificates.any(each => is_current_income(each, relative, on))
@@ -627,100 +555,6 @@ pub spec fn is_current_disability(
 // It doesn't matter whether the later one has expired.
 pub spec fn replaces(later: Period, earlier: Period, on: Date) -> Bool {
   later.from is some(start) and (earlier.from else earliest_date) < start <= on
-}
-
-// Either no change is reported by this day, or one that counts is certified and gives this status.
-pub spec fn has_status(relative: Relative, status: MaritalStatus, on: Date) -> Bool {
-  if relative.marital_changes.all(change => on < change.on) {
-    starts_as(relative.relation, status)
-  } else {
-    relative.marital_changes.any(
-      change => counts(change, relative.marital_changes, relative.relation, on)
-        and change.certified
-        and leads_to(change, status)
-    )
-  }
-}
-
-// The certified changes give a status that isn't allowed, and the condition fails whichever of the
-// other changes prove true.
-pub spec fn is_certain_bar(
-  status: MaritalStatus,
-  relative: Relative,
-  allowed: [MaritalStatus],
-  on: Date,
-) -> Bool {
-  opaque
-  certified = relative.marital_changes.filter(change => change.certified)
-  not allowed.has(status)
-    and would_give(certified, status, relative.relation, on)
-    and every upheld: List<MaritalChange> {
-      if could_prove_true(upheld, relative) { would_fail(upheld, allowed, relative.relation, on) }
-    }
-}
-
-// These are all of the certified changes, with any of the others.
-pub spec fn could_prove_true(upheld: [MaritalChange], relative: Relative) -> Bool {
-  (every change in upheld { relative.marital_changes.has(change) })
-    and every change in relative.marital_changes {
-      if change.certified { upheld.has(change) }
-    }
-}
-
-pub spec fn would_fail(
-  changes: [MaritalChange],
-  allowed: [MaritalStatus],
-  relation: Relation,
-  on: Date,
-) -> Bool {
-  any status: MaritalStatus {
-    not allowed.has(status) and would_give(changes, status, relation, on)
-  }
-}
-
-// If just these changes happened, the person has this status. A spouse can have two.
-pub spec fn would_give(
-  changes: [MaritalChange],
-  status: MaritalStatus,
-  relation: Relation,
-  on: Date,
-) -> Bool {
-  if changes.all(change => on < change.on) {
-    starts_as(relation, status)
-  } else {
-    changes.any(change => counts(change, changes, relation, on) and leads_to(change, status))
-  }
-}
-
-// The statuses are spelled out here and below, so that a slip in the tables of facts.stet is
-// caught.
-pub spec fn starts_as(relation: Relation, status: MaritalStatus) -> Bool {
-  status == match relation {
-    :wife | :husband => MaritalStatus.widowed
-    :mother | :father => :married
-    :partner | :son | :daughter | :brother | :sister => :unmarried
-  }
-}
-
-pub spec fn leads_to(change: MaritalChange, status: MaritalStatus) -> Bool {
-  (change.became, status) is (:married, :married) | (:divorced, :divorced) | (:widowed, :widowed)
-}
-
-// Of the changes up to this day, a spouse's first change and first marriage count, and anyone
-// else's latest change.
-pub spec fn counts(
-  change: MaritalChange,
-  changes: [MaritalChange],
-  relation: Relation,
-  on: Date,
-) -> Bool {
-  change.on <= on and every other in changes {
-    if relation is :wife | :husband {
-      change.on <= other.on or (change.became == :married and other.became != :married)
-    } else {
-      not (change.on < other.on <= on)
-    }
-  }
 }
 
 // It's among the relative's papers, or it's a certificate that has an entry of its own.

@@ -1,16 +1,4 @@
-import ./facts { MaritalEvent, Relation }
-import ./samples { date, family_of, ram, ram_without_death_certificate }
-import ./scheme { MaritalStatuses }
-
-const anyone = Class { name: "anyone", relations: [:wife, :daughter], order: :together }
-
-// Judges a relative who has these fields in JSON.
-fn verdict(class: Class, fields: Str, on: Str, relation: Str = "daughter") -> Verdict {
-  entry =
-    `{"name": "X", "relation": "` + relation + `"` + (if fields.is_empty() { "" } else { ", " })
-  family = family_of(entry + fields + "}")
-  judge(family.relatives[0], class, family.pensioner, date(on))
-}
+import ./samples { anyone, date, ram_without_death_certificate, verdict }
 
 test "an age limit ends on the birthday" {
   class = Class { ..anyone, under_age: 25 }
@@ -56,98 +44,6 @@ test "a certified rejection settles a claim that lacks documents" {
   expect verdict(class, order.replace("true", "false"), "2026-08-31") == :pending(["affidavit"])
   expect verdict(class, order.replace("true", "false"), "2026-09-01")
     == :pending(["rejection order", "affidavit"])
-}
-
-test "a spouse's remarriage is final, and anyone else's latest change counts" {
-  class = Class { ..anyone, marital_statuses: [:unmarried, :widowed] }
-  changes = `
-    "marital_changes": [
-      {"became": "widowed", "on": "2030-01-01", "certified": true},
-      {"became": "married", "on": "2028-01-01", "certified": true}
-    ]
-    `
-  married = Verdict.ineligible([:marital_status(:married)])
-  relation = each("daughter", "partner", "wife", "husband")
-  expect verdict(class, changes, "2027-12-31", relation) == :eligible
-  expect verdict(class, changes, "2028-01-01", relation) == married
-  expect verdict(class, changes, "2030-01-01", relation)
-    == if relation is "wife" | "husband" { married } else { :eligible }
-  expect verdict(class, changes.replace("true", "false"), "2028-01-01", relation)
-    == :pending(["marriage certificate"])
-}
-
-test "both a former spouse's divorce and their remarriage count" {
-  changes = `
-    "marital_changes": [
-      {"became": "divorced", "on": "2010-01-01", "certified": true},
-      {"became": "married", "on": "2028-01-01", "certified": true},
-      {"became": "divorced", "on": "2030-01-01", "certified": true}
-    ]
-    `
-  relation = each("wife", "husband")
-  remarried = each("2028-01-01", "2030-01-01")
-  until_remarriage = Class { ..anyone, marital_statuses: [:widowed, :divorced] }
-  expect verdict(until_remarriage, changes, "2027-12-31", relation) == :eligible
-  expect verdict(until_remarriage, changes, remarried, relation)
-    == :ineligible([:marital_status(:married)])
-
-  reported = changes.replace(`"2028-01-01", "certified": true`, `"2028-01-01"`)
-  expect verdict(until_remarriage, reported, remarried, relation)
-    == :pending(["marriage certificate"])
-
-  unless_divorced = Class { ..anyone, marital_statuses: [:widowed, :married] }
-  expect verdict(unless_divorced, each(changes, reported), remarried, relation)
-    == :ineligible([:marital_status(:divorced)])
-}
-
-// Each way in which the reported changes could prove true or false. In the first, all are false.
-fn ways_to_settle(changes: [MaritalChange]) -> List<List<MaritalChange>> {
-  var ways: List<List<MaritalChange>> = [[]]
-  for change in changes {
-    upheld = ways.map(way => way + [MaritalChange { ..change, certified: true }])
-    ways = if change.certified { upheld } else { ways + upheld }
-  }
-
-  ways
-}
-
-test "marital status rules someone out exactly when it would however their reports are settled" (
-  relation: Relation,
-  allowed: MaritalStatuses,
-  history: [(MaritalEvent, Bool); 4],
-) {
-  class = Class { ..anyone, marital_statuses: allowed }
-  pensioner = ram()
-  changes = List.filled_by(4, i => MaritalChange {
-    became: history[i].0,
-    on: date("203{i}-01-01"),
-    certified: history[i].1,
-  })
-
-  relative = Relative { name: "X", relation, marital_changes: changes.reversed() }
-  on = date("203{each(0..4)}-01-01")
-  settled = ways_to_settle(changes)
-    .map(way => judge(Relative { ..relative, marital_changes: way }, class, pensioner, on))
-
-  actual = judge(relative, class, pensioner, on)
-  if settled.has(:eligible) {
-    expect actual is not :ineligible(_)
-  } else {
-    expect actual == settled[0]
-  }
-
-  if actual is :eligible { expect settled.all(other => other is :eligible) }
-}
-
-test "until a change is entered, a spouse is widowed, a parent married and anyone else unmarried" {
-  (relation, status) = each(
-    (each("wife", "husband"), MaritalStatus.widowed),
-    (each("mother", "father"), :married),
-    (each("partner", "son", "daughter", "brother", "sister"), :unmarried),
-  )
-  asked = each(MaritalStatus.all)
-  expect verdict(Class { ..anyone, marital_statuses: [asked] }, "", "2027-01-01", relation)
-    == if asked == status { :eligible } else { :ineligible([:marital_status(status)]) }
 }
 
 test "income is judged by the latest certificate, while that's valid" {

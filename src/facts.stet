@@ -124,15 +124,6 @@ pub spec fn Relative.has_dates_in_order(self) -> Bool {
     })
 }
 
-// The first change after this day is a divorce or a widowhood, which only the married can have.
-pub spec fn Relative.is_shown_married(self, on: Date) -> Bool {
-  any next in @marital_changes {
-    on < next.on
-      and next.became is :divorced | :widowed
-      and not @marital_changes.any(other => on < other.on < next.on)
-  }
-}
-
 // Of any two certificates of a kind, the dates that were entered show which is the later.
 pub spec fn Relative.has_certificates_in_order(self) -> Bool {
   are_in_a_known_order(@income_certificates.map(each => each.valid))

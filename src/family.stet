@@ -1,8 +1,8 @@
 // A family whose entries agree with each other, and the branch that each relative is in.
 import json { Json }
 import time { days_between }
-import ./eligibility { statuses_after, would_give }
-import ./facts { Event, MaritalChange, Name, Pensioner, Period, Relative, are_in_a_known_order }
+import ./facts { Event, Name, Pensioner, Period, Relative, are_in_a_known_order }
+import ./marital { has_every_marriage, lacks_its_marriage }
 import ./names { is_same_name, name_key }
 
 pub type Family {
@@ -61,17 +61,6 @@ spec fn is_younger_than_parent(relative: Relative, relatives: [Relative]) -> Boo
   if relative.birth is some(birth) and relative.other_parent is some(parent) {
     every other in relatives {
       if is_same_name(parent, other.name) and other.birth is some(parents) { parents.on < birth.on }
-    }
-  }
-}
-
-// Everyone counts as married just before each divorce or widowhood since the pensioner's death.
-pub spec fn has_every_marriage(relative: Relative, pensioner: Pensioner) -> Bool {
-  opaque
-  every ending in relative.marital_changes {
-    if ending.became is :divorced | :widowed and pensioner.death.on < ending.on {
-      earlier = relative.marital_changes.filter(change => change.on < ending.on)
-      would_give(earlier, :married, relative.relation, ending.on)
     }
   }
 }
@@ -311,20 +300,6 @@ fn date_mistake(relative: Relative, pensioner: Pensioner) -> Mistake? {
 
   order_mistake(relative.income_certificates.map(each => each.valid))
     else order_mistake((try relative.disability).certificates.map(each => each.valid))
-}
-
-// A divorce or a widowhood ends a marriage, whose days would be paid as single if it's left out.
-fn lacks_its_marriage(change: MaritalChange, relative: Relative, pensioner: Pensioner) -> Bool {
-  if change.became == :married { return false }
-  earlier = relative.marital_changes.filter(other => other.on < change.on)
-
-  // A marriage that ended before the pension began affects none of its days, unless it's a spouse's
-  // remarriage, which is final. A spouse's first change ends their marriage to the pensioner.
-  if change.on <= pensioner.death.on and (relative.relation.role != :spouse or earlier.is_empty()) {
-    return false
-  }
-
-  not statuses_after(earlier, relative.relation, change.on).has(:married)
 }
 
 // A later certificate replaces an earlier one of its kind, so the dates have to say which that is.

@@ -1,6 +1,4 @@
-import ./facts {
-  Disability, DisabilityCertificate, IncomeCertificate, MaritalEvent, Payment, Relation,
-}
+import ./facts { Disability, DisabilityCertificate, IncomeCertificate, Payment }
 import ./samples {
   became, certified, child, date, family_of, family_with, sample_family, sample_family_with,
 }
@@ -117,55 +115,6 @@ test "a child who was born more than 300 days after a parent's death is refused"
 
   amit.birth = certified("2005-10-28")
   expect family_with([amit, gita]).relatives.size == 2
-}
-
-fn with_history(relation: Relation, marital_changes: List<MaritalChange>) -> Family {
-  family_with([Relative { name: "X", relation, marital_changes }])
-}
-
-test "a former wife can be widowed only if she remarried" {
-  history: List<MaritalChange> = [became(:divorced, "2010-01-01"), became(:widowed, "2020-01-01")]
-  expect with_history(:wife, history) fails InvalidFamily { name: "X", .. }
-  expect with_history(:wife, history + [became(:married, "2015-01-01")]).relatives.size == 1
-}
-
-test "one wedding doesn't account for both a divorce and a widowhood" {
-  history: List<MaritalChange> = [
-    became(:married, "2005-01-01"),
-    became(:divorced, "2010-01-01"),
-    became(:widowed, "2026-12-01"),
-  ]
-  expect with_history(:daughter, history) fails InvalidFamily { name: "X", .. }
-}
-
-test "a parent's wedding needn't be entered" {
-  expect with_history(each(:mother, :father), [became(:widowed, "2026-12-01")]).relatives.size == 1
-}
-
-test "a history is refused exactly when a divorce or widowhood that matters has no marriage" {
-  relation = each(Relation.all)
-  is_spouse = relation is :wife | :husband
-  var history = List<MaritalChange>(), expected: Mistake? = none
-  var is_married = relation is :mother | :father
-  for day in ["2010-01-01", "2026-03-15", "2026-03-16", "2030-01-01"] {
-    event = each(none, some(each(MaritalEvent.all))) else continue
-    is_late = date(day) > date("2026-03-15")
-    if is_spouse and history.is_empty() {
-      if event != (if is_late { :married } else { :divorced }) { expected = :not_a_spouses_change }
-    } else if event != :married and not is_married and (is_spouse or is_late) {
-      expected = expected else :no_marriage_to_end
-    }
-
-    is_married = event == :married or (is_spouse and is_married)  // A remarriage is final.
-    history.push(became(event, day, certified: history.size % 2 == 0))
-  }
-
-  _ = with_history(relation, history.reversed()) catch e {
-    expect e.mistake == expected
-    return
-  }
-
-  expect expected is none
 }
 
 fn sample_with_birth(name: Str, birth: Event) -> Family {

@@ -1,11 +1,14 @@
 // Helpers that the other tests share.
 import time { Date }
+import ./eligibility { Verdict, judge }
 import ./facts {
   Event, IncomeCertificate, MaritalChange, MaritalEvent, Name, Paper, Pensioner, Period, Rate,
   Relation, Relative, Rupees,
 }
 import ./family { Family }
-import ./scheme { Scheme }
+import ./scheme { Class, Scheme }
+import ./timeline { timeline_of }
+import ./wording { timeline_text }
 
 pub const sample_scheme_json: [u8] = embed "../examples/scheme.json"
 pub const sample_family_json: [u8] = embed "../examples/family.json"
@@ -61,4 +64,19 @@ pub fn certified(day: Str) -> Event { Event { on: date(day), certified: true } }
 
 pub fn became(event: MaritalEvent, day: Str, certified: Bool = true) -> MaritalChange {
   MaritalChange { became: event, on: date(day), certified }
+}
+
+// A class with no conditions.
+pub const anyone = Class { name: "anyone", relations: [:wife, :daughter], order: :together }
+
+// Judges a relative who has these fields in JSON.
+pub fn verdict(class: Class, fields: Str, on: Str, relation: Str = "daughter") -> Verdict {
+  entry =
+    `{"name": "X", "relation": "` + relation + `"` + (if fields.is_empty() { "" } else { ", " })
+  family = family_of(entry + fields + "}")
+  judge(family.relatives[0], class, family.pensioner, date(on))
+}
+
+pub fn timeline_lines(family: Family, scheme: Scheme = sample_scheme()) -> List<Text> {
+  timeline_text(timeline_of(scheme, family)).lines().map(line => copy line)
 }

@@ -3,19 +3,13 @@ import ./facts {
   Disability, DisabilityCertificate, Event, IncomeCertificate, MaritalChange, MaritalEvent, Paper,
   Relation,
 }
-import ./report { report_on }
 import ./samples {
   certified, child, date, family_of, family_with, ram, sample_family, sample_family_with,
-  sample_scheme,
-}
-import ./wording { timeline_text }
-
-fn lines(family: Family, scheme: Scheme = sample_scheme()) -> List<Text> {
-  timeline_text(timeline_of(scheme, family)).lines().map(line => copy line)
+  sample_scheme, timeline_lines,
 }
 
 test "a stage begins only when an award changes" {
-  expect lines(sample_family())
+  expect timeline_lines(sample_family())
     == ["from 2026-03-16: Uma 1/2, Sita 1/2", "from 2026-08-14: Mohan 1/2 held, Sita 1/2"]
 }
 
@@ -32,7 +26,7 @@ test "the pension passes from a widow to her twins, and then to the mother" {
     else => relative.rejection = certified("2026-01-01")
   })
 
-  expect lines(family) == [
+  expect timeline_lines(family) == [
     "from 2026-03-16: Sita 1",
     "from 2030-02-01: Lav 1/2, Kush 1/2",
     "from 2033-03-01: Kamla 1",
@@ -44,7 +38,7 @@ test "a rejection releases what was held before its date, once it's certified" {
   order = Event { on: date("2027-06-01"), certified: each(true, false) }
   family =
     sample_family_with(relative => if relative.name == "Mohan" { relative.rejection = order })
-  expect lines(family)
+  expect timeline_lines(family)
     == if order.certified {
       ["from 2026-03-16: Uma 1/2, Sita 1/2"]
     } else {
@@ -59,29 +53,12 @@ test "a rejection leaves the days on which its claimant was rightly paid" {
     rejection: certified("2027-06-01"),
   }
 
-  expect lines(family_with([amit, child("Bela", :daughter, "1999-01-01")]))
+  expect timeline_lines(family_with([amit, child("Bela", :daughter, "1999-01-01")]))
     == ["from 2026-03-16: Amit 1", "from 2026-08-14: Bela 1"]
 }
 
-test "a reported divorce keeps a claim pending only in a class that it could satisfy" {
-  changes: List<MaritalChange> = [
-    MaritalChange { became: :married, on: date("2025-02-01"), certified: true },
-    MaritalChange { became: :divorced, on: date("2026-10-01") },
-  ]
-  bala = child("Bala", :son, "2008-01-01")
-  amit = Relative { ..child("Amit", :son, "2003-01-01"), marital_changes: changes }
-  report = report_on(sample_scheme(), family_with([amit, bala]), date("2027-01-08"))
-  expect report.recipients.map(each => "{each.name} {each.share}") == ["Bala 1"]
-  expect report.holdups.is_empty()
-  expect report.relatives[0].classes[0].verdict == :ineligible([:marital_status(:married)])
-
-  anu = Relative { ..amit, name: "Anu", relation: :daughter }
-  expect lines(family_with([anu, bala]))
-    == ["from 2026-03-16: Bala 1", "from 2033-01-01: Anu 1 held"]
-}
-
 test "with no relatives, there's one empty stage" {
-  expect lines(family_of("")) == ["from 2026-03-16: nobody"]
+  expect timeline_lines(family_of("")) == ["from 2026-03-16: nobody"]
 }
 
 test "each certificate, paper and marital change has its own turning points" {
@@ -101,7 +78,7 @@ test "each certificate, paper and marital change has its own turning points" {
      "income_certificates": [{"monthly": 0, "valid": {}}],
      "papers": [{"name": "photo"}, {"name": "dependency certificate", "valid": {"from": "2030-06-01"}}]}
     `)
-  expect lines(family) == [
+  expect timeline_lines(family) == [
     "from 2026-03-16: Uma 1",
     "from 2027-01-01: Uma 1 held",
     "from 2027-02-01: Uma 1",
@@ -121,7 +98,8 @@ test "each age limit in a scheme is a turning point" {
   family = family_of(
     `{"name": "Kamla", "relation": "mother", "birth": {"on": "1950-05-01", "certified": true}}`
   )
-  expect lines(family, scheme) == ["from 2026-03-16: Kamla 1 held", "from 2030-05-01: nobody"]
+  expect timeline_lines(family, scheme)
+    == ["from 2026-03-16: Kamla 1 held", "from 2030-05-01: nobody"]
 }
 
 test "dates beyond the calendar never arrive" {
@@ -131,7 +109,7 @@ test "dates beyond the calendar never arrive" {
     relative.death = certified("9999-12-31")
   })
 
-  expect lines(family, scheme) == ["from 2026-03-16: Mohan 1/2, Sita 1/2"]
+  expect timeline_lines(family, scheme) == ["from 2026-03-16: Mohan 1/2, Sita 1/2"]
 }
 
 type Offset = Int where 0 <= it <= 12

@@ -97,7 +97,7 @@ proof fn nobody_married_is_paid_as_single(
 
   prove every relative in family.relatives {
     every class: Class {
-      if relative.is_shown_married(on)
+      if is_shown_married(relative, on)
           and is_documented(relative, class, family.pensioner, on)
           and class.marital_statuses is some(allowed) {
         allowed.has(:married)
@@ -106,13 +106,6 @@ proof fn nobody_married_is_paid_as_single(
   } by {
     counts_as_married(relative, family.pensioner, on)
   }
-}
-
-// Nothing changes between this day and the next change, so the status just before that is today's.
-proof fn counts_as_married(relative: Relative, pensioner: Pensioner, on: Date) {
-  require pensioner.death.on < on, has_every_marriage(relative, pensioner)
-  require relative.is_shown_married(on)
-  claim would_give(relative.marital_changes, :married, relative.relation, on)
 }
 
 // Someone who is rejected is pending in no class, so their claimed place is their proven one.

@@ -1,4 +1,4 @@
-part of eligibility
+part of marital
 
 // If the condition fails with just the certified changes and the helpful ones, it always fails.
 proof fn nothing_beats_the_best(
@@ -84,7 +84,7 @@ proof fn fails_with(
 
 // Dropping reported changes can't stop a certified one from counting, or add a change where there's
 // none.
-proof fn what_counts_is_certain(relative: Relative, allowed: [MaritalStatus], on: Date) {
+pub proof fn what_counts_is_certain(relative: Relative, allowed: [MaritalStatus], on: Date) {
   claim every status: MaritalStatus {
     if has_status(relative, status, on) and not allowed.has(status) {
       is_certain_bar(status, relative, allowed, on)
@@ -95,4 +95,11 @@ proof fn what_counts_is_certain(relative: Relative, allowed: [MaritalStatus], on
       if could_prove_true(upheld, relative) { would_give(upheld, status, relative.relation, on) }
     }
   }
+}
+
+// Nothing changes between this day and the next change, so the status just before that is today's.
+pub proof fn counts_as_married(relative: Relative, pensioner: Pensioner, on: Date) {
+  require pensioner.death.on < on, has_every_marriage(relative, pensioner)
+  require is_shown_married(relative, on)
+  claim would_give(relative.marital_changes, :married, relative.relation, on)
 }
