@@ -3,15 +3,13 @@
 // A fact that isn't certified decides nothing, either for a claim or against it.
 import json { Json }
 import time { Date }
-import ./facts {
-  Disability, DisabilityCertificate, Event, IncomeCertificate, MaritalStatus, Name, Pensioner,
-  Percent, Period, Relative, Rupees, earliest_date,
-}
+import ./certificates { has_paper, in_force, is_current_disability, is_current_income, is_on_file }
+import ./facts { Event, MaritalStatus, Name, Pensioner, Percent, Relative, Rupees }
 import ./marital {
   certain_bars, could_prove_true, counts, deciding_changes, has_status, is_certain_bar,
   lacks_marital_proof, leads_to, what_counts_is_certain, would_fail,
 }
-import ./names { has_no_repeats, is_listed, is_same_name, name_key, without_repeats }
+import ./names { has_no_repeats, is_listed, without_repeats }
 import ./scheme { Class }
 
 pub type Verdict =
@@ -273,13 +271,6 @@ fn test_disability(relative: Relative, class: Class, on: Date) -> Outcome {
   if certificate.percent >= least { :met } else { :unmet(:disability_too_low(certificate.percent)) }
 }
 
-// A later certificate replaces an earlier one for good, even once the later one has expired.
-fn in_force<T: Copy>(certificates: [T], valid: pure fn(T) -> Period, on: Date) -> T? {
-  started = certificates.filter(each => valid(each).first_day() <= on)
-  latest = try started.max_by(each => valid(each).first_day())
-  if valid(latest).covers(on) { latest } else { none }
-}
-
 fn test_paper(relative: Relative, name: Name, on: Date) -> Outcome {
   claim match result {
     :met => has_paper(relative, name, on)
@@ -288,21 +279,7 @@ fn test_paper(relative: Relative, name: Name, on: Date) -> Outcome {
       document == name and (if relative.has_no_ties() { not has_paper(relative, name, on) })
   }
 
-  key = name_key(name)
-  is_on_file = relative.papers.any(paper => paper.valid.covers(on) and name_key(paper.name) == key)
-  if is_on_file or has_certificate(relative, key, on) { :met } else { :needs(name) }
-}
-
-// These have entries of their own, so a clerk needn't list them among the papers too.
-fn has_certificate(relative: Relative, key: Str, on: Date) -> Bool {
-  match key {
-    "birth certificate" => relative.birth is some(birth) and birth.certified
-    "income certificate" =>
-      in_force(relative.income_certificates, each => each.valid, on) is not none
-    "disability certificate" => relative.disability is some(disability)
-      and in_force(disability.certificates, each => each.valid, on) is not none
-    else => false
-  }
+  if is_on_file(relative, name, on) { :met } else { :needs(name) }
 }
 
 // A claim is pending only if it's neither documented nor ruled out. The reasons and the missing
@@ -526,46 +503,4 @@ spec fn is_grounded(
 pub spec fn has_turned(years: Int, born: Date, on: Date) -> Bool {
   (on.year - years) * 10_000 + on.month * 100 + on.day
     >= born.year * 10_000 + born.month * 100 + born.day
-}
-
-pub spec fn is_within(day: Date, period: Period) -> Bool {
-  (if period.from is some(first) { first <= day })
-    and (if period.until is some(last) { day <= last })
-}
-
-// A certificate is current if it covers the day, and no other of its kind has replaced it.
-pub spec fn is_current_income(
-  certificate: IncomeCertificate,
-  relative: Relative,
-  on: Date,
-) -> Bool {
-  is_within(on, certificate.valid)
-    and not relative.income_certificates.any(other => replaces(other.valid, certificate.valid, on))
-}
-
-pub spec fn is_current_disability(
-  certificate: DisabilityCertificate,
-  disability: Disability,
-  on: Date,
-) -> Bool {
-  is_within(on, certificate.valid)
-    and not disability.certificates.any(other => replaces(other.valid, certificate.valid, on))
-}
-
-// It doesn't matter whether the later one has expired.
-pub spec fn replaces(later: Period, earlier: Period, on: Date) -> Bool {
-  later.from is some(start) and (earlier.from else earliest_date) < start <= on
-}
-
-// It's among the relative's papers, or it's a certificate that has an entry of its own.
-pub spec fn has_paper(relative: Relative, name: Name, on: Date) -> Bool {
-  opaque
-  kind = name_key(name)
-  relative.papers.any(paper => is_within(on, paper.valid) and is_same_name(paper.name, name))
-    or (kind == "birth certificate" and relative.birth is some(birth) and birth.certified)
-    or (kind == "income certificate"
-      and relative.income_certificates.any(each => is_current_income(each, relative, on)))
-    or (kind == "disability certificate"
-      and relative.disability is some(disability)
-      and disability.certificates.any(each => is_current_disability(each, disability, on)))
 }

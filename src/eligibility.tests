@@ -46,21 +46,6 @@ test "a certified rejection settles a claim that lacks documents" {
     == :pending(["rejection order", "affidavit"])
 }
 
-test "income is judged by the latest certificate, while that's valid" {
-  class = Class { ..anyone, income_below: 9000 }
-  incomes = `
-    "income_certificates": [
-      {"monthly": 9000, "valid": {"from": "2028-01-01", "until": "2028-12-31"}},
-      {"monthly": 8999.99, "valid": {"from": "2027-01-01"}}
-    ]
-    `
-  expect verdict(class, incomes, "2026-12-31") == :pending(["income certificate"])
-  expect verdict(class, incomes, each("2027-01-01", "2027-12-31")) == :eligible
-  expect verdict(class, incomes, each("2028-01-01", "2028-12-31"))
-    == :ineligible([:income_too_high(9000)])
-  expect verdict(class, incomes, "2029-01-01") == :pending(["income certificate"])
-}
-
 test "a disability that's claimed waits for its certificate" {
   class = Class { ..anyone, min_disability: 40 }
   claimed = `
@@ -76,30 +61,6 @@ test "a disability that's claimed waits for its certificate" {
   expect verdict(class, claimed, "2027-06-01") == :eligible
   expect verdict(class, claimed.replace("40", "39"), "2027-06-01")
     == :ineligible([:disability_too_low(39)])
-}
-
-test "a paper is found by its name in any case, while it's valid" {
-  class = Class { ..anyone, papers: ["Affidavit"] }
-  papers = `"papers": [{"name": "photo"}, {"name": "affidavit", "valid": {"until": "2027-01-01"}}]`
-  expect verdict(class, papers, "2027-01-01") == :eligible
-  expect verdict(class, papers, "2027-01-02") == :pending(["Affidavit"])
-}
-
-test "an income or disability certificate meets a paper of that name while it's in force" {
-  certificates = `
-    "income_certificates": [
-      {"monthly": 0, "valid": {"from": "2026-01-01"}},
-      {"monthly": 99000, "valid": {"from": "2027-01-01", "until": "2027-12-31"}}],
-    "disability": {"certificates": [
-      {"percent": 80, "valid": {"from": "2026-01-01"}},
-      {"percent": 0, "valid": {"from": "2027-01-01", "until": "2027-12-31"}}]}
-    `
-  name = each("Income Certificate", "disability certificate")
-  class = Class { ..anyone, papers: [name] }
-  expect verdict(class, certificates, "2027-12-31") == :eligible
-  expect verdict(class, certificates, each("2025-12-31", "2028-01-01")) == :pending([name])
-  expect verdict(class, "", "2027-12-31") == :pending([name])
-  expect verdict(class, `"papers": [{"name": "` + name + `"}]`, "2027-12-31") == :eligible
 }
 
 test "every claim waits for the pensioner's own death certificate" {
