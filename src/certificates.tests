@@ -1,4 +1,4 @@
-import ./samples { anyone, verdict }
+import ./samples { anyone, judged }
 import ./scheme { Class }
 
 test "income is judged by the latest certificate, while that's valid" {
@@ -9,18 +9,18 @@ test "income is judged by the latest certificate, while that's valid" {
       {"monthly": 8999.99, "valid": {"from": "2027-01-01"}}
     ]
     `
-  expect verdict(class, incomes, "2026-12-31") == :pending(["income certificate"])
-  expect verdict(class, incomes, each("2027-01-01", "2027-12-31")) == :eligible
-  expect verdict(class, incomes, each("2028-01-01", "2028-12-31"))
+  expect judged(class, incomes, "2026-12-31") == :pending(["income certificate"])
+  expect judged(class, incomes, each("2027-01-01", "2027-12-31")) == :eligible
+  expect judged(class, incomes, each("2028-01-01", "2028-12-31"))
     == :ineligible([:income_too_high(9000)])
-  expect verdict(class, incomes, "2029-01-01") == :pending(["income certificate"])
+  expect judged(class, incomes, "2029-01-01") == :pending(["income certificate"])
 }
 
 test "a paper is found by its name in any case, while it's valid" {
   class = Class { ..anyone, papers: ["Affidavit"] }
   papers = `"papers": [{"name": "photo"}, {"name": "affidavit", "valid": {"until": "2027-01-01"}}]`
-  expect verdict(class, papers, "2027-01-01") == :eligible
-  expect verdict(class, papers, "2027-01-02") == :pending(["Affidavit"])
+  expect judged(class, papers, "2027-01-01") == :eligible
+  expect judged(class, papers, "2027-01-02") == :pending(["Affidavit"])
 }
 
 test "an income or disability certificate meets a paper of that name while it's in force" {
@@ -34,8 +34,8 @@ test "an income or disability certificate meets a paper of that name while it's 
     `
   name = each("Income Certificate", "disability certificate")
   class = Class { ..anyone, papers: [name] }
-  expect verdict(class, certificates, "2027-12-31") == :eligible
-  expect verdict(class, certificates, each("2025-12-31", "2028-01-01")) == :pending([name])
-  expect verdict(class, "", "2027-12-31") == :pending([name])
-  expect verdict(class, `"papers": [{"name": "` + name + `"}]`, "2027-12-31") == :eligible
+  expect judged(class, certificates, "2027-12-31") == :eligible
+  expect judged(class, certificates, each("2025-12-31", "2028-01-01")) == :pending([name])
+  expect judged(class, "", "2027-12-31") == :pending([name])
+  expect judged(class, `"papers": [{"name": "` + name + `"}]`, "2027-12-31") == :eligible
 }

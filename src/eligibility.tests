@@ -1,36 +1,36 @@
-import ./samples { anyone, date, ram_without_death_certificate, verdict }
+import ./samples { anyone, date, judged, ram_without_death_certificate }
 
 test "an age limit ends on the birthday" {
   class = Class { ..anyone, under_age: 25 }
   born = `"birth": {"on": "2002-06-10", "certified": true}`
-  expect verdict(class, born, "2027-06-09") == :eligible
-  expect verdict(class, born, "2027-06-10") == :ineligible([:too_old])
+  expect judged(class, born, "2027-06-09") == :eligible
+  expect judged(class, born, "2027-06-10") == :ineligible([:too_old])
 
   leap = `"birth": {"on": "2004-02-29", "certified": true}`
-  expect verdict(class, leap, "2029-02-28") == :eligible
-  expect verdict(class, leap, "2029-03-01") == :ineligible([:too_old])
+  expect judged(class, leap, "2029-02-28") == :eligible
+  expect judged(class, leap, "2029-03-01") == :ineligible([:too_old])
 }
 
 test "a birth certificate is needed only where age or order of birth matters" {
   born = each("", `"birth": {"on": "1970-01-01"}`, `"birth": {"on": "2020-01-01"}`)
   class = each(Class { ..anyone, under_age: 25 }, Class { ..anyone, order: :eldest_first })
-  expect verdict(class, born, "2027-01-01") == :pending(["birth certificate"])
-  expect verdict(anyone, born, "2027-01-01") == :eligible
+  expect judged(class, born, "2027-01-01") == :pending(["birth certificate"])
+  expect judged(anyone, born, "2027-01-01") == :eligible
 }
 
 test "a child born after the pensioner's death qualifies from birth" {
   born = `"birth": {"on": "2026-09-01", "certified": true}`
-  expect verdict(anyone, born, "2026-08-31") == :ineligible([:not_yet_born])
-  expect verdict(anyone, born.replace("true", "false"), "2026-08-31")
+  expect judged(anyone, born, "2026-08-31") == :ineligible([:not_yet_born])
+  expect judged(anyone, born.replace("true", "false"), "2026-08-31")
     == :pending(["birth certificate"])
-  expect verdict(anyone, born, "2026-09-01") == :eligible
+  expect judged(anyone, born, "2026-09-01") == :eligible
 }
 
 test "a death ends a claim from the next day, once it's certified" {
   died = `"death": {"on": "2026-09-01", "certified": true}`
-  expect verdict(anyone, died, "2026-09-01") == :eligible
-  expect verdict(anyone, died, "2026-09-02") == :ineligible([:died(date("2026-09-01"))])
-  expect verdict(anyone, died.replace("true", "false"), "2026-09-02")
+  expect judged(anyone, died, "2026-09-01") == :eligible
+  expect judged(anyone, died, "2026-09-02") == :ineligible([:died(date("2026-09-01"))])
+  expect judged(anyone, died.replace("true", "false"), "2026-09-02")
     == :pending(["death certificate"])
 }
 
@@ -38,11 +38,11 @@ test "a certified rejection settles a claim that lacks documents" {
   class = Class { ..anyone, papers: ["affidavit"] }
   order = `"rejection": {"on": "2026-09-01", "certified": true}`
   rejected = Verdict.ineligible([:rejected(date("2026-09-01"))])
-  expect verdict(class, order, each("2026-08-31", "2026-09-01")) == rejected
-  expect verdict(anyone, order, "2026-08-31") == :eligible
-  expect verdict(anyone, order, "2026-09-01") == rejected
-  expect verdict(class, order.replace("true", "false"), "2026-08-31") == :pending(["affidavit"])
-  expect verdict(class, order.replace("true", "false"), "2026-09-01")
+  expect judged(class, order, each("2026-08-31", "2026-09-01")) == rejected
+  expect judged(anyone, order, "2026-08-31") == :eligible
+  expect judged(anyone, order, "2026-09-01") == rejected
+  expect judged(class, order.replace("true", "false"), "2026-08-31") == :pending(["affidavit"])
+  expect judged(class, order.replace("true", "false"), "2026-09-01")
     == :pending(["rejection order", "affidavit"])
 }
 
@@ -54,12 +54,12 @@ test "a disability that's claimed waits for its certificate" {
       "certificates": [{"percent": 40, "valid": {"from": "2027-06-01", "until": "2030-05-31"}}]
     }
     `
-  expect verdict(class, "", "2027-01-01") == :ineligible([:no_disability_claimed])
-  expect verdict(class, claimed, "2026-12-31") == :ineligible([:no_disability_claimed])
-  expect verdict(class, claimed, each("2027-01-01", "2030-06-01"))
+  expect judged(class, "", "2027-01-01") == :ineligible([:no_disability_claimed])
+  expect judged(class, claimed, "2026-12-31") == :ineligible([:no_disability_claimed])
+  expect judged(class, claimed, each("2027-01-01", "2030-06-01"))
     == :pending(["disability certificate"])
-  expect verdict(class, claimed, "2027-06-01") == :eligible
-  expect verdict(class, claimed.replace("40", "39"), "2027-06-01")
+  expect judged(class, claimed, "2027-06-01") == :eligible
+  expect judged(class, claimed.replace("40", "39"), "2027-06-01")
     == :ineligible([:disability_too_low(39)])
 }
 

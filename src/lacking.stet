@@ -1,7 +1,8 @@
 // Says why a certified order rules someone out on a day before its date.
 import time { Date }
-import ./eligibility { is_missing, is_settled_by_order, lacking_in_class }
+import ./eligibility { is_settled_by_order, lacking_in_class }
 import ./facts { Pensioner, Relative }
+import ./grounds { is_missing }
 import ./names { has_no_repeats, is_listed, without_repeats }
 import ./scheme { Class, Scheme }
 

@@ -1,13 +1,14 @@
 import ./account { Account }
 import ./account_helpers { account_for, balances, holdups, payment }
-import ./eligibility { Verdict, judge }
+import ./eligibility { judge }
 import ./facts { MaritalEvent }
 import ./family { Family, InvalidFamily, Mistake }
 import ./report { report_on }
 import ./samples {
-  anyone, became, child, date, family_with, ram, sample_scheme, timeline_lines, verdict, wife,
+  anyone, became, child, date, family_with, judged, ram, sample_scheme, timeline_lines, wife,
 }
 import ./scheme { Class, MaritalStatuses }
+import ./verdict { Verdict }
 
 test "until a change is entered, a spouse is widowed, a parent married and anyone else unmarried" {
   (relation, status) = each(
@@ -16,7 +17,7 @@ test "until a change is entered, a spouse is widowed, a parent married and anyon
     (each("partner", "son", "daughter", "brother", "sister"), :unmarried),
   )
   asked = each(MaritalStatus.all)
-  expect verdict(Class { ..anyone, marital_statuses: [asked] }, "", "2027-01-01", relation)
+  expect judged(Class { ..anyone, marital_statuses: [asked] }, "", "2027-01-01", relation)
     == if asked == status { :eligible } else { :ineligible([:marital_status(status)]) }
 }
 
@@ -30,11 +31,11 @@ test "a spouse's remarriage is final, and anyone else's latest change counts" {
     `
   married = Verdict.ineligible([:marital_status(:married)])
   relation = each("daughter", "partner", "wife", "husband")
-  expect verdict(class, changes, "2027-12-31", relation) == :eligible
-  expect verdict(class, changes, "2028-01-01", relation) == married
-  expect verdict(class, changes, "2030-01-01", relation)
+  expect judged(class, changes, "2027-12-31", relation) == :eligible
+  expect judged(class, changes, "2028-01-01", relation) == married
+  expect judged(class, changes, "2030-01-01", relation)
     == if relation is "wife" | "husband" { married } else { :eligible }
-  expect verdict(class, changes.replace("true", "false"), "2028-01-01", relation)
+  expect judged(class, changes.replace("true", "false"), "2028-01-01", relation)
     == :pending(["marriage certificate"])
 }
 
@@ -49,16 +50,16 @@ test "both a former spouse's divorce and their remarriage count" {
   relation = each("wife", "husband")
   remarried = each("2028-01-01", "2030-01-01")
   until_remarriage = Class { ..anyone, marital_statuses: [:widowed, :divorced] }
-  expect verdict(until_remarriage, changes, "2027-12-31", relation) == :eligible
-  expect verdict(until_remarriage, changes, remarried, relation)
+  expect judged(until_remarriage, changes, "2027-12-31", relation) == :eligible
+  expect judged(until_remarriage, changes, remarried, relation)
     == :ineligible([:marital_status(:married)])
 
   reported = changes.replace(`"2028-01-01", "certified": true`, `"2028-01-01"`)
-  expect verdict(until_remarriage, reported, remarried, relation)
+  expect judged(until_remarriage, reported, remarried, relation)
     == :pending(["marriage certificate"])
 
   unless_divorced = Class { ..anyone, marital_statuses: [:widowed, :married] }
-  expect verdict(unless_divorced, each(changes, reported), remarried, relation)
+  expect judged(unless_divorced, each(changes, reported), remarried, relation)
     == :ineligible([:marital_status(:divorced)])
 }
 

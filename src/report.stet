@@ -5,7 +5,6 @@ import ./allotment { claimed_places, holds_the_rest, holds_the_rest_for }
 import ./decision {
   Finding, are_findings_for, awards_in, class_at, decide, is_finding_for, standings_in, sums_up,
 }
-import ./eligibility { Verdict }
 import ./facts { Name, Relation }
 import ./family { Family }
 import ./priority { Place }
@@ -14,6 +13,7 @@ import ./share { Share }
 import ./succession {
   Payee, ahead_of, are_holdups, holdups_of, is_held_up_by, is_worth_claiming, next_in_line,
 }
+import ./verdict { Verdict }
 
 part proofs/report
 

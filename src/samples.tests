@@ -1,6 +1,6 @@
 // Helpers that the other tests share.
 import time { Date }
-import ./eligibility { Verdict, judge }
+import ./eligibility { judge }
 import ./facts {
   Event, IncomeCertificate, MaritalChange, MaritalEvent, Name, Paper, Pensioner, Period, Rate,
   Relation, Relative, Rupees,
@@ -8,6 +8,7 @@ import ./facts {
 import ./family { Family }
 import ./scheme { Class, Scheme }
 import ./timeline { timeline_of }
+import ./verdict { Verdict }
 import ./wording { timeline_text }
 
 pub const sample_scheme_json: [u8] = embed "../examples/scheme.json"
@@ -70,7 +71,7 @@ pub fn became(event: MaritalEvent, day: Str, certified: Bool = true) -> MaritalC
 pub const anyone = Class { name: "anyone", relations: [:wife, :daughter], order: :together }
 
 // Judges a relative who has these fields in JSON.
-pub fn verdict(class: Class, fields: Str, on: Str, relation: Str = "daughter") -> Verdict {
+pub fn judged(class: Class, fields: Str, on: Str, relation: Str = "daughter") -> Verdict {
   entry =
     `{"name": "X", "relation": "` + relation + `"` + (if fields.is_empty() { "" } else { ", " })
   family = family_of(entry + fields + "}")

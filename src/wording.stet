@@ -2,10 +2,10 @@
 import ./account { Account, Month }
 import ./balance { Balance }
 import ./delays { Delay }
-import ./eligibility { Reason, Verdict }
 import ./report { Entry, Portion, Report }
 import ./succession { Payee }
 import ./timeline { Stage }
+import ./verdict { Reason, Verdict }
 
 pub fn report_text(report: Report) -> Text {
   var text = "Survivor's pension of {report.pensioner} on {report.on}\nUnder: {report.scheme}\n"
