@@ -1,11 +1,48 @@
 import ./account { Account }
 import ./account_helpers { account_for, balances, payment }
-import ./facts { Event, Relative }
+import ./facts { Disability, Event, Relative }
 import ./samples {
-  became, certified, child, date, ram_without_death_certificate, sample_family_with, sample_scheme,
-  wife,
+  anyone, became, certified, child, date, family_with, judged, ram_without_death_certificate,
+  sample_family_with, sample_scheme, timeline_lines, wife,
 }
+import ./scheme { Class }
+import ./verdict { Verdict }
 import ./wording { account_text }
+
+test "a certified rejection settles a claim that lacks documents" {
+  class = Class { ..anyone, papers: ["affidavit"] }
+  order = `"rejection": {"on": "2026-09-01", "certified": true}`
+  rejected = Verdict.ineligible([:rejected(date("2026-09-01"))])
+  expect judged(class, order, each("2026-08-31", "2026-09-01")) == rejected
+  expect judged(anyone, order, "2026-08-31") == :eligible
+  expect judged(anyone, order, "2026-09-01") == rejected
+  expect judged(class, order.replace("true", "false"), "2026-08-31") == :pending(["affidavit"])
+  expect judged(class, order.replace("true", "false"), "2026-09-01")
+    == :pending(["rejection order", "affidavit"])
+}
+
+test "a rejection releases what was held before its date, once it's certified" {
+  order = Event { on: date("2027-06-01"), certified: each(true, false) }
+  family =
+    sample_family_with(relative => if relative.name == "Mohan" { relative.rejection = order })
+  expect timeline_lines(family)
+    == if order.certified {
+      ["from 2026-03-16: Uma 1/2, Sita 1/2"]
+    } else {
+      ["from 2026-03-16: Uma 1/2, Sita 1/2", "from 2026-08-14: Mohan 1/2 held, Sita 1/2"]
+    }
+}
+
+test "a rejection leaves the days on which its claimant was rightly paid" {
+  amit = Relative {
+    ..child("Amit", :son, "2001-08-14"),
+    disability: Disability {},
+    rejection: certified("2027-06-01"),
+  }
+
+  expect timeline_lines(family_with([amit, child("Bela", :daughter, "1999-01-01")]))
+    == ["from 2026-03-16: Amit 1", "from 2026-08-14: Bela 1"]
+}
 
 // The lines that are printed under this heading, or none if it's left out.
 fn lacking(account: Account) -> List<Text>? {

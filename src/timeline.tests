@@ -4,8 +4,7 @@ import ./facts {
   Relation,
 }
 import ./samples {
-  certified, child, date, family_of, family_with, ram, sample_family, sample_family_with,
-  sample_scheme, timeline_lines,
+  certified, date, family_of, ram, sample_family, sample_family_with, sample_scheme, timeline_lines,
 }
 
 test "a stage begins only when an award changes" {
@@ -32,29 +31,6 @@ test "the pension passes from a widow to her twins, and then to the mother" {
     "from 2033-03-01: Kamla 1",
     "from 2036-01-01: Kamla 1 held",
   ]
-}
-
-test "a rejection releases what was held before its date, once it's certified" {
-  order = Event { on: date("2027-06-01"), certified: each(true, false) }
-  family =
-    sample_family_with(relative => if relative.name == "Mohan" { relative.rejection = order })
-  expect timeline_lines(family)
-    == if order.certified {
-      ["from 2026-03-16: Uma 1/2, Sita 1/2"]
-    } else {
-      ["from 2026-03-16: Uma 1/2, Sita 1/2", "from 2026-08-14: Mohan 1/2 held, Sita 1/2"]
-    }
-}
-
-test "a rejection leaves the days on which its claimant was rightly paid" {
-  amit = Relative {
-    ..child("Amit", :son, "2001-08-14"),
-    disability: Disability {},
-    rejection: certified("2027-06-01"),
-  }
-
-  expect timeline_lines(family_with([amit, child("Bela", :daughter, "1999-01-01")]))
-    == ["from 2026-03-16: Amit 1", "from 2026-08-14: Bela 1"]
 }
 
 test "with no relatives, there's one empty stage" {

@@ -1,3 +1,4 @@
+import ./eligibility { judge }
 import ./samples { anyone, date, judged, ram_without_death_certificate }
 
 test "an age limit ends on the birthday" {
@@ -32,18 +33,6 @@ test "a death ends a claim from the next day, once it's certified" {
   expect judged(anyone, died, "2026-09-02") == :ineligible([:died(date("2026-09-01"))])
   expect judged(anyone, died.replace("true", "false"), "2026-09-02")
     == :pending(["death certificate"])
-}
-
-test "a certified rejection settles a claim that lacks documents" {
-  class = Class { ..anyone, papers: ["affidavit"] }
-  order = `"rejection": {"on": "2026-09-01", "certified": true}`
-  rejected = Verdict.ineligible([:rejected(date("2026-09-01"))])
-  expect judged(class, order, each("2026-08-31", "2026-09-01")) == rejected
-  expect judged(anyone, order, "2026-08-31") == :eligible
-  expect judged(anyone, order, "2026-09-01") == rejected
-  expect judged(class, order.replace("true", "false"), "2026-08-31") == :pending(["affidavit"])
-  expect judged(class, order.replace("true", "false"), "2026-09-01")
-    == :pending(["rejection order", "affidavit"])
 }
 
 test "a disability that's claimed waits for its certificate" {
