@@ -6,8 +6,8 @@ import ./decision { TooEarly }
 import ./delays { Delay, Delays }
 import ./facts { Name, Rupees }
 import ./family { Family }
-import ./lacking { lacking_before_rejection }
 import ./month { Division, Entitlement, divide, divide_in_rupees }
+import ./rejection { lacking_before_rejection }
 import ./scheme { Scheme }
 import ./spell { Schedule }
 import ./succession { holdups_of }

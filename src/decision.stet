@@ -4,7 +4,7 @@ import ./allotment {
   Award, Standing, allot, holds_the_rest, is_as_good, keeps_the_order, never_overpays,
   pays_the_worst_outcome, totals_the_pension,
 }
-import ./eligibility { is_right_verdict, is_ruled_out, judge }
+import ./eligibility { is_right_verdict, judge }
 import ./facts { Name, Relative }
 import ./family { Family }
 import ./grounds { is_documented }
@@ -12,6 +12,7 @@ import ./marital { counts_as_married, is_shown_married }
 import ./names { is_same_name }
 import ./precedence { Bid, goes_before, is_elder, is_first_in_line, is_live, is_proven, must_wait }
 import ./priority { Place }
+import ./rejection { is_ruled_out }
 import ./scheme { Class, Scheme }
 import ./verdict { Verdict }
 

@@ -1,14 +1,7 @@
 import ./facts { Disability, DisabilityCertificate, Event, IncomeCertificate, Paper, Period }
 import ./samples {
-  certified, child, date, family_of, family_with, sample_family, sample_family_with, sample_scheme,
-}
-
-// Writes each award that isn't nothing as paid+held.
-fn awards(family: Family, on: Str, scheme: Scheme = sample_scheme()) -> Text {
-  decide(scheme, family, date(on)).findings
-    .filter(finding => not finding.award.is_nothing())
-    .map(finding => "{finding.name} {finding.award.paid}+{finding.award.held}")
-    .join(", ")
+  awards, certified, child, date, family_of, family_with, sample_family, sample_family_with,
+  sample_scheme,
 }
 
 test "the children of a wife who has died take her share" {
@@ -26,18 +19,6 @@ test "the certificate settles it, one way or the other" {
   })
 
   expect awards(family, "2026-08-14") == expected
-}
-
-test "before its date, a rejection is the reason only where the claim would be pending" {
-  family = sample_family_with(relative => if relative.name == "Mohan" {
-    relative.rejection = certified("2027-06-01")
-  })
-
-  findings = decide(sample_scheme(), family, date("2027-01-08")).findings
-  mohan = try findings.first_where(finding => finding.name == "Mohan")
-  expect mohan.assessments.map(each => each.verdict)
-    == [:ineligible([:too_old]), :ineligible([:rejected(date("2027-06-01"))])]
-  expect awards(family, "2027-01-08") == "Uma 1/2+0, Sita 1/2+0"
 }
 
 test "a certificate with no from is replaced by one that starts after it ends" {

@@ -1,10 +1,10 @@
 // The rule of priority, worded from the scheme and the family's entries alone. It's only for
 // claims, and uses none of the code that works out places or compares them.
 import time { Date }
-import ./eligibility { is_ruled_out }
 import ./facts { Relative }
 import ./family { Family }
 import ./grounds { is_documented }
+import ./rejection { is_ruled_out }
 import ./scheme { Class, Scheme }
 
 // One relative's claim to one class, each given by its position.

@@ -1,12 +1,11 @@
 import ./account { Account }
 import ./account_helpers { account_for, balances, payment }
-import ./facts { Disability, Event, Relative }
+import ./decision { decide }
+import ./facts { Disability }
 import ./samples {
-  anyone, became, certified, child, date, family_with, judged, ram_without_death_certificate,
-  sample_family_with, sample_scheme, timeline_lines, wife,
+  anyone, awards, became, certified, child, date, family_with, judged,
+  ram_without_death_certificate, sample_family_with, sample_scheme, timeline_lines, wife,
 }
-import ./scheme { Class }
-import ./verdict { Verdict }
 import ./wording { account_text }
 
 test "a certified rejection settles a claim that lacks documents" {
@@ -19,6 +18,18 @@ test "a certified rejection settles a claim that lacks documents" {
   expect judged(class, order.replace("true", "false"), "2026-08-31") == :pending(["affidavit"])
   expect judged(class, order.replace("true", "false"), "2026-09-01")
     == :pending(["rejection order", "affidavit"])
+}
+
+test "before its date, a rejection is the reason only where the claim would be pending" {
+  family = sample_family_with(relative => if relative.name == "Mohan" {
+    relative.rejection = certified("2027-06-01")
+  })
+
+  findings = decide(sample_scheme(), family, date("2027-01-08")).findings
+  mohan = try findings.first_where(finding => finding.name == "Mohan")
+  expect mohan.assessments.map(each => each.verdict)
+    == [:ineligible([:too_old]), :ineligible([:rejected(date("2027-06-01"))])]
+  expect awards(family, "2027-01-08") == "Uma 1/2+0, Sita 1/2+0"
 }
 
 test "a rejection releases what was held before its date, once it's certified" {

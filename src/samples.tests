@@ -1,5 +1,6 @@
 // Helpers that the other tests share.
 import time { Date }
+import ./decision { decide }
 import ./eligibility { judge }
 import ./facts {
   Event, IncomeCertificate, MaritalChange, MaritalEvent, Name, Paper, Pensioner, Period, Rate,
@@ -80,4 +81,12 @@ pub fn judged(class: Class, fields: Str, on: Str, relation: Str = "daughter") ->
 
 pub fn timeline_lines(family: Family, scheme: Scheme = sample_scheme()) -> List<Text> {
   timeline_text(timeline_of(scheme, family)).lines().map(line => copy line)
+}
+
+// Writes each award that isn't nothing as paid+held.
+pub fn awards(family: Family, on: Str, scheme: Scheme = sample_scheme()) -> Text {
+  decide(scheme, family, date(on)).findings
+    .filter(finding => not finding.award.is_nothing())
+    .map(finding => "{finding.name} {finding.award.paid}+{finding.award.held}")
+    .join(", ")
 }

@@ -1,10 +1,10 @@
 // Cuts a month into spells: runs of days with the same rate, relief and decision.
 import time { Date }
-import ./allotment { best_share, is_never_exceeded }
+import ./allotment { is_never_exceeded }
 import ./decision { Decision, decide, standings_in }
-import ./eligibility { judge }
-import ./facts { Event, Pensioner, Rate, Relative, Rupees }
+import ./facts { Rate, Rupees }
 import ./family { Family }
+import ./rejection { best_shares_of }
 import ./scheme { Relief, ReliefPercent, Scheme }
 import ./share { Share }
 import ./timeline { turning_points }
@@ -57,51 +57,10 @@ pub fn Schedule.spells(self, scheme: Scheme, family: Family, days: [Date]) -> Li
 
     monthly = @rate_on(day) else panic("a rate lasts until the next one starts")
     decision = decide(scheme, family, day) catch _ { panic("a spell is after the death") }
-    best_shares = best_shares_in(decision, scheme, family)
+    standings = decision.findings.map(finding => finding.standing)
+    best_shares = best_shares_of(standings, scheme, family, day)
     spells.push(Spell { days: 1, monthly, relief: @relief_on(day), decision, best_shares })
   }
 
   spells
-}
-
-// A rejection rules someone out on the earlier days too, if the pensioner's death certificate is
-// all that they lack. But no pending claim can succeed without that certificate, and it would make
-// them eligible again. Until it comes, anyone else's claim may fail, so they could be due
-// everything.
-fn best_shares_in(decision: Decision, scheme: Scheme, family: Family) -> List<Share> {
-  claim are_never_exceeded(result, decision)
-
-  standings = decision.findings.map(finding => finding.standing)
-  List.filled_by(standings.size, person => {
-    if awaits_only_the_death_certificate(
-      family.relatives[person],
-      scheme,
-      family.pensioner,
-      decision.on,
-    ) {
-      Share.one_in(1)
-    } else {
-      best_share(standings, person)
-    }
-  })
-}
-
-fn awaits_only_the_death_certificate(
-  relative: Relative,
-  scheme: Scheme,
-  pensioner: Pensioner,
-  on: Date,
-) -> Bool {
-  if pensioner.death.certified { return false }
-  once_certified = Pensioner {
-    name: pensioner.name,
-    death: Event { ..pensioner.death, certified: true },
-  }
-
-  scheme.groups.any(
-    group => group.classes.any(
-      class => class.relations.has(relative.relation)
-        and judge(relative, class, once_certified, on) is :eligible
-    )
-  )
 }
