@@ -13,7 +13,7 @@ import ./names { is_same_name }
 import ./precedence { Bid, goes_before, is_elder, is_first_in_line, is_live, is_proven, must_wait }
 import ./priority { Place }
 import ./rejection { is_ruled_out }
-import ./scheme { Class, Scheme }
+import ./scheme { Class, OpenClass, Scheme }
 import ./verdict { Verdict }
 
 part proofs/decision, proofs/line
@@ -105,34 +105,17 @@ fn assess(scheme: Scheme, family: Family, relative: Relative, on: Date) -> List<
   claim are_assessments_of(result, scheme, family, relative, on)
 
   branch = branch_of(family, relative)
-  var assessments = List<Assessment>()
-  for group_index, group in scheme.groups {
-    invariant are_sound(assessments, scheme, family, relative, on)
-    invariant every done in 0..group_index {
-      covers(assessments, done, scheme.groups[done].classes, relative)
+  scheme.classes_open_to(relative.relation).map(open => {
+    OpenClass { group_index, class_index, class } = open
+    place = Place {
+      group: group_index,
+      branch: if scheme.groups[group_index].branches == :separate { branch } else { 0 },
+      class: class_index,
+      seniority: seniority(relative, class),
     }
 
-    for class_index, class in group.classes {
-      invariant are_sound(assessments, scheme, family, relative, on)
-      invariant every each in assessments {
-        each.place.group < group_index
-          or (each.place.group == group_index and each.place.class < class_index)
-      }
-
-      if not class.relations.has(relative.relation) { continue }
-      place = Place {
-        group: group_index,
-        branch: if group.branches == :separate { branch } else { 0 },
-        class: class_index,
-        seniority: seniority(relative, class),
-      }
-
-      verdict = judge(relative, class, family.pensioner, on)
-      assessments.push(Assessment { class: class.name, place, verdict })
-    }
-  }
-
-  assessments
+    Assessment { class: class.name, place, verdict: judge(relative, class, family.pensioner, on) }
+  })
 }
 
 // Branch 0 is for those who are related through the pensioner alone.

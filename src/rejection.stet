@@ -45,17 +45,10 @@ pub fn lacking_before_rejection(
     every class in group.classes { explains(result, relative, class, pensioner, on) }
   }
 
+  if order_date(relative) is none { return [] }
   var documents = List<Text>()
-  for group_index, group in scheme.groups {
-    invariant every done in scheme.groups[..group_index] {
-      every class in done.classes { explains(documents, relative, class, pensioner, on) }
-    }
-
-    for class in group.classes {
-      if class.relations.has(relative.relation) {
-        documents.append(lacking_in_class(relative, class, pensioner, on))
-      }
-    }
+  for open in scheme.classes_open_to(relative.relation) {
+    documents.append(lacking_in_class(relative, open.class, pensioner, on))
   }
 
   without_repeats(documents)
@@ -68,6 +61,7 @@ fn lacking_in_class(
   pensioner: Pensioner,
   on: Date,
 ) -> List<Text> {
+  proved require order_date(relative) is not none
   claim if relative.has_no_ties() {
     (result.size > 0) == is_ruled_out_by_a_later_order(relative, class, pensioner, on)
       and (every document in result { is_missing(document, relative, class, pensioner, on) })
@@ -78,7 +72,6 @@ fn lacking_in_class(
       }
   }
 
-  if order_date(relative) is none { return [] }
   if judge_the_facts(relative, class, pensioner, on) is :pending(missing) { missing } else { [] }
 }
 
@@ -112,12 +105,8 @@ fn could_be_revived(relative: Relative, scheme: Scheme, pensioner: Pensioner, on
     death: Event { ..pensioner.death, certified: true },
   }
 
-  scheme.groups.any(
-    group => group.classes.any(
-      class => class.relations.has(relative.relation)
-        and judge_the_facts(relative, class, once_certified, on) is :eligible
-    )
-  )
+  scheme.classes_open_to(relative.relation)
+    .any(open => judge_the_facts(relative, open.class, once_certified, on) is :eligible)
 }
 
 // There are two ways to be ruled out of a class, and they never both hold.

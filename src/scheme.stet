@@ -54,3 +54,73 @@ pub Scheme is Json
 pub fn Scheme.from_json(source: [u8]) -> Scheme { json.decode_strict<Scheme>(source) }
 
 pub fn Class.fits_in_a_branch(self) -> Bool { @relations.all(relation => relation.role != :other) }
+
+// A class, with the position of its group in the scheme and its own position in that group.
+pub data OpenClass { group_index: Size, class_index: Size, class: read Class }
+
+// Returns the classes that are open to this relation, in the scheme's order.
+pub fn Scheme.classes_open_to(self, relation: Relation) -> List<OpenClass> {
+  claim every each in result { @is_open_to(relation, each) }
+  claim every group_index, group in @groups {
+    lists_the_open_classes(result, group_index, group.classes, relation)
+  }
+
+  claim is_in_order(result)
+
+  var open = List<OpenClass>()
+  for group_index, group in @groups {
+    invariant every each in open {
+      @is_open_to(relation, each) and each.group_index < group_index
+    }
+
+    invariant every done in 0..group_index {
+      lists_the_open_classes(open, done, @groups[done].classes, relation)
+    }
+
+    invariant is_in_order(open)
+
+    for class_index, class in group.classes {
+      invariant every each in open { @is_open_to(relation, each) }
+      invariant every each in open {
+        (each.group_index, each.class_index) < (group_index, class_index)
+      }
+
+      invariant is_in_order(open)
+
+      if class.relations.has(relation) { open.push(OpenClass { group_index, class_index, class }) }
+    }
+  }
+
+  open
+}
+
+pub spec fn Scheme.is_open_to(self, relation: Relation, open: OpenClass) -> Bool {
+  @groups.get(open.group_index) is some(group)
+    and group.classes.get(open.class_index) is some(class)
+    and identical(class, open.class)
+    and class.relations.has(relation)
+}
+
+pub spec fn lists_the_open_classes(
+  open: [OpenClass],
+  group_index: Int,
+  classes: [Class],
+  relation: Relation,
+) -> Bool {
+  every class_index, class in classes {
+    if class.relations.has(relation) {
+      any each in open {
+        each.group_index == group_index and each.class_index == class_index
+      }
+    }
+  }
+}
+
+pub spec fn is_in_order(open: [OpenClass]) -> Bool {
+  every later in 0..open.size {
+    every earlier in 0..later {
+      (open[earlier].group_index, open[earlier].class_index)
+        < (open[later].group_index, open[later].class_index)
+    }
+  }
+}

@@ -14,6 +14,18 @@ test "the sample scheme is read in order" {
   }
 }
 
+test "the classes that are open to a relation are listed in the scheme's order" {
+  scheme = Scheme.from_json(sample_scheme_json)
+  (relation, expected) = each(
+    (Relation.son, "0.1 child under 25, 0.2 disabled child"),
+    (:father, "1.1 dependent father"),
+    (:brother, ""),
+  )
+  listed = scheme.classes_open_to(relation)
+    .map(open => "{open.group_index}.{open.class_index} {open.class.name}")
+  expect listed.join(", ") == expected
+}
+
 table Slip             | right: Str        | wrong: Str       | path: Str {
   misspelled_condition | `"under_age"`     | `"underage"`     | "groups[0].classes[1].underage"
   age_of_zero          | `"under_age": 25` | `"under_age": 0` | "groups[0].classes[1].under_age"
