@@ -8,9 +8,9 @@ import ./facts {
   Disability, DisabilityCertificate, Event, IncomeCertificate, MaritalChange, MaritalStatus, Name,
   Paper, Relation, Relative, always,
 }
-import ./family { InvalidFamily }
+import ./mistakes { InvalidFamily }
 import ./report { Report, report_on }
-import ./samples { certified, date, family_with, sample_scheme }
+import ./samples { anyone, certified, date, family_with, sample_scheme }
 import ./scheme { Branches, Class, Group, Order, Scheme }
 import ./share { Share }
 import ./succession { holdups_of }

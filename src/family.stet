@@ -1,9 +1,14 @@
 // A family whose entries agree with each other, and the branch that each relative is in.
 import json { Json }
-import time { days_between }
-import ./facts { Event, Name, Pensioner, Period, Relative, are_in_a_known_order }
+import ./births {
+  impossible_birth_mistake, is_born_within_300_days_of_each_parents_death,
+  is_unborn_only_if_child_or_sibling, is_younger_than_parent, parent_who_is_no_older,
+  posthumous_child_mistake,
+}
+import ./facts { Name, Pensioner, Period, Relative, are_in_a_known_order }
 import ./marital { has_every_marriage, lacks_its_marriage }
-import ./names { is_same_name, name_key }
+import ./mistakes { InvalidFamily, Mistake }
+import ./names { indexes_the_names, is_same_name, name_key }
 
 pub type Family {
   pub readonly pensioner: Pensioner,
@@ -13,8 +18,10 @@ pub type Family {
   claim every relative in @relatives { relative.has_no_ties() and relative.has_dates_in_order() }
   claim every relative in @relatives { relative.has_certificates_in_order() }
   claim every relative in @relatives { has_known_parent(relative, @pensioner, @relatives) }
-  claim every relative in @relatives { is_born_in_time(relative, @pensioner, @relatives) }
-  claim every relative in @relatives { is_born_by_the_death(relative, @pensioner) }
+  claim every relative in @relatives {
+    is_born_within_300_days_of_each_parents_death(relative, @pensioner, @relatives)
+  }
+  claim every relative in @relatives { is_unborn_only_if_child_or_sibling(relative, @pensioner) }
   claim every relative in @relatives { is_younger_than_parent(relative, @relatives) }
   claim every relative in @relatives { has_every_marriage(relative, @pensioner) }
   claim every relative in @relatives { relative.payments.sum(each => each.amount.units) >= 0 }
@@ -32,77 +39,6 @@ spec fn has_known_parent(relative: Relative, pensioner: Pensioner, relatives: [R
           other => other.relation is :wife | :husband | :partner
             and is_same_name(parent, other.name)
         ))
-  }
-}
-
-// No son or daughter is born more than 300 days after either parent's death, certified or not.
-spec fn is_born_in_time(relative: Relative, pensioner: Pensioner, relatives: [Relative]) -> Bool {
-  opaque
-  if relative.relation is :son | :daughter and relative.birth is some(birth) {
-    birth.on.day_number() <= pensioner.death.on.day_number() + 300 and every other in relatives {
-      if relative.other_parent is some(parent)
-          and is_same_name(parent, other.name)
-          and other.death is some(death) {
-        birth.on.day_number() <= death.on.day_number() + 300
-      }
-    }
-  }
-}
-
-// Only a child or a sibling can be unborn on a day of the pension.
-spec fn is_born_by_the_death(relative: Relative, pensioner: Pensioner) -> Bool {
-  if relative.birth is some(birth) and pensioner.death.on < birth.on {
-    relative.relation is :son | :daughter | :brother | :sister
-  }
-}
-
-spec fn is_younger_than_parent(relative: Relative, relatives: [Relative]) -> Bool {
-  opaque
-  if relative.birth is some(birth) and relative.other_parent is some(parent) {
-    every other in relatives {
-      if is_same_name(parent, other.name) and other.birth is some(parents) { parents.on < birth.on }
-    }
-  }
-}
-
-spec fn indexes_the_names(by_name: Map<Text, Size>, relatives: [Relative]) -> Bool {
-  (every index, relative in relatives { by_name.get(name_key(relative.name)) == index })
-    and every key, index in by_name {
-      index < relatives.size and name_key(relatives[index].name) == key
-    }
-}
-
-const max_days_to_birth = 300  // from a parent's death
-
-pub table Mistake             | advice: Str {
-  repeated_name               | "someone else has this name, so add something that tells them apart"
-  no_other_parent             | "give other_parent, which is the pensioner's own name if there's no other"
-  unknown_other_parent        | "other_parent must name a wife, husband or partner who is listed"
-  not_a_child                 | "only a son or a daughter has an other_parent"
-  death_before_birth          | "the death is before the birth"
-  born_after_pensioner        | "the birth is more than {max_days_to_birth} days after the pensioner's death, so correct one of the dates, or the relation"
-  born_after_other_parent     | "the birth is more than {max_days_to_birth} days after other_parent's death, so correct one of the dates, or other_parent"
-  born_after_the_death        | "a spouse, partner or parent can't be born after the pensioner's death, so correct one of the dates, or the relation"
-  no_younger_than_parent      | "the child isn't born later than their other_parent, so correct one of the births, or other_parent"
-  change_after_death          | "a marital change is after this person's own death, so correct one of the dates"
-  change_before_birth         | "a marital change is before the birth"
-  certificate_before_since    | "a disability certificate has a date before the disability's since"
-  changes_on_one_day          | "two marital changes have the same date"
-  not_a_spouses_change        | "a spouse's first marital change must be a divorce from the pensioner, or a marriage after the pensioner's death"
-  no_marriage_to_end          | "a divorce or widowhood has no marriage before it, so enter that marriage in marital_changes, or correct the change"
-  certificate_without_from    | "a certificate with no from may be later than another of its kind, so give its from, or an until that's before the others start"
-  certificates_start_together | "two certificates of one kind start on the same day"
-  rates_start_together        | "two rates have the same from, so remove one or correct its date"
-  returned_too_much           | "the payments total less than zero, so correct an amount, or enter the payment that was returned"
-}
-
-// `parent` is given where the slip is as likely to be in their entry.
-pub data InvalidFamily { name: Name, mistake: Mistake, parent: Name? = none }
-
-pub InvalidFamily is Shown {
-  fn text(self) -> Text {
-    also = if @parent is some(parent) { " and {parent}" } else { "" }
-    "{@name}{also}: {@mistake.advice}"
   }
 }
 
@@ -128,11 +64,13 @@ pub fn Family.new(take pensioner: Pensioner, take relatives: List<Relative>) -> 
 
   for index, relative in relatives {
     invariant every done in relatives[..index] { has_known_parent(done, pensioner, relatives) }
-    invariant every done in relatives[..index] { is_born_in_time(done, pensioner, relatives) }
+    invariant every done in relatives[..index] {
+      is_born_within_300_days_of_each_parents_death(done, pensioner, relatives)
+    }
 
     if (parentage_mistake(relative, pensioner, relatives, by_name)
           else date_mistake(relative, pensioner)
-          else birth_mistake(relative, pensioner, relatives, by_name))
+          else posthumous_child_mistake(relative, pensioner, relatives, by_name))
         is some(mistake) {
       fail InvalidFamily { name: relative.name, mistake }
     }
@@ -219,53 +157,13 @@ fn parentage_mistake(
   if is_known { none } else { :unknown_other_parent }
 }
 
-fn birth_mistake(
-  relative: Relative,
-  pensioner: Pensioner,
-  relatives: [Relative],
-  by_name: Map<Text, Size>,
-) -> Mistake? {
-  proved require indexes_the_names(by_name, relatives)
-  claim (result is none) == is_born_in_time(relative, pensioner, relatives)
-
-  if relative.relation.role != :child { return none }
-  birth = try relative.birth
-  if is_too_late(birth, pensioner.death) { return :born_after_pensioner }
-  parent = try by_name.get(name_key(try relative.other_parent))
-  if is_too_late(birth, try relatives[parent].death) { :born_after_other_parent } else { none }
-}
-
-fn is_too_late(birth: Event, parents_death: Event) -> Bool {
-  days_between(parents_death.on, birth.on) > max_days_to_birth
-}
-
-fn parent_who_is_no_older(
-  child: Relative,
-  relatives: [Relative],
-  by_name: Map<Text, Size>,
-) -> Name? {
-  proved require indexes_the_names(by_name, relatives)
-  claim (result is none) == is_younger_than_parent(child, relatives)
-
-  parent = relatives[try by_name.get(name_key(try child.other_parent))]
-  if (try child.birth).on <= (try parent.birth).on { parent.name } else { none }
-}
-
 fn date_mistake(relative: Relative, pensioner: Pensioner) -> Mistake? {
   claim if result is none { relative.has_no_ties() and relative.has_dates_in_order() }
   claim if result is none { relative.has_certificates_in_order() }
-  claim if result is none { is_born_by_the_death(relative, pensioner) }
+  claim if result is none { is_unborn_only_if_child_or_sibling(relative, pensioner) }
   claim if result is none { has_every_marriage(relative, pensioner) }
 
-  if relative.birth is some(birth) and relative.death is some(death) and death.on < birth.on {
-    return :death_before_birth
-  }
-
-  if relative.relation is :wife | :husband | :partner | :mother | :father
-      and relative.birth is some(birth)
-      and pensioner.death.on < birth.on {
-    return :born_after_the_death
-  }
+  if impossible_birth_mistake(relative, pensioner) is some(mistake) { return mistake }
 
   changes = relative.marital_changes
   if relative.birth is some(birth) and changes.any(change => change.on < birth.on) {

@@ -1,7 +1,5 @@
-import ./facts { Disability, DisabilityCertificate, IncomeCertificate, Payment }
-import ./samples {
-  became, certified, child, date, family_of, family_with, sample_family, sample_family_with,
-}
+import ./facts { Disability, DisabilityCertificate, Event, IncomeCertificate, Payment }
+import ./samples { became, certified, child, date, family_of, family_with, sample_family_with }
 
 const sita = `{"name": "Sita", "relation": "wife"}, `
 
@@ -94,59 +92,6 @@ test "an undated certificate is refused beside one that has expired" {
   }
 }
 
-test "a child who was born more than 300 days after a parent's death is refused" {
-  var amit = child("Amit", each(:son, :daughter), "2027-01-10")
-  if each(false, true) { amit.birth = Event { on: date("2027-01-10") } }
-  expect family_with([amit]) fails InvalidFamily {
-    name: "Amit",
-    mistake: :born_after_pensioner,
-    ..,
-  }
-
-  death = Event { on: date("2005-01-01"), certified: each(true, false) }
-  gita = Relative { name: "Gita", relation: :wife, death }
-  amit.other_parent = "Gita"
-  amit.birth = certified(each("2009-01-01", "2005-10-29"))
-  expect family_with([amit, gita]) fails InvalidFamily {
-    name: "Amit",
-    mistake: :born_after_other_parent,
-    ..,
-  }
-
-  amit.birth = certified("2005-10-28")
-  expect family_with([amit, gita]).relatives.size == 2
-}
-
-fn sample_with_birth(name: Str, birth: Event) -> Family {
-  sample_family_with(relative => if relative.name == name { relative.birth = birth })
-}
-
-test "a widow or a mother can't be born after the pensioner's death" {
-  (name, day) = each(("Sita", "2072-01-01"), ("Kamla", "2026-03-16"))
-  birth = Event { on: date(day), certified: each(true, false) }
-  expect sample_with_birth(name, birth) fails InvalidFamily(refusal) and refusal.name == name
-}
-
-test "a mother can't be born on the same day as her sons" {
-  birth = Event { on: date("2009-06-10"), certified: each(true, false) }
-  expect sample_with_birth("Sita", birth) fails InvalidFamily { name: "Lav", .. }
-}
-
-test "a parent who is born after the death is the one named, even if listed after their child" {
-  parent = Relative {
-    name: "X",
-    relation: each(:wife, :husband, :partner),
-    birth: certified("2072-01-01"),
-  }
-
-  lav = Relative { ..child("Lav", :son, "2009-06-10"), other_parent: "X" }
-  expect family_with([lav, parent]) fails InvalidFamily {
-    name: "X",
-    mistake: :born_after_the_death,
-    ..,
-  }
-}
-
 fn sita_married_and_dead_on(day: Str, certified: Bool) -> Family {
   sample_family_with(relative => if relative.name == "Sita" {
     relative.death = Event { on: date(day), certified }
@@ -157,16 +102,7 @@ fn sita_married_and_dead_on(day: Str, certified: Bool) -> Family {
 test "nobody marries after their own death" {
   day = each("2017-05-01", "2026-11-30")
   expect sita_married_and_dead_on(day, each(true, false)) fails InvalidFamily { name: "Sita", .. }
-}
-
-test "dates that could all be right are accepted" {
-  expect sample_with_birth("Sita", certified(each("1972-01-01", "2009-06-09"))).relatives.size == 8
-  expect sample_with_birth("Kamla", certified("2026-03-15")).relatives.size == 8
   expect sita_married_and_dead_on("2026-12-01", true).relatives.size == 8
-
-  family = sample_family()
-  dev = Relative { name: "Dev", relation: :brother, birth: certified("2026-06-01") }
-  expect Family(family.pensioner, family.relatives + [dev]).relatives.size == 9
 }
 
 // The sample family, with Sita born on this day, and with one more slip.
@@ -188,11 +124,11 @@ test "a file with two mistakes is refused for just one" {
 
   expect with_two_slips("2072-01-01", relative => if relative.name == "Uma" {
     relative.birth = certified("2011-08-14")
-  }) fails InvalidFamily { name: "Uma", mistake: :born_after_other_parent, .. }
+  }) fails InvalidFamily { name: "Uma", mistake: :child_too_late_for_other_parent, .. }
 
   expect with_two_slips("2009-06-10", relative => if relative.name == "Kamla" {
     relative.birth = certified("2026-03-16")
-  }) fails InvalidFamily { name: "Kamla", mistake: :born_after_the_death, .. }
+  }) fails InvalidFamily { name: "Kamla", mistake: :spouse_or_parent_not_yet_born, .. }
 }
 
 test "nobody is entered twice" {

@@ -2,7 +2,8 @@ import ./account { Account }
 import ./account_helpers { account_for, balances, holdups, payment }
 import ./eligibility { judge }
 import ./facts { MaritalEvent }
-import ./family { Family, InvalidFamily, Mistake }
+import ./family { Family }
+import ./mistakes { InvalidFamily, Mistake }
 import ./report { report_on }
 import ./samples {
   anyone, became, child, date, family_with, judged, ram, sample_scheme, timeline_lines, wife,

@@ -1,5 +1,6 @@
 // How the names of people and papers are matched.
 import unicode
+import ./facts { Relative }
 
 // Two names match if they have the same key. It ignores case, the zero-width joiner and non-joiner,
 // and spaces at either end, and treats a run of spaces as one.
@@ -32,3 +33,11 @@ pub spec fn is_listed(name: Str, names: [Text]) -> Bool {
 pub spec fn is_same_name(a: Str, b: Str) -> Bool { name_key(a) == name_key(b) }
 
 pub spec fn has_no_repeats(names: [Text]) -> Bool { names.all_distinct(name => name_key(name)) }
+
+// `by_name` takes the key of each name to that relative's position, and has no other keys.
+pub spec fn indexes_the_names(by_name: Map<Text, Size>, relatives: [Relative]) -> Bool {
+  (every index, relative in relatives { by_name.get(name_key(relative.name)) == index })
+    and every key, index in by_name {
+      index < relatives.size and name_key(relatives[index].name) == key
+    }
+}

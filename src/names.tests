@@ -1,6 +1,7 @@
 import json
-import ./facts { Name, Paper, Pensioner, Relative }
-import ./family { Family, InvalidFamily }
+import ./facts { Name, Paper, Pensioner }
+import ./family { Family }
+import ./mistakes { InvalidFamily }
 import ./report { report_on }
 import ./samples {
   child, date, family_with, ram, sample_family_json, sample_scheme, sample_scheme_json, wife,

@@ -187,7 +187,7 @@ test "on every day, the stage in force is that day's decision" (facts: List<(Who
     family = Family(pensioner, relatives) catch e {
       expect e.mistake is :change_before_birth | :certificate_before_since | :changes_on_one_day
         | :not_a_spouses_change | :no_marriage_to_end | :certificates_start_together
-        | :born_after_the_death | :change_after_death
+        | :spouse_or_parent_not_yet_born | :change_after_death
       continue
     }
   }
