@@ -1,8 +1,10 @@
-// Which of a relative's certificates and papers are in force on a day.
+// Which of a relative's certificates and papers are in force on a day, and which dates would leave
+// that unclear.
 import time { Date }
 import ./facts {
   Disability, DisabilityCertificate, IncomeCertificate, Name, Period, Relative, earliest_date,
 }
+import ./mistakes { Mistake }
 import ./names { is_same_name, name_key }
 
 // A later certificate replaces an earlier one for good, even once the later one has expired.
@@ -31,6 +33,38 @@ fn has_certificate(relative: Relative, key: Str, on: Date) -> Bool {
       and in_force(disability.certificates, each => each.valid, on) is not none
     else => false
   }
+}
+
+// Until `since`, this person would be ruled out as not disabled, whatever the certificate says.
+pub fn early_certificate_mistake(relative: Relative) -> Mistake? {
+  disability = try relative.disability
+  since = try disability.since
+  is_early = disability.certificates.any(
+    each => (each.valid.from else each.valid.until) is some(day) and day < since
+  )
+  if is_early { :certificate_before_since } else { none }
+}
+
+// A later certificate replaces an earlier one of its kind, so the dates have to say which that is.
+pub fn unclear_certificates_mistake(relative: Relative) -> Mistake? {
+  unclear_periods_mistake(relative.income_certificates.map(each => each.valid))
+    else unclear_periods_mistake((try relative.disability).certificates.map(each => each.valid))
+}
+
+fn unclear_periods_mistake(periods: [Period]) -> Mistake? {
+  claim (result is none) == are_in_a_known_order(periods)
+  claim if result is none { periods.all_distinct(period => period.first_day()) }
+
+  if periods.find_where(period => period.from is none) is some(undated) {
+    for index, other in periods {
+      if index != undated and not periods[undated].ends_before(other) {
+        return :certificate_without_from
+      }
+    }
+  }
+
+  starts = Set.of(periods.map(period => period.first_day()))
+  if starts.size < periods.size { :certificates_start_together } else { none }
 }
 
 pub spec fn is_within(day: Date, period: Period) -> Bool {
@@ -73,4 +107,25 @@ pub spec fn has_paper(relative: Relative, name: Name, on: Date) -> Bool {
     or (kind == "disability certificate"
       and relative.disability is some(disability)
       and disability.certificates.any(each => is_current_disability(each, disability, on)))
+}
+
+// Of any two certificates of a kind, the dates that were entered show which is the later.
+pub spec fn has_certificates_in_order(relative: Relative) -> Bool {
+  are_in_a_known_order(relative.income_certificates.map(each => each.valid))
+    and (if relative.disability is some(disability) {
+      are_in_a_known_order(disability.certificates.map(each => each.valid))
+    })
+}
+
+pub spec fn are_in_a_known_order(periods: [Period]) -> Bool {
+  every i, a in periods {
+    every j, b in periods {
+      i == j or surely_starts_before(a, b) or surely_starts_before(b, a)
+    }
+  }
+}
+
+// A period with no `from` may have started on any day up to its last.
+pub spec fn surely_starts_before(a: Period, b: Period) -> Bool {
+  (a.from else a.until) is some(latest) and b.from is some(start) and latest < start
 }

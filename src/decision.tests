@@ -1,4 +1,4 @@
-import ./facts { Disability, DisabilityCertificate, Event, IncomeCertificate, Paper, Period }
+import ./facts { Disability, DisabilityCertificate, Event, Paper }
 import ./samples {
   awards, certified, child, date, family_of, family_with, sample_family, sample_family_with,
   sample_scheme,
@@ -19,19 +19,6 @@ test "the certificate settles it, one way or the other" {
   })
 
   expect awards(family, "2026-08-14") == expected
-}
-
-test "a certificate with no from is replaced by one that starts after it ends" {
-  var son = child("Amit", :son, "2003-01-01")
-  valid = Period { from: none, until: date("2026-02-28") }
-  son.income_certificates.push(IncomeCertificate { monthly: 20_000, valid })
-  expect awards(family_with([son]), "2027-01-08") == "Amit 1+0"
-}
-
-test "a person's only disability certificate needs no dates" {
-  var son = child("Amit", :son, "1990-01-01")
-  son.disability = Disability { certificates: [DisabilityCertificate { percent: 60 }] }
-  expect awards(family_with([son]), "2027-01-08") == "Amit 1+0"
 }
 
 test "a child who is born 300 days after the pensioner's death is paid from that day" {

@@ -124,26 +124,5 @@ pub spec fn Relative.has_dates_in_order(self) -> Bool {
     })
 }
 
-// Of any two certificates of a kind, the dates that were entered show which is the later.
-pub spec fn Relative.has_certificates_in_order(self) -> Bool {
-  are_in_a_known_order(@income_certificates.map(each => each.valid))
-    and (if @disability is some(disability) {
-      are_in_a_known_order(disability.certificates.map(each => each.valid))
-    })
-}
-
-pub spec fn are_in_a_known_order(periods: [Period]) -> Bool {
-  every i, a in periods {
-    every j, b in periods {
-      i == j or surely_starts_before(a, b) or surely_starts_before(b, a)
-    }
-  }
-}
-
-// A period with no `from` may have started on any day up to its last.
-pub spec fn surely_starts_before(a: Period, b: Period) -> Bool {
-  (a.from else a.until) is some(latest) and b.from is some(start) and latest < start
-}
-
 pub Pensioner is Json
 pub Relative is Json

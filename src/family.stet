@@ -5,8 +5,11 @@ import ./births {
   is_unborn_only_if_child_or_sibling, is_younger_than_parent, parent_who_is_no_older,
   posthumous_child_mistake,
 }
-import ./facts { Name, Pensioner, Period, Relative, are_in_a_known_order }
-import ./marital { has_every_marriage, lacks_its_marriage }
+import ./certificates {
+  early_certificate_mistake, has_certificates_in_order, unclear_certificates_mistake,
+}
+import ./facts { Name, Pensioner, Relative }
+import ./marital { change_outside_life_mistake, change_sequence_mistake, has_every_marriage }
 import ./mistakes { InvalidFamily, Mistake }
 import ./names { indexes_the_names, is_same_name, name_key }
 
@@ -16,7 +19,7 @@ pub type Family {
   by_name: Map<Text, Size>,
 }
   claim every relative in @relatives { relative.has_no_ties() and relative.has_dates_in_order() }
-  claim every relative in @relatives { relative.has_certificates_in_order() }
+  claim every relative in @relatives { has_certificates_in_order(relative) }
   claim every relative in @relatives { has_known_parent(relative, @pensioner, @relatives) }
   claim every relative in @relatives {
     is_born_within_300_days_of_each_parents_death(relative, @pensioner, @relatives)
@@ -42,6 +45,7 @@ spec fn has_known_parent(relative: Relative, pensioner: Pensioner, relatives: [R
   }
 }
 
+// Only the first mistake is reported, so the order of the checks decides which one a clerk is told.
 pub fn Family.new(take pensioner: Pensioner, take relatives: List<Relative>) -> Family {
   if Set.of(pensioner.rates.map(rate => rate.from)).size < pensioner.rates.size {
     fail InvalidFamily { name: pensioner.name, mistake: :rates_start_together }
@@ -69,7 +73,7 @@ pub fn Family.new(take pensioner: Pensioner, take relatives: List<Relative>) -> 
     }
 
     if (parentage_mistake(relative, pensioner, relatives, by_name)
-          else date_mistake(relative, pensioner)
+          else own_entry_mistake(relative, pensioner)
           else posthumous_child_mistake(relative, pensioner, relatives, by_name))
         is some(mistake) {
       fail InvalidFamily { name: relative.name, mistake }
@@ -157,62 +161,16 @@ fn parentage_mistake(
   if is_known { none } else { :unknown_other_parent }
 }
 
-fn date_mistake(relative: Relative, pensioner: Pensioner) -> Mistake? {
+// These checks don't look at any other relative's entry.
+fn own_entry_mistake(relative: Relative, pensioner: Pensioner) -> Mistake? {
   claim if result is none { relative.has_no_ties() and relative.has_dates_in_order() }
-  claim if result is none { relative.has_certificates_in_order() }
+  claim if result is none { has_certificates_in_order(relative) }
   claim if result is none { is_unborn_only_if_child_or_sibling(relative, pensioner) }
   claim if result is none { has_every_marriage(relative, pensioner) }
 
-  if impossible_birth_mistake(relative, pensioner) is some(mistake) { return mistake }
-
-  changes = relative.marital_changes
-  if relative.birth is some(birth) and changes.any(change => change.on < birth.on) {
-    return :change_before_birth
-  }
-
-  if relative.death is some(death) and changes.any(change => death.on < change.on) {
-    return :change_after_death
-  }
-
-  // Until `since`, this person would be ruled out as not disabled, whatever the certificate says.
-  if relative.disability is some(disability)
-      and disability.since is some(since)
-      and disability.certificates.any(
-        each => (each.valid.from else each.valid.until) is some(day) and day < since
-      ) {
-    return :certificate_before_since
-  }
-
-  if Set.of(changes.map(change => change.on)).size < changes.size { return :changes_on_one_day }
-
-  // Entering the marriage to the pensioner here would read as a remarriage.
-  if relative.relation.role == :spouse and changes.min_by(change => change.on) is some(first) {
-    if first.became != (if first.on <= pensioner.death.on { :divorced } else { :married }) {
-      return :not_a_spouses_change
-    }
-  }
-
-  if changes.any(change => lacks_its_marriage(change, relative, pensioner)) {
-    return :no_marriage_to_end
-  }
-
-  order_mistake(relative.income_certificates.map(each => each.valid))
-    else order_mistake((try relative.disability).certificates.map(each => each.valid))
-}
-
-// A later certificate replaces an earlier one of its kind, so the dates have to say which that is.
-fn order_mistake(periods: [Period]) -> Mistake? {
-  claim (result is none) == are_in_a_known_order(periods)
-  claim if result is none { periods.all_distinct(period => period.first_day()) }
-
-  if periods.find_where(period => period.from is none) is some(undated) {
-    for index, other in periods {
-      if index != undated and not periods[undated].ends_before(other) {
-        return :certificate_without_from
-      }
-    }
-  }
-
-  starts = Set.of(periods.map(period => period.first_day()))
-  if starts.size < periods.size { :certificates_start_together } else { none }
+  impossible_birth_mistake(relative, pensioner)
+    else change_outside_life_mistake(relative)
+    else early_certificate_mistake(relative)
+    else change_sequence_mistake(relative, pensioner)
+    else unclear_certificates_mistake(relative)
 }

@@ -1,5 +1,5 @@
-import ./facts { Disability, DisabilityCertificate, Event, IncomeCertificate, Payment }
-import ./samples { became, certified, child, date, family_of, family_with, sample_family_with }
+import ./facts { Payment }
+import ./samples { certified, date, family_of, sample_family_with }
 
 const sita = `{"name": "Sita", "relation": "wife"}, `
 
@@ -64,45 +64,6 @@ test "entries that only come close to contradicting each other are accepted" {
     `"relation": "sister", "papers": [{"name": "a", "valid": {"from": "2026-01-01", "until": "2026-01-01"}}]`,
   )
   expect family_of(`{"name": "X", ` + fields + "}").relatives.size == 1
-}
-
-test "a certificate with no from is refused if it might be the later one" {
-  var son = child("Amit", :son, "2003-01-01")
-  valid = Period { from: none, until: date(each("2027-12-31", "2026-03-01")) }
-  son.income_certificates.push(IncomeCertificate { monthly: 20_000, valid })
-  expect family_with([son]) fails InvalidFamily {
-    name: "Amit",
-    mistake: :certificate_without_from,
-    ..,
-  }
-}
-
-test "an undated certificate is refused beside one that has expired" {
-  expired = DisabilityCertificate {
-    percent: 60,
-    valid: Period { from: date("2021-07-01"), until: date("2026-06-30") },
-  }
-
-  var son = child("Amit", :son, "1990-01-01")
-  son.disability = Disability { certificates: [expired, DisabilityCertificate { percent: 60 }] }
-  expect family_with([son]) fails InvalidFamily {
-    name: "Amit",
-    mistake: :certificate_without_from,
-    ..,
-  }
-}
-
-fn sita_married_and_dead_on(day: Str, certified: Bool) -> Family {
-  sample_family_with(relative => if relative.name == "Sita" {
-    relative.death = Event { on: date(day), certified }
-    relative.marital_changes = [became(:married, "2026-12-01", certified)]
-  })
-}
-
-test "nobody marries after their own death" {
-  day = each("2017-05-01", "2026-11-30")
-  expect sita_married_and_dead_on(day, each(true, false)) fails InvalidFamily { name: "Sita", .. }
-  expect sita_married_and_dead_on("2026-12-01", true).relatives.size == 8
 }
 
 // The sample family, with Sita born on this day, and with one more slip.

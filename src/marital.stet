@@ -1,7 +1,8 @@
-// A relative's marital history: which changes count, what status they give, and when that's sure
-// to fail a class's condition.
+// A relative's marital history: which changes count, what status they give, when that's sure to
+// fail a class's condition, and which histories can't have happened.
 import time { Date }
 import ./facts { MaritalChange, MaritalStatus, Pensioner, Relation, Relative }
+import ./mistakes { Mistake }
 
 part proofs/marital
 
@@ -67,8 +68,40 @@ pub fn certain_bars(relative: Relative, allowed: [MaritalStatus], on: Date) -> L
     .filter(status => not allowed.has(status))
 }
 
+pub fn change_outside_life_mistake(relative: Relative) -> Mistake? {
+  changes = relative.marital_changes
+  if relative.birth is some(birth) and changes.any(change => change.on < birth.on) {
+    return :change_before_birth
+  }
+
+  death = try relative.death
+  if changes.any(change => death.on < change.on) { :change_after_death } else { none }
+}
+
+// The changes can't have followed one another as they're entered.
+pub fn change_sequence_mistake(relative: Relative, pensioner: Pensioner) -> Mistake? {
+  claim if result is none { relative.marital_changes.all_distinct(change => change.on) }
+  claim if result is none { has_every_marriage(relative, pensioner) }
+
+  changes = relative.marital_changes
+  if Set.of(changes.map(change => change.on)).size < changes.size { return :changes_on_one_day }
+
+  // Entering the marriage to the pensioner here would read as a remarriage.
+  if relative.relation.role == :spouse and changes.min_by(change => change.on) is some(first) {
+    if first.became != (if first.on <= pensioner.death.on { :divorced } else { :married }) {
+      return :not_a_spouses_change
+    }
+  }
+
+  if changes.any(change => lacks_its_marriage(change, relative, pensioner)) {
+    return :no_marriage_to_end
+  }
+
+  none
+}
+
 // A divorce or a widowhood ends a marriage, whose days would be paid as single if it's left out.
-pub fn lacks_its_marriage(change: MaritalChange, relative: Relative, pensioner: Pensioner) -> Bool {
+fn lacks_its_marriage(change: MaritalChange, relative: Relative, pensioner: Pensioner) -> Bool {
   if change.became == :married { return false }
   earlier = relative.marital_changes.filter(other => other.on < change.on)
 

@@ -1,12 +1,13 @@
 import ./account { Account }
 import ./account_helpers { account_for, balances, holdups, payment }
 import ./eligibility { judge }
-import ./facts { MaritalEvent }
+import ./facts { Event, MaritalEvent }
 import ./family { Family }
-import ./mistakes { InvalidFamily, Mistake }
+import ./mistakes { InvalidFamily }
 import ./report { report_on }
 import ./samples {
-  anyone, became, child, date, family_with, judged, ram, sample_scheme, timeline_lines, wife,
+  anyone, became, child, date, family_with, judged, ram, sample_family_with, sample_scheme,
+  timeline_lines, wife,
 }
 import ./scheme { Class, MaritalStatuses }
 import ./verdict { Verdict }
@@ -167,6 +168,19 @@ test "a history is refused exactly when a divorce or widowhood that matters has 
   } else {
     expect with_history(relation, history.reversed()) succeeds
   }
+}
+
+fn sita_married_and_dead_on(day: Str, certified: Bool) -> Family {
+  sample_family_with(relative => if relative.name == "Sita" {
+    relative.death = Event { on: date(day), certified }
+    relative.marital_changes = [became(:married, "2026-12-01", certified)]
+  })
+}
+
+test "nobody marries after their own death" {
+  day = each("2017-05-01", "2026-11-30")
+  expect sita_married_and_dead_on(day, each(true, false)) fails InvalidFamily { name: "Sita", .. }
+  expect sita_married_and_dead_on("2026-12-01", true).relatives.size == 8
 }
 
 // Bala has had the whole pension for 2026, which is right only if his elder sister has no claim.
