@@ -3,7 +3,7 @@ import json { Json }
 import time { Date, YearMonth, days_in_month }
 import ./balance { Balance, balance_of }
 import ./decision { TooEarly }
-import ./delays { Delay, Delays }
+import ./document_runs { DocumentRun, DocumentRuns }
 import ./facts { Name, Rupees }
 import ./family { Family }
 import ./month { Division, Entitlement, divide, divide_in_rupees }
@@ -18,14 +18,20 @@ pub data Account {
   from: Date,
   through: Date,
   people: List<Balance>,  // those with anything due, held or received
-  holdups: List<Delay>,
-  lacking_before_rejection: List<Delay>,
-  months: List<Month>,
+  holdups: List<DocumentRun>,
+  lacking_before_rejection: List<DocumentRun>,
+  months: List<MonthEntry>,
 }
 
-// Only those with something due or held are listed.
-pub data Month { month: YearMonth, pension: Rupees, unallotted: Rupees, people: List<Allotment> }
-pub data Allotment { name: Name, due: Rupees, held: Rupees }
+// One month of an account. Only those with something due or held are listed.
+pub data MonthEntry {
+  month: YearMonth,
+  pension: Rupees,
+  unallotted: Rupees,
+  people: List<PersonEntry>,
+}
+
+pub data PersonEntry { name: Name, due: Rupees, held: Rupees }
 
 pub Account is Json
 
@@ -79,8 +85,8 @@ pub fn account_of(scheme: Scheme, family: Family, through: Date) -> Account {
   if schedule.rate_on(from) is none { fail NoRate { on: from } }
   if latest_payment(family) is some(latest) and through < latest.through { fail latest }
 
-  var months = List<Month>(), totals = List.filled(family.relatives.size, Entitlement {})
-  var holdups = Delays(family.relatives.size), lacking = Delays(family.relatives.size)
+  var months = List<MonthEntry>(), totals = List.filled(family.relatives.size, Entitlement {})
+  var holdups = DocumentRuns(family.relatives.size), lacking = DocumentRuns(family.relatives.size)
   for month in from.year_month().through(through.year_month()) {
     invariant if scheme.whole_rupees {
       every done in months { is_in_whole_rupees(done) }
@@ -139,29 +145,33 @@ fn latest_payment(family: Family) -> PaidLater? {
   latest_of_each.max_by(payment => payment.through)
 }
 
-fn month_entry(month: YearMonth, division: Division, family: Family) -> Month {
+fn month_entry(month: YearMonth, division: Division, family: Family) -> MonthEntry {
   claim adds_up(result)
   claim if division.has_no_paise() { is_in_whole_rupees(result) }
 
-  var people = List<Allotment>()
+  var people = List<PersonEntry>()
   for person, each in division.entitlements {
     invariant people.sum(listed => listed.due + listed.held)
       == division.entitlements[..person].sum(done => done.due + done.held)
 
     if each.due > 0 or each.held > 0 {
-      people.push(Allotment { name: family.relatives[person].name, due: each.due, held: each.held })
+      people.push(PersonEntry {
+        name: family.relatives[person].name,
+        due: each.due,
+        held: each.held,
+      })
     }
   }
 
-  Month { month, pension: division.pension, unallotted: division.unallotted(), people }
+  MonthEntry { month, pension: division.pension, unallotted: division.unallotted(), people }
 }
 
-pub spec fn adds_up(month: Month) -> Bool {
+pub spec fn adds_up(month: MonthEntry) -> Bool {
   month.people.sum(each => each.due.units + each.held.units) + month.unallotted.units
     == month.pension.units
 }
 
-pub spec fn is_in_whole_rupees(month: Month) -> Bool {
+pub spec fn is_in_whole_rupees(month: MonthEntry) -> Bool {
   month.pension.units % 100 == 0
     and every each in month.people { each.due.units % 100 == 0 and each.held.units % 100 == 0 }
 }

@@ -1,13 +1,13 @@
 // Compares accounts with a slow model, on generated families. The model decides every day afresh,
 // tries every way of settling that day's pending claims, and shares no code with the account.
 import time { Date, days_in_month }
-import ./account { Account, Allotment, Month, account_of }
+import ./account { MonthEntry, PersonEntry, account_of }
 import ./balance { Balance }
 import ./decision { Finding, decide }
-import ./delays { Delay }
+import ./document_runs { DocumentRun }
 import ./facts {
   Disability, DisabilityCertificate, Event, IncomeCertificate, MaritalChange, Paper, Payment,
-  Pensioner, Period, Rate, Relation, Relative, Rupees,
+  Pensioner, Period, Rate, Relation, Relative, Rupees, always,
 }
 import ./family { Family }
 import ./priority { Place, share_due }
@@ -156,16 +156,16 @@ fn add_up(scheme: Scheme, family: Family, days: [Date]) -> (Int, List<Sums>) {
 }
 
 // Returns the month, and the most that each person could be due for it.
-fn model_month(scheme: Scheme, family: Family, days: [Date]) -> (Month, List<Rupees>) {
+fn model_month(scheme: Scheme, family: Family, days: [Date]) -> (MonthEntry, List<Rupees>) {
   (pension, sums) = add_up(scheme, family, days)
   paisa = days_in_month(days[0].year, days[0].month) * 100 * whole
-  people = List.filled_by(sums.size, i => Allotment {
+  people = List.filled_by(sums.size, i => PersonEntry {
     name: family.relatives[i].name,
     due: Rupees.units(sums[i].paid / paisa),
     held: Rupees.units((sums[i].paid + sums[i].held) / paisa - sums[i].paid / paisa),
   })
 
-  month = Month {
+  month = MonthEntry {
     month: days[0].year_month(),
     pension: Rupees.units(pension / paisa),
     unallotted: Rupees.units(pension / paisa) - people.sum(each => each.due + each.held),
@@ -200,7 +200,7 @@ test "an account's figures are what its days add up to" (case: Case) {
 
   account = account_of(scheme, family, case.through())
   expect account.people == balances.filter(each => each.due + each.held + each.received > 0)
-  expect account.months == modeled.map(((month, _)) => Month {
+  expect account.months == modeled.map(((month, _)) => MonthEntry {
     ..month,
     people: month.people.filter(each => each.due + each.held > 0),
   })
@@ -208,7 +208,7 @@ test "an account's figures are what its days add up to" (case: Case) {
 
 // Checks one month against its exact sums, and returns the least and the most that each person's
 // `most` may be. The nearest rupee is required wherever the month plainly has room for it.
-fn check_whole_month(month: Month, pension: Int, sums: [Sums]) -> List<(Int, Int)> {
+fn check_whole_month(month: MonthEntry, pension: Int, sums: [Sums]) -> List<(Int, Int)> {
   rupee = days_in_month(month.month.year, month.month.month) * 100 * whole * 100
   limit = nearest(pension, rupee)
   expect month.pension.units == limit
@@ -273,8 +273,8 @@ test "in whole rupees, the order of entry changes nobody's figures" (case: Case)
 }
 
 // Joins the people and documents that are named on each day into runs, in the account's order.
-fn model_runs(case: Case, named_on: fn(Date) -> List<Holdup>) -> List<Delay> {
-  var runs = List<Delay>()
+fn model_runs(case: Case, named_on: fn(Date) -> List<Holdup>) -> List<DocumentRun> {
+  var runs = List<DocumentRun>()
   for day in day_at(0).through(case.through()) {
     for holdup in named_on(day) {
       for document in holdup.documents {
@@ -285,7 +285,7 @@ fn model_runs(case: Case, named_on: fn(Date) -> List<Holdup>) -> List<Delay> {
         ) is some(at) {
           runs[at].through = day
         } else {
-          runs.push(Delay { name: holdup.name, document, from: day, through: day })
+          runs.push(DocumentRun { name: holdup.name, document, from: day, through: day })
         }
       }
     }

@@ -168,7 +168,8 @@ pub spec fn is_one_in(award: Award, parts: Int) -> Bool {
     == (paid.numerator * held.denominator + held.numerator * paid.denominator) * parts
 }
 
-pub spec data Units { count: Int }  // Unlike an Int in code, this count has no upper limit.
+// A number of equal parts of the pension. Unlike an Int in code, it has no upper limit.
+pub spec data Units { count: Int }
 
 // The awards add up to exactly the whole pension, or to nothing if nobody has a claim. Fractions
 // are added by cutting the pension into any number of units that all their denominators divide.

@@ -1,4 +1,4 @@
-// The library's entry point: decides a family's pension for one day.
+// Decides a family's pension for one day: each relative's verdicts, standing and award.
 import time { Date }
 import ./allotment {
   Award, Standing, allot, holds_the_rest, is_as_good, keeps_the_order, never_overpays,

@@ -164,6 +164,8 @@ pub spec fn best_in(spells: [Spell], person: Int) -> [Accrual] {
   spells.map(spell => share_of(spell, spell.best_shares.get(person) else Share.nothing()))
 }
 
+pub spec data Paise { count: Int }  // Unlike an Int in code, this count has no upper limit.
+
 // However each spell's pending claims are settled, the month then comes to at least `due`, and to
 // no more than `most`.
 pub spec fn covers_every_settlement(
@@ -174,7 +176,7 @@ pub spec fn covers_every_settlement(
 ) -> Bool {
   opaque
   every settled: List<Accrual> {
-    every paise: Units {
+    every paise: Paise {
       if could_accrue(settled, spells, person) and is_amount_of(paise.count, settled, length) {
         entitlement.due.units <= paise.count <= entitlement.most.units
       }

@@ -1,7 +1,7 @@
 // Puts a report, a timeline or an account into words.
-import ./account { Account, Month }
+import ./account { Account, MonthEntry }
 import ./balance { Balance }
-import ./delays { Delay }
+import ./document_runs { DocumentRun }
 import ./report { Entry, Portion, Report }
 import ./succession { Payee }
 import ./timeline { Stage }
@@ -33,10 +33,10 @@ pub fn account_text(account: Account) -> Text {
   text += ", in rupees\nUnder: {account.scheme}\n"
   people = account.people.flat_map(balance_lines)
   text += section("Each person", if people.is_empty() { ["nobody"] } else { people })
-  text += section("Documents holding up the decision", account.holdups.map(delay_text))
+  text += section("Documents holding up the decision", account.holdups.map(run_text))
   text += section(
     "Documents lacking before a rejection",
-    account.lacking_before_rejection.map(delay_text),
+    account.lacking_before_rejection.map(run_text),
   )
   text + section("Each month", account.months.flat_map(month_lines))
 }
@@ -56,11 +56,11 @@ fn balance_lines(balance: Balance) -> List<Text> {
   ]
 }
 
-fn delay_text(delay: Delay) -> Text {
-  "{delay.name}: {delay.document}, from {delay.from} to {delay.through}"
+fn run_text(run: DocumentRun) -> Text {
+  "{run.name}: {run.document}, from {run.from} to {run.through}"
 }
 
-fn month_lines(month: Month) -> List<Text> {
+fn month_lines(month: MonthEntry) -> List<Text> {
   var heading = "{month.month}: pension {month.pension}"
   if month.unallotted > 0 { heading += ", unallotted {month.unallotted}" }
   [heading] + month.people.map(each => "  {each.name}: due {each.due}, held {each.held}")

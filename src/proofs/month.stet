@@ -138,7 +138,7 @@ proof fn settlements_are_covered(
   claim covers_every_settlement(entitlement, spells, person, length)
 
   prove every settled: List<Accrual> {
-    every paise: Units {
+    every paise: Paise {
       if could_accrue(settled, spells, person) and is_amount_of(paise.count, settled, length) {
         entitlement.due.units <= paise.count <= entitlement.most.units
       }

@@ -5,15 +5,17 @@ import ./names { name_key }
 import ./spell { Spell }
 
 // The first and last days of a run on which a document is lacking.
-pub data Delay { name: Name, document: Text, from: Date, through: Date }
+pub data DocumentRun { name: Name, document: Text, from: Date, through: Date }
 
 // A document is found by its key, since two classes may spell it differently.
-pub type Delays { by_person: List<Map<Text, List<Delay>>> }
+pub type DocumentRuns { by_person: List<Map<Text, List<DocumentRun>>> }
 
-pub fn Delays.new(people: Size) -> Delays { Delays { by_person: List.filled(people, Map()) } }
+pub fn DocumentRuns.new(people: Size) -> DocumentRuns {
+  DocumentRuns { by_person: List.filled(people, Map()) }
+}
 
 // Spells have to be added in order, and no person's documents may have repeats.
-pub fn Delays.add(edit self, spell: Spell, documents_of: fn(Size) -> List<Text>) {
+pub fn DocumentRuns.add(edit self, spell: Spell, documents_of: fn(Size) -> List<Text>) {
   from = spell.decision.on
   through = from.plus_days(spell.days - 1) else panic("a spell ends within its month")
   for person, finding in spell.decision.findings {
@@ -23,13 +25,13 @@ pub fn Delays.add(edit self, spell: Spell, documents_of: fn(Size) -> List<Text>)
         runs[runs.size - 1].through = through
       } else {
         document = runs.first()?.document else spelling
-        runs.push(Delay { name: finding.name, document, from, through })
+        runs.push(DocumentRun { name: finding.name, document, from, through })
       }
     }
   }
 }
 
 // Lists them by person, then by document, and then by date.
-pub fn Delays.list(self) -> List<Delay> {
+pub fn DocumentRuns.list(self) -> List<DocumentRun> {
   @by_person.flat_map(documents => documents.values().flat_map(runs => runs))
 }
