@@ -9,7 +9,7 @@ import ./family { Family }
 import ./month { Division, Entitlement, divide, divide_in_rupees }
 import ./rejection { lacking_before_rejection }
 import ./scheme { Scheme }
-import ./spell { Schedule }
+import ./spell { Schedule, Spell }
 import ./succession { holdups_of }
 
 pub data Account {
@@ -78,55 +78,41 @@ pub fn account_of(scheme: Scheme, family: Family, through: Date) -> Account {
     every relative in family.relatives { relative.payments.all(each => each.through <= through) }
   }
 
-  died = family.pensioner.death.on
-  if through <= died { fail TooEarly { died } }
-  from = died.plus_days(1) else panic("there's a later day")
+  from = first_day_of_account(family, through)
   schedule = Schedule(scheme, family)
-  if schedule.rate_on(from) is none { fail NoRate { on: from } }
-  if latest_payment(family) is some(latest) and through < latest.through { fail latest }
-
-  var months = List<MonthEntry>(), totals = List.filled(family.relatives.size, Entitlement {})
-  var holdups = DocumentRuns(family.relatives.size), lacking = DocumentRuns(family.relatives.size)
+  var ledger = Ledger(family.relatives.size)
   for month in from.year_month().through(through.year_month()) {
+    invariant every done in ledger.months { adds_up(done) }
     invariant if scheme.whole_rupees {
-      every done in months { is_in_whole_rupees(done) }
+      every done in ledger.months { is_in_whole_rupees(done) }
     }
 
     days = month.first_day().through(month.last_day()).filter(day => from <= day <= through)
     spells = schedule.spells(scheme, family, days)
-    for spell in spells {
-      on = spell.decision.on
-      holdups.add(spell, person => holdups_of(spell.decision, person))
-      lacking.add(
-        spell,
-        person => lacking_before_rejection(family.relatives[person], scheme, family.pensioner, on),
-      )
-    }
-
-    length = days_in_month(month.year, month.month)
-    division = if scheme.whole_rupees {
-      divide_in_rupees(spells, family.relatives.size, length)
-    } else {
-      divide(spells, family.relatives.size, length)
-    }
-
-    months.push(month_entry(month, division, family))
-    for person, each in division.entitlements { totals[person] = totals[person].plus(each) }
+    ledger.add_documents(spells, scheme, family)
+    ledger.add_money(month, spells, scheme, family)
   }
 
-  people = List
-    .filled_by(totals.size, person => balance_of(family.relatives[person], totals[person]))
-    .filter(each => each.due > 0 or each.held > 0 or each.received > 0)
   Account {
     pensioner: family.pensioner.name,
     scheme: scheme.name,
     from,
     through,
-    people,
-    holdups: holdups.list(),
-    lacking_before_rejection: lacking.list(),
-    months,
+    people: ledger.balances(family),
+    holdups: ledger.holdups.list(),
+    lacking_before_rejection: ledger.lacking.list(),
+    months: take ledger.months,
   }
+}
+
+// Returns the pension's first day, or refuses an account that can't run from then to `through`.
+fn first_day_of_account(family: Family, through: Date) -> Date {
+  died = family.pensioner.death.on
+  if through <= died { fail TooEarly { died } }
+  from = died.plus_days(1) else panic("there's a later day")
+  if family.pensioner.rates.all(rate => from < rate.from) { fail NoRate { on: from } }
+  if latest_payment(family) is some(latest) and through < latest.through { fail latest }
+  from
 }
 
 // The latest is the one to name, since an account through its day covers all the others.
@@ -143,6 +129,53 @@ fn latest_payment(family: Family) -> PaidLater? {
   })
 
   latest_of_each.max_by(payment => payment.through)
+}
+
+// What's been gathered for the months so far, which are added in order.
+type Ledger {
+  months: List<MonthEntry> = [],
+  totals: List<Entitlement>,  // one for each relative
+  holdups: DocumentRuns,
+  lacking: DocumentRuns,
+}
+
+fn Ledger.new(people: Size) -> Ledger {
+  Ledger {
+    totals: List.filled(people, Entitlement {}),
+    holdups: DocumentRuns(people),
+    lacking: DocumentRuns(people),
+  }
+}
+
+fn Ledger.add_documents(edit self, spells: [Spell], scheme: Scheme, family: Family) {
+  for spell in spells {
+    on = spell.decision.on
+    @holdups.add(spell, person => holdups_of(spell.decision, person))
+    @lacking.add(
+      spell,
+      person => lacking_before_rejection(family.relatives[person], scheme, family.pensioner, on),
+    )
+  }
+}
+
+fn Ledger.add_money(edit self, month: YearMonth, spells: [Spell], scheme: Scheme, family: Family) {
+  proved require spells.all(spell => spell.decision.findings.size == family.relatives.size)
+
+  length = days_in_month(month.year, month.month)
+  division = if scheme.whole_rupees {
+    divide_in_rupees(spells, family.relatives.size, length)
+  } else {
+    divide(spells, family.relatives.size, length)
+  }
+
+  @months.push(month_entry(month, division, family))
+  for person, each in division.entitlements { @totals[person] = @totals[person].plus(each) }
+}
+
+fn Ledger.balances(self, family: Family) -> List<Balance> {
+  List
+    .filled_by(@totals.size, person => balance_of(family.relatives[person], @totals[person]))
+    .filter(each => each.due > 0 or each.held > 0 or each.received > 0)
 }
 
 fn month_entry(month: YearMonth, division: Division, family: Family) -> MonthEntry {

@@ -36,7 +36,7 @@ pub fn Schedule.new(scheme: Scheme, family: Family) -> Schedule {
   Schedule { changes, rates, reliefs }
 }
 
-pub fn Schedule.rate_on(self, day: Date) -> Rupees? {
+fn Schedule.rate_on(self, day: Date) -> Rupees? {
   @rates[..@rates.partition_point(rate => rate.from <= day)].last()?.monthly
 }
 
