@@ -63,15 +63,7 @@ pub fn account_of(scheme: Scheme, family: Family, through: Date) -> Account {
   claim if not scheme.whole_rupees { divide_in_rupees never called }
 
   // Nothing is marked for the heirs of someone who may be alive.
-  claim if succeeds {
-    every balance in result.people {
-      if balance.for_heirs {
-        family.relatives.any(
-          each => each.name == balance.name and each.death is some(death) and death.certified
-        )
-      }
-    }
-  }
+  claim if succeeds { marks_only_the_certified_dead(result.people, family) }
 
   // No account leaves a payment out.
   claim if succeeds {
@@ -173,6 +165,8 @@ fn Ledger.add_money(edit self, month: YearMonth, spells: [Spell], scheme: Scheme
 }
 
 fn Ledger.balances(self, family: Family) -> List<Balance> {
+  claim if succeeds { marks_only_the_certified_dead(result, family) }
+
   List
     .filled_by(@totals.size, person => balance_of(family.relatives[person], @totals[person]))
     .filter(each => each.due > 0 or each.held > 0 or each.received > 0)
@@ -207,4 +201,14 @@ pub spec fn adds_up(month: MonthEntry) -> Bool {
 pub spec fn is_in_whole_rupees(month: MonthEntry) -> Bool {
   month.pension.units % 100 == 0
     and every each in month.people { each.due.units % 100 == 0 and each.held.units % 100 == 0 }
+}
+
+pub spec fn marks_only_the_certified_dead(people: [Balance], family: Family) -> Bool {
+  every balance in people {
+    if balance.for_heirs {
+      family.relatives.any(
+        each => each.name == balance.name and each.death is some(death) and death.certified
+      )
+    }
+  }
 }

@@ -46,12 +46,23 @@ pub fn lacking_before_rejection(
   }
 
   if order_date(relative) is none { return [] }
+  classes = scheme.classes_open_to(relative.relation)
   var documents = List<Text>()
-  for open in scheme.classes_open_to(relative.relation) {
+  for at, open in classes {
+    invariant if relative.has_no_ties() {
+      every document in documents { is_lacking(document, relative, scheme, pensioner, on) }
+    }
+
+    invariant every done in classes[..at] {
+      explains(documents, relative, done.class, pensioner, on)
+    }
+
     documents.append(lacking_in_class(relative, open.class, pensioner, on))
   }
 
-  without_repeats(documents)
+  named_once = without_repeats(documents)
+  prove every open in classes { explains(named_once, relative, open.class, pensioner, on) }
+  named_once
 }
 
 // Returns the documents that the class would be waiting for, but for an order with a later date.
