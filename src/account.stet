@@ -74,11 +74,6 @@ pub fn account_of(scheme: Scheme, family: Family, through: Date) -> Account {
   schedule = Schedule(scheme, family)
   var ledger = Ledger(family.relatives.size)
   for month in from.year_month().through(through.year_month()) {
-    invariant every done in ledger.months { adds_up(done) }
-    invariant if scheme.whole_rupees {
-      every done in ledger.months { is_in_whole_rupees(done) }
-    }
-
     days = month.first_day().through(month.last_day()).filter(day => from <= day <= through)
     spells = schedule.spells(scheme, family, days)
     ledger.add_documents(spells, scheme, family)

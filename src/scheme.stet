@@ -69,23 +69,12 @@ pub fn Scheme.classes_open_to(self, relation: Relation) -> List<OpenClass> {
 
   var open = List<OpenClass>()
   for group_index, group in @groups {
-    invariant every each in open {
-      @is_open_to(relation, each) and each.group_index < group_index
-    }
-
-    invariant every done in 0..group_index {
-      lists_the_open_classes(open, done, @groups[done].classes, relation)
-    }
-
     invariant is_in_order(open)
 
     for class_index, class in group.classes {
-      invariant every each in open { @is_open_to(relation, each) }
       invariant every each in open {
         (each.group_index, each.class_index) < (group_index, class_index)
       }
-
-      invariant is_in_order(open)
 
       if class.relations.has(relation) { open.push(OpenClass { group_index, class_index, class }) }
     }

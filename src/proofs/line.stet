@@ -47,7 +47,6 @@ proof fn place_of_bid(findings: [Finding], scheme: Scheme, family: Family, on: D
   finding = findings[bid.person]
   relative = family.relatives[bid.person]
   prove is_finding_for(finding, scheme, family, relative, on)
-  prove follows_the_verdicts(finding.standing, scheme, family, relative, on)
   prove is_no_later(finding.standing.claimed, bid.group, bid.class)
   prove if is_proven(bid, scheme, family, on) {
     is_no_later(finding.standing.proven, bid.group, bid.class)
@@ -144,11 +143,6 @@ proof fn first_if_no_claim_is_ahead(
         and not must_wait(bid, scheme, family, on) {
       findings[person].standing.proven is some(place)
         and not has_claim_ahead(findings, person, place)
-    }
-  } by {
-    if findings[person].assessments.first_where(each => bid_at(person, each.place) == bid)
-        is some(assessment) {
-      waits_behind_a_claim(findings, scheme, family, on, person, assessment.place)
     }
   }
 }

@@ -67,6 +67,8 @@ proof fn one_way_fails(
   } else {
     // Nothing is certified, so the best case can only have failed on the usual status.
     prove at_best.all(change => on < change.on)
+
+    // With no change upheld, that's the status here too.
     fails_with(upheld, relation.usual_status, allowed, relation, on)
   }
 }

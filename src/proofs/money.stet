@@ -150,8 +150,10 @@ pub proof fn larger_shares_are_worth_more(
   require a.size == b.size, every at, each in a { each.is_at_most(b[at]) }
   claim less <= more
 
-  // Both amounts are rounded down from counts of the same units.
+  // The smaller amount is rounded down from a count of units.
   amount_in_units(less, a, month_length)
+
+  // The larger is rounded down from a count of the same units.
   amount_in_units(more, b, month_length)
   larger_shares_have_more_units(a, b)
 }

@@ -160,9 +160,6 @@ proof fn sum_is_at_most(award: Award, parts: Int, best: Share, whole: Int) {
   require award.is_exact_in(whole), whole % best.denominator == 0
   claim award.units_of(whole) <= best.units_of(whole)
 
-  Award { paid, held } = award
-  both = paid.denominator * held.denominator
-  prove award.units_of(whole) * parts * both == whole * both
   prove award.units_of(whole) * parts == whole
   prove best.units_of(whole) * parts * best.denominator >= whole * best.denominator
 }

@@ -58,18 +58,6 @@ proof fn safe_reach_fits_the_awards(month: PaiseMonth, reach: Reach) {
   total_is_whole(month.entitlements, reach)
 }
 
-proof fn pairwise_sum_le(
-  a: [Entitlement],
-  f: fn(Entitlement) -> Int,
-  b: [Entitlement],
-  g: fn(Entitlement) -> Int,
-) {
-  require a.size == b.size, every at, each in a { f(each) <= g(b[at]) }
-  claim a.sum(f) <= b.sum(g)
-
-  if a.size > 0 { pairwise_sum_le(a[..a.size - 1], f, b[..b.size - 1], g) }
-}
-
 proof fn awards_fit(month: PaiseMonth, whole: [Entitlement], reach: Reach) {
   require month.is_consistent(), reach == 0 or month.awards_fit_at(reach)
   require whole.size == month.entitlements.size,
@@ -86,13 +74,6 @@ proof fn awards_fit(month: PaiseMonth, whole: [Entitlement], reach: Reach) {
 proof fn safe_reach_stays_safe(now: PaiseMonth, later: PaiseMonth, reach: Reach) {
   require now.could_become(later)
   claim if now.is_safe_at(reach) { later.is_safe_at(reach) }
-
-  pairwise_sum_le(
-    later.entitlements,
-    each => gain_at(each, reach),
-    now.entitlements,
-    each => gain_at(each, reach),
-  )
 }
 
 proof fn smaller_dues_fit(now: PaiseMonth, later: PaiseMonth, reach: Reach) {
