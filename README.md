@@ -1,18 +1,20 @@
 # Who Inherits the Pension
 
-A library, with a small command, that decides which relatives qualify for a survivor's pension. Give
-it a scheme's rules and a family. It names who is paid and their exact shares, who is next in line,
-and the documents that are holding up a decision. It also works out the money: arrears, held sums
-and overpayments.
+When a pensioner dies, a clerk has to decide which relatives get the survivor's pension. This library, with its
+small command, does that from two JSON files: the scheme's rules and the family's entries. It names who is paid
+and their exact shares, who is next in line, and the documents that are holding up a decision. While a claim waits
+for a document, its share is held and goes to nobody else. It also works out the money that's to be paid or recovered.
 
 ## Running it
+Build the command, and ask it who is paid on a day:
 
     stet build
     tmp/main decide examples/scheme.json examples/family.json --on 2027-01-08
-    tmp/main timeline examples/scheme.json examples/family.json
-    tmp/main account examples/scheme.json examples/family.json --through 2026-08-31
 
-`decide` prints this, and then each relative's reasons ([in full](examples/decision.txt)):
+It prints this, followed by each relative's reasons ([in full](examples/decision.txt)):
+
+    Survivor's pension of Ram Prasad on 2027-01-08
+    Under: Sample family pension scheme
 
     Paid now
       Sita: 1/2, as widow or widower
@@ -29,19 +31,38 @@ and overpayments.
 
 `timeline` lists each day on which the shares change, going by the dates on file:
 
+    tmp/main timeline examples/scheme.json examples/family.json
+
+It prints:
+
     from 2026-03-16: Uma 1/2, Sita 1/2
     from 2026-08-14: Mohan 1/2 held, Sita 1/2
 
-`account` gives each person's figures from the pension's first day, then each run of days on which a
-document was a holdup or was lacking before a rejection, and then every month ([in full](examples/account.txt)):
+`account` works out the money from the pension's first day:
 
-    Uma: due 22209.67, held 0.00, received 0.00
-      to pay 22209.67, to recover 0.00, in doubt 0.00
+    tmp/main account examples/scheme.json examples/family.json --through 2026-08-31
 
-All three take `--json`. The exit code is 0 for an answer, even a pending one, 1 for a mistake in a file
-or a day that's refused, 2 for a wrong option or an unreadable file, and 3 for lost output.
+It prints this, followed by each month's figures ([in full](examples/account.txt)):
 
-From Stet, in a file in src/:
+    Survivor's pension of Ram Prasad from 2026-03-16 through 2026-08-31, in rupees
+    Under: Sample family pension scheme
+
+    Each person
+      Mohan: due 0.00, held 2612.90, received 0.00
+        to pay 0.00, to recover 0.00, in doubt 0.00
+      Uma: due 22209.67, held 0.00, received 0.00
+        to pay 22209.67, to recover 0.00, in doubt 0.00
+      Sita: due 24822.58, held 0.00, received 0.00
+        to pay 24822.58, to recover 0.00, in doubt 0.00
+
+    Documents holding up the decision
+      Mohan: disability certificate, from 2026-08-14 to 2026-08-31
+
+All three take `--json`. The exit code is 0 for an answer, even a pending one, 1 for a file or a day that's
+[refused](#whats-refused), 2 for a wrong option or an unreadable file, and 3 for lost output.
+
+### As a library
+A Stet file in src/ can call it directly:
 
     import time { Date }
     import ./decision { decide }
@@ -61,7 +82,7 @@ as data. The library isn't a package, so other projects run the command with `--
 ## The scheme
 [examples/scheme.json](examples/scheme.json) is an illustration, and not any government's rules.
 
-The pension goes to the first of the scheme's `groups` in which anyone qualifies. If the group's
+A scheme has a `name` and `groups`. The pension goes to the first group in which anyone qualifies. If the group's
 `branches` are `separate`, each spouse or partner forms a branch with their children, and the branches
 in which anyone qualifies share equally. If they're `pooled`, there's one branch. A branch's part goes
 to the first of the `classes` in which anyone qualifies.
@@ -113,7 +134,8 @@ Whatever isn't due or held is *unallotted*: days with no claimant, and paise lef
 | `to_recover` | Whatever they've received beyond the most that they could be due, however each day's pending claims are settled |
 | `in_doubt` | The rest of what they've received beyond their due |
 
-After the holdups come the *documents lacking before a rejection*, which explain a debt that an order causes. For each
+The *holdups* are the runs of days on which each document held up the decision.
+After them come the *documents lacking before a rejection*, which explain a debt that an order causes. For each
 person with a certified rejection, they're the runs of days before its date on which that person lacks a document
 for a class in which they'd be pending but for the order, whoever is ahead of them. The runs have the form and order
 of the holdups'. Text leaves out the heading if there are none, and JSON always has `lacking_before_rejection`.
@@ -121,9 +143,10 @@ of the holdups'. Text leaves out the heading if there are none, and JSON always 
 In JSON, amounts are exact numbers with two decimals.
 
 ### In whole rupees
-A month's pension, and each person's due, due and held together, and most, go to the nearest rupee instead,
-with exactly 50 paise going up. Totals are still the sums of the months. Rates and payments aren't rounded,
-so `received`, `to_pay`, `to_recover` and `in_doubt` may have paise. Amounts still print with two decimals.
+A month's pension goes to the nearest rupee instead, with exactly 50 paise going up. So do each person's due,
+their due and held together, and the most that they could be due. Totals are still the sums of the months.
+Rates and payments aren't rounded, so `received`, `to_pay`, `to_recover` and `in_doubt` may have paise.
+Amounts still print with two decimals.
 
 There are two exceptions, in which a person's 50 paise or more go down. NOTES.md has the details.
 - The nearest rupees would come to more than the pension. Those furthest from the next rupee then go without
@@ -165,111 +188,53 @@ that it can write.
 - A parent's widowhood must be among their own changes. Entering the other parent's death isn't enough.
 
 ## What's proved
-These hold for every scheme and family that's accepted, on every day after the pensioner's death.
+`stet prove` proves these for every scheme and family that's accepted, whenever the program gives an answer.
+The proofs rely on the standard library to compare dates.
 
-Of each verdict:
-- A person is eligible in a class exactly when they have a valid document for each of its conditions,
-  and nothing is reported that would end their claim. Only the certificate in force and the marital
-  changes that count are used.
-- They're ruled out exactly when a certified fact or their marital status bars them, or the disability
-  that the class needs isn't claimed, or they'd be pending but a certified order of any date rejects their
-  claim. A missing certificate alone never does it. Every reason that's given is true, and none is left
-  out, though an order with a later date is given only if there's no other reason.
-  Marital status bars them exactly when they'd fail the class's condition whichever of their uncertified
-  changes proved true or false. The reason is the status that the certified changes alone give.
-- Otherwise they're pending, and the documents named are exactly those that are needed and missing, each
-  named once.
-- A spouse who has remarried is never eligible in a class that's closed to the married. Nor is anyone
-  else whose latest change is a marriage.
+**Who qualifies**
+- A person is eligible in a class exactly when they have a valid document for each of its conditions, and nothing
+  is reported that would end their claim.
+- A missing certificate alone never rules anyone out, and every reason that's given for ruling someone out is true.
+  Anyone who is neither eligible nor ruled out is pending, for exactly the documents that they lack.
+- A class that's closed to the married never pays a spouse who has remarried, or someone whose next marital change
+  is a divorce or a widowhood.
 
-Of each decision:
-- Two people are in one branch exactly when the scheme pools the group, or they're related through
-  the same spouse or partner, or through the pensioner alone. Order of birth follows the certified dates,
-  and anyone without one goes first.
-- Someone is paid exactly when they're eligible in a class, and no eligible or pending claim goes before
-  theirs. [src/precedence.stet](src/precedence.stet) states this in terms of the two files' entries.
-- However the pending claims are upheld or rejected, nobody has been paid more than they're then due.
-  This doesn't cover a correction to an entry, such as a certificate that shows an earlier date of death
-  or marriage, or a corrected `since`. Nor does it cover a certificate that overlaps an earlier one, or a
-  document that turns up for a claim that's been rejected.
-- Each person is paid exactly their share if their own pending claims fail and all the others succeed.
-  Whatever more they'd get if theirs succeeded too is held for them.
-- Nothing is held for someone whose claim is rejected by a certified order, whatever its date.
-- Someone whose next marital change is a divorce or a widowhood is paid only in a class that's open to the married.
+**Who is paid on a day**
+- Someone is paid exactly when they're eligible, and no eligible or pending claim goes before theirs.
+- Each person is paid the least that they could be due, however the pending claims are upheld or rejected. Whatever
+  more they'd get if every claim succeeded is held. A corrected entry, an overlapping certificate or a document that
+  turns up after a rejection can still show that someone was overpaid.
 - What's paid and what's held add up to exactly the whole pension, or to nothing if nobody has a claim.
+- Everyone with a held share is asked for a document, and nothing is held for a claim that a certified order rejects.
 
-Of the data that `report_on` returns:
-- It lists just the decision's payments and held shares, each with its amount and the right class,
-  and every relative's status and verdicts.
-- Its holdups are just the missing documents that could gain their owner something, as NOTES.md defines
-  that, each named once. Everyone with a held share has at least one.
+**The money**
+- Each month's due, held and unallotted add up to exactly its pension. In whole rupees, none of them has paise.
+- Given a month's length, and each day's rate, relief and decision, its pension and each person's due are the exact
+  amounts, rounded down to the paisa. In whole rupees, the pension is the nearest rupee, and each due is less than
+  a rupee from the exact amount.
+- Given a person's total due and the most that they could be due, they're offered just what they're short of the first,
+  and asked to repay just what they've had beyond the second.
+- No account ends before a payment does, or marks money for the heirs without a certified death.
 
-Of what one person lacks before a rejection, on one day:
-- It's just the missing documents of the classes that a later order alone rules them out of, each named once.
-  If there's such a class, there's at least one.
-
-Of one month's money, given its length, and each day's rate, relief and decision:
-- To the paisa, the pension, each person's due, and their due and held together are the exact totals,
-  rounded down.
-- However each day's pending claims are upheld or rejected, a person's month then comes, to the paisa, to at
-  least their due, and to no more than their *most*, the figure that's used to work out what to recover.
-- In whole rupees, the pension is the rupee that's nearest to the exact amount. Each person's due, and their
-  due and held together, is a whole number of rupees that's less than one rupee from the exact amount.
-
-Of the step that puts a month into whole rupees, given its figures in paise:
-- Each due goes to the nearest rupee, if the pension could pay everyone their most, rounded that way.
-- If someone has anything held, their due and held together go to the nearest rupee, if the pension could pay
-  everyone their due and held, rounded that way. If they have nothing held, rounding holds nothing for them.
-- Settling claims takes back no rupee that was offered, and leaves nobody due more than their earlier most.
-  This assumes that, in paise, no due falls, no most rises, and no more of the pension is claimed. It compares
-  accounts that end on the same day: if one ends within a month, the later days can take a rupee back.
-
-Of each account:
-- In no month do everyone's due and held total more than the pension. With what's unallotted, they make up
-  exactly the pension.
-- With `whole_rupees`, no month's pension, due or held has paise. Without it, no month is put into whole rupees.
-- Given a person's total due and most, paying them never takes them above their due, and recovering never takes
-  them below their most. Any shortfall is to pay, all above the most is to recover, and what's between is in doubt.
-- It never ends before a payment's `through`.
-- Nothing is marked `for_heirs` unless that person's death is certified.
-
-These parts of the rules above are only tested:
-- That entering a missing document or an order does no more than uphold or reject a pending claim.
-- That the account prints the figures that were proved, under the right names and headings. That includes
-  finding each month's length and each day's rate, relief and decision, passing a month through the rounding
-  step, and adding the months into each person's totals.
-- That the account joins each day's holdups, and what's lacking before a rejection, into the right runs of days.
-- That a person's most isn't too high. If it were, money that should be recovered would be left in doubt.
-- That a good file or account isn't refused, and which spellings count as one name.
-
-The proofs cover calls that return, and rely on the standard library to compare dates.
+**The files**
+- No family is accepted with one of the births that are [refused](#whats-refused), with a divorce or widowhood since
+  the pensioner's death that has no marriage before it, or with two certificates of a kind whose dates don't show
+  which is later.
 
 ## What's only tested
-Generated families, with every relation, are compared with a model that tries every way of settling the
-pending claims, under the sample scheme and generated ones. That's the check on who is next in line, the
-lists of who is behind whom, and that settling the holdups is enough to settle every share. Other generated
-tests check that a wrong, uncertified date of birth overpays nobody (where no claim is rejected), that a
-rejection reduces no payment before its date, that neither the order of entry nor stray spaces and joiners
-in names make a difference, and that the timeline agrees with each day's decision.
+`stet test --scripts` runs worked examples, and compares generated families with slow models that try
+every way of settling the pending claims. These rest on those tests, wholly or in part:
 
-An account's figures and both its lists of documents are compared with a model that decides every day afresh.
-That also checks that the most someone could be due isn't set too high. Another generated test enters
-missing documents and rejections, and checks that nobody had been offered or asked to repay too much. That
-includes a rejected claim that the pensioner's death certificate revives (see NOTES.md), which no proof covers.
+- Who is next in line, who is behind whom, and the timeline.
+- That entering a missing document or an order never shows that someone was offered or asked to repay too much.
+- The rest of an account: finding each month's length and each day's rate, relief and decision, adding the months
+  into each person's totals, and listing the runs of days for each document.
+- That the most someone could be due isn't set too high, which would leave in doubt what should be recovered.
+- In whole rupees, who goes without when a month doesn't fit, and which rupees wait for a pending claim.
+- Which spellings count as one name, and that the order of entry makes no difference.
+- Reading the files, the other refusals, that a good file or account isn't refused, and printing text and JSON.
 
-That test runs in whole rupees too. There, other generated tests check each figure against the model's exact
-sums, that nothing is in doubt when nothing is pending, and that the order of entry makes no difference.
-Who goes without when a month doesn't fit, and which rupees needn't wait for a pending claim, have example tests.
-
-Reading the files, which entries are refused or accepted, and printing text and JSON have example tests.
-It's proved, though, that no accepted family has the dates out of order that NOTES.md and
-[The family](#the-family) list, a divorce or widowhood since the pensioner's death for someone who doesn't count
-as married, two income or disability certificates whose dates don't show which is later, two rates with one `from`,
-or payments that total less than zero.
-
-## What's checked at run time
-That a person's proven place is never ahead of their claimed one, that no amount in an account is negative,
-that indexes are in range, and that no number overflows.
+That no amount in an account is negative, and that no number overflows, is checked each time that the program runs.
 
 ## Size
 There's no limit on a family's size. A thousand relatives take a second or two, but `decide` takes up to
@@ -278,3 +243,14 @@ a minute if they all share at once, since it works out who is next in line to ea
 An account of sixty years for twenty relatives takes about a tenth of a second with yearly certificates, and
 about a second if each relative has two for every month. For a thousand relatives it takes about four seconds,
 in paise or in whole rupees. Anyone with a certified rejection is judged twice, which can double the time.
+
+## Finding your way in src/
+- facts, scheme and family hold the two files' entries. A family's refusals are worded in mistakes, and found in
+  family, births, marital and certificates.
+- eligibility judges one relative in one class, from conditions, marital, certificates and rejection.
+- decision shares out one day's pension, by priority and allotment. report, succession and timeline explain it.
+- account works out the money, from spell, month, money, rounding, balance and document_runs.
+- grounds and precedence restate the rules for the proofs, and the two `_model.tests` files restate them for the tests.
+  Keep each apart from the code that it checks.
+
+[NOTES.md](NOTES.md) has the rules that must always hold, and the finer ones that this page leaves out.
