@@ -1,4 +1,4 @@
-// Holds a relative's entries against each condition of one class, on one day.
+// Checks a relative's entries against each condition of one class, on one day.
 //
 // A fact that isn't certified decides nothing, either for a claim or against it.
 import time { Date }
@@ -19,7 +19,7 @@ import ./verdict { Reason, Verdict }
 type Outcome = met | unmet(Reason) | needs(Text)
 
 // One condition that's known to be unmet settles a claim, whatever documents are missing. Here an
-// order counts only from its date.
+// order counts only from its date, and rejection.stet deals with the days before.
 pub fn judge_the_facts(
   relative: Relative,
   class: Class,

@@ -86,7 +86,9 @@ fn lacking_in_class(
   if judge_the_facts(relative, class, pensioner, on) is :pending(missing) { missing } else { [] }
 }
 
-// Returns the most that each relative could be due on this day, given their standings.
+// Returns the most that each relative could be due on this day, given their standings. Someone
+// who could be revived could be due everything, since until the pensioner's
+// death is certified every other claim may fail.
 pub fn best_shares_of(
   standings: [Standing],
   scheme: Scheme,
@@ -97,8 +99,6 @@ pub fn best_shares_of(
     and every person, share in result { is_never_exceeded(share, standings, person) }
 
   List.filled_by(standings.size, person => {
-    // Until the death is certified, anyone else's claim may fail, which would leave them
-    // everything.
     if could_be_revived(family.relatives[person], scheme, family.pensioner, on) {
       Share.one_in(1)
     } else {

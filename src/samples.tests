@@ -79,6 +79,7 @@ pub fn judged(class: Class, fields: Str, on: Str, relation: Str = "daughter") ->
   judge(family.relatives[0], class, family.pensioner, date(on))
 }
 
+// The timeline as it's printed.
 pub fn timeline_lines(family: Family, scheme: Scheme = sample_scheme()) -> List<Text> {
   timeline_text(timeline_of(scheme, family)).lines().map(line => copy line)
 }
